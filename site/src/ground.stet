@@ -18,6 +18,11 @@ pub fn Rect.is_empty(self) -> Bool { @right <= @left or @bottom <= @top }
 
 pub fn Rect.has(self, x: Int, y: Int) -> Bool { @left <= x < @right and @top <= y < @bottom }
 
+// Moves the left and right edges in by `across`, and the other two by `down`.
+pub fn Rect.inset(self, across: Int, down: Int) -> Rect {
+  Rect { left: @left + across, top: @top + down, right: @right - across, bottom: @bottom - down }
+}
+
 pub fn Rect.intersection(self, other: Rect) -> Rect {
   Rect {
     left: max(@left, other.left),

@@ -1,0 +1,40 @@
+// Each sheet shows 20 km by 14.14 km.
+const design = SheetDesign {
+  scale: 20_000,
+  paper: :b1,
+  orientation: :landscape,
+  margin: 0,
+  overlap: 1000,
+}
+
+// A park that's made of blocks, in a survey 30 km square. Their sides are in hectares.
+fn park_of(blocks: [(Int, Int, Int, Int)]) -> Park {
+  rects = blocks.map(((left, top, right, bottom)) => Rect { left, top, right, bottom })
+  Park(300, List.filled_by(300, y => List.filled_by(300, x => rects.any(rect => rect.has(x, y)))))
+}
+
+// The north-west corners of the sheets, when the first is in the survey's corner.
+fn corners(park: Park) -> List<(Int, Int)> {
+  lay_out(park, design, Point { x: 10_000, y: 7070 }).map(frame => (frame.left, frame.top))
+}
+
+test "a park that just fills a sheet needs no other, and one hectare more does" {
+  expect corners(park_of([(0, 0, 200, 141)])) == [(0, 0)]
+  expect corners(park_of([(0, 0, 200, 141), (200, 5, 201, 6)])) == [(0, 0), (19_000, 0)]
+}
+
+test "a sheet with no park on it is left out" {
+  expect corners(park_of([(0, 0, 250, 50), (0, 0, 50, 250)])) == [(0, 0), (19_000, 0), (0, 13_140)]
+}
+
+test "a park that lies wholly in an overlap gets one of the four sheets there" {
+  expect corners(park_of([(192, 133, 198, 139)])).size == 1
+}
+
+test "no park needs no sheets" { expect corners(park_of([])).is_empty() }
+
+test "moving the grid by whole sheets changes nothing" {
+  park = park_of([(0, 0, 250, 50), (0, 0, 50, 250)])
+  far = Point { x: 700 - 3 * 19_000, y: 300 + 5 * 13_140 }
+  expect lay_out(park, design, far) == lay_out(park, design, Point { x: 700, y: 300 })
+}
