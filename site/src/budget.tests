@@ -1,0 +1,27 @@
+const terms = Terms { run: 1500, price: 750, making_cost: 320_000, print_rate: 300 }
+
+// A1 is just under half a square metre, and A0 just under a whole one.
+expect copy_cost(:a1, 300) == 210
+expect copy_cost(:a0, 300) == 360
+
+test "ten sheets, worked by hand" {
+  budget = Budget(10, :a1, terms)
+  expect (budget.making(), budget.printing(), budget.outlay()) == (3_200_000, 3_150_000, 6_350_000)
+  expect budget.break_even() == :after(8467)
+  expect budget.profit_if_sold_out() == 4_900_000
+}
+
+test "a copy that earns nothing over its printing never pays for the making" {
+  budget = Budget(10, :a1, Terms { ..terms, price: each(50, 200, 210), run: each(100, 6000) })
+  expect budget.break_even() == :never_at_this_price
+}
+
+test "a short run can sell out and still lose money" {
+  // Each copy leaves £5.40, and 593 of those are the first to reach £3,200.
+  expect Budget(10, :a1, Terms { ..terms, run: 500 }).break_even() == :run_too_short(5667, 593)
+}
+
+test "a series can break even with its very last copy" {
+  budget = Budget(2, :a1, Terms { ..terms, run: 1000, price: 530 })
+  expect budget.break_even() == :after(2000) and budget.profit_if_sold_out() == 0
+}
