@@ -1,0 +1,41 @@
+// A series is the one list of sheets that the page draws, counts and costs.
+import ./budget { Budget, Terms }
+import ./grid
+import ./ground { Point, Rect }
+import ./park { Park }
+import ./sheet_design { SheetDesign }
+
+// A sheet is a sliver if the park fills less than this much of its map.
+pub const sliver_percent = 10
+
+// The areas are in square metres. `own_area` is the park that no other sheet shows.
+pub data Sheet { key number: Int, frame: Rect, park_area: Int, own_area: Int }
+
+pub fn Sheet.is_sliver(self) -> Bool { @park_area * 100 < @frame.area() * sliver_percent }
+
+pub type Series { pub readonly sheets: List<Sheet>, pub readonly budget: Budget }
+  claim @budget.sheets == @sheets.size
+  claim every at, sheet in @sheets { sheet.number == at + 1 }
+
+pub fn Series.new(park: Park, design: SheetDesign, anchor: Point, terms: Terms) -> Series {
+  // No walker can stand in the park and be off every map.
+  claim every x: Int, y: Int {
+    if park.has(x, y) {
+      any sheet in result.sheets { sheet.frame.has(x, y) }
+    }
+  }
+
+  claim every sheet in result.sheets { grid.has_size(sheet.frame, design) }
+  claim result.budget.terms == terms
+
+  frames = grid.lay_out(park, design, anchor)
+  var sheets = List<Sheet>()
+  for at, frame in frames {
+    own_area = frame.without(frames.filter(it => it != frame)).sum(piece => park.area_in(piece))
+    sheets.push(Sheet { number: at + 1, frame, park_area: park.area_in(frame), own_area })
+  }
+
+  Series { budget: Budget(sheets.size, design.paper, terms), sheets }
+}
+
+pub fn Series.slivers(self) -> List<Sheet> { @sheets.filter(sheet => sheet.is_sliver()) }
