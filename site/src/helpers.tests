@@ -1,0 +1,22 @@
+// What the page tests share.
+import test_tabs { BrowserTab, css }
+import ./ground { Rect }
+
+pub fn text_of(tab: BrowserTab, selector: Str) -> Text { tab.texts(css(selector)).join(" | ") }
+
+pub fn number_in(tab: BrowserTab, selector: Str, attribute: Str) -> F64 {
+  (tab.attribute(css(selector), attribute) else "").to_float() else panic("it isn't a number")
+}
+
+// The ground that the index draws for a sheet.
+pub fn drawn_frame(tab: BrowserTab, sheet: Int) -> Rect {
+  [left, top, width, height] = ["x", "y", "width", "height"].map(name => {
+    number_in(tab, ".frame[data-sheet='{sheet}']", name).to_int_clamped()
+  }) else panic("there are four")
+
+  Rect { left, top, right: left + width, bottom: top + height }
+}
+
+pub fn drawn_frames(tab: BrowserTab) -> List<Rect> {
+  List.filled_by(tab.count(css(".frame")), at => drawn_frame(tab, at + 1))
+}

@@ -1,0 +1,25 @@
+polygon, .frame { vector-effect: non-scaling-stroke; }
+
+@media (prefers-reduced-motion: no-preference) {
+  .zoom { transition: transform 250ms ease-out; }
+}
+
+.park { fill: var(--park); stroke: var(--park-edge); stroke-width: 1.25; }
+.frame { fill: var(--blue); fill-opacity: 0.055; stroke: var(--blue); stroke-width: 0.75; }
+.sliver .frame { fill: var(--red); fill-opacity: 0.04; stroke: var(--red); stroke-width: 1; }
+.hatch { fill: var(--red); opacity: 0.4; }
+.scrap { fill: var(--red); opacity: 0.7; }
+
+.sheet-label { text-anchor: middle; pointer-events: none; }
+.sheet-label circle { fill: var(--paper); stroke: var(--blue); stroke-width: 0.75; }
+.sheet-label text { fill: var(--blue); font-size: 13px; font-weight: 600; }
+.sheet-label.sliver circle { fill: var(--red); stroke: var(--paper); }
+.sheet-label.sliver .sheet-number { fill: var(--paper); }
+.sheet-label.sliver .share { fill: var(--red); }
+
+.scale-bar {
+  justify-content: center;
+  margin-inline-start: auto;
+  border-bottom: 1px solid var(--ink);
+  white-space: nowrap;
+}

@@ -1,0 +1,87 @@
+// The first chart: the sheets, drawn over the park. Inside its `ground` group, units are metres.
+import ./camera
+import ./carrow
+import ./ground { Point, Rect }
+import ./planner
+import ./series { Sheet, sliver_percent }
+import ./words
+
+const boundary_points = carrow.boundary.map(point => "{point.x},{point.y}").join(" ")
+
+live centre = planner.park.bounds().centre()
+live unit = camera.metres_per_unit(@centre, planner.series.sheets.map(sheet => sheet.frame))
+
+pub view SheetIndex() {
+  <figure class="chart index">
+    <figcaption>
+      <h2>"Sheet index"</h2>
+      <p>"Carrow Fells National Park."</p>
+    </figcaption>
+    <svg id="index" viewBox="0 0 {camera.width} {camera.height}" role="img" aria-label="Sheet grid">
+      <defs>
+        <clipPath id="park-clip"><polygon points={boundary_points}/></clipPath>
+        <pattern
+          id="hatch"
+          width="700"
+          height="700"
+          patternUnits="userSpaceOnUse"
+          patternTransform="rotate(45)"
+        >
+          <rect class="hatch" width="70" height="700"/>
+        </pattern>
+      </defs>
+      <g transform="translate({camera.width / 2} {camera.height / 2})">
+        <g class="zoom" style.transform="scale({1.0 / F64(@unit)})">
+          <g class="ground" transform="translate({-@centre.x} {-@centre.y})">
+            <polygon class="park" points={boundary_points}/>
+            for sheet in planner.series.sheets { <SheetFrame sheet={sheet}/> }
+            for sheet in planner.series.sheets { <SheetLabel sheet={sheet}/> }
+          </g>
+        </g>
+      </g>
+    </svg>
+    <Legend/>
+  </figure>
+}
+
+view SheetFrame(sheet: Sheet) {
+  <g class="sheet" class.sliver={sheet.is_sliver()}>
+    if sheet.is_sliver() {
+      <Box rect={sheet.frame} fill="url(#hatch)"/>
+      <Box rect={sheet.frame} class="scrap" clip-path="url(#park-clip)"/>
+    }
+    <Box rect={sheet.frame} class="frame" data-sheet={sheet.number}/>
+  </g>
+}
+
+view Box(rect: Rect, ...rect) {
+  <rect x={rect.left} y={rect.top} width={rect.width()} height={rect.height()} .../>
+}
+
+view SheetLabel(sheet: Sheet) {
+  Point { x, y } = sheet.frame.centre()
+
+  <g
+    class="sheet-label"
+    class.sliver={sheet.is_sliver()}
+    transform="translate({x} {y}) scale({@unit})"
+  >
+    <g class="lettering">
+      <circle r="12"/>
+      <text class="sheet-number" y="4.5">"{sheet.number}"</text>
+      if sheet.is_sliver() {
+        <text class="share halo" y="28">
+          "{words.percent(sheet.park_area, sheet.frame.area())} park"
+        </text>
+      }
+    </g>
+  </g>
+}
+
+view Legend() {
+  <ul class="legend">
+    <li><i class="swatch"></i>"A sheet, without its margins"</li>
+    <li><i class="swatch sliver"></i>"Sliver: under {sliver_percent}% park"</li>
+    <li class="scale-bar" style.width="{100.0 * 10_000.0 / F64(@unit * camera.width)}%">"10 km"</li>
+  </ul>
+}

@@ -1,0 +1,30 @@
+import test_tabs { css, open_tab }
+import ./helpers { drawn_frame, drawn_frames, text_of }
+
+with test_tabs
+
+test "the index draws numbered sheets that cover the boundary" {
+  tab = open_tab("/")
+  frames = drawn_frames(tab)
+  expect tab.texts(css(".sheet-number")) == List.filled_by(11, at => "{at + 1}")
+  expect frames.size == 11
+  expect frames.all(frame => frame.width() == 20_025 and frame.height() == 13_850)
+  expect carrow.boundary.all(point => frames.any(frame => frame.has(point.x, point.y)))
+
+  // Sheet 5 is on the anchor, with sheet 6 to its east and sheet 8 to its south.
+  expect frames[4].centre() == Point { x: 25_000, y: 18_000 }
+  expect frames[4].right - frames[5].left == 1000 and frames[4].bottom - frames[7].top == 1000
+}
+
+test "slivers stand out, and say how little they hold" {
+  tab = open_tab("/")
+  expect text_of(tab, ".sliver .sheet-number") == "10 | 11"
+  expect text_of(tab, ".share") == "1% park | 4% park"
+  expect tab.count(css(".sheet.sliver")) == 2
+}
+
+test "the scale bar is to the map's scale" {
+  tab = open_tab("/")
+  sheet = tab.bounding_box(css(".frame[data-sheet='5']"))
+  expect tab.bounding_box(css(".scale-bar")).width.is_near(sheet.width * 10.0 / 20.025, 1.0)
+}
