@@ -1,34 +1,38 @@
-// How much ground the sheet index takes in. It's always centred on the park.
+// How much ground the sheet index takes in.
 import ./ground { Point, Rect }
 
 // The drawing's size, in its own units.
 pub const width = 760
-pub const height = 600
+pub const height = 580
 
-// The room that's kept clear around the sheets.
-const border = 12
+// The sheets stay this far from the middle at most, which leaves a little room around them.
+const reach_across = width / 2 - 6
+const reach_down = height / 2 - 10
 
-// The metres that one unit of the drawing stands for, if every frame is to be in view. It goes up
-// in coarse steps, so that the park holds still through most changes.
-pub fn metres_per_unit(centre: Point, frames: [Rect]) -> Int {
-  claim every frame in frames { is_in_view(frame, centre, result) }
+// `unit` is the metres that one unit of the drawing stands for.
+pub data Camera { centre: Point, unit: Int }
 
-  var metres = 90
-  while not frames.all(frame => is_in_view(frame, centre, metres)) { metres += metres / 8 }
+// Shows every frame whole. It zooms out in steps, and strays from the park's centre no further than
+// it has to, so that the park holds still through most changes.
+pub fn Camera.new(park_centre: Point, frames: [Rect]) -> Camera {
+  all = enclosing(frames)
+  var unit = 96
+  while all.width() > 2 * reach_across * unit or all.height() > 2 * reach_down * unit {
+    unit += unit / 9
+  }
 
-  metres
+  (across, down) = (reach_across * unit, reach_down * unit)
+  x = park_centre.x.clamp(all.right - across, all.left + across)
+  y = park_centre.y.clamp(all.bottom - down, all.top + down)
+  Camera { centre: Point { x, y }, unit }
 }
 
-fn is_in_view(frame: Rect, centre: Point, metres: Int) -> Bool {
-  across = max(centre.x - frame.left, frame.right - centre.x)
-  down = max(centre.y - frame.top, frame.bottom - centre.y)
-  across <= (width / 2 - border) * metres and down <= (height / 2 - border) * metres
-}
+fn enclosing(frames: [Rect]) -> Rect {
+  var all = frames[0]
+  for frame in frames {
+    (all.left, all.top) = (min(all.left, frame.left), min(all.top, frame.top))
+    (all.right, all.bottom) = (max(all.right, frame.right), max(all.bottom, frame.bottom))
+  }
 
-test "the view widens only when a sheet would be cut off" {
-  centre = Point { x: 0, y: 0 }
-  frame = Rect { left: -33_120, top: 0, right: 0, bottom: 25_920 }
-  expect metres_per_unit(centre, [frame]) == 90
-  expect metres_per_unit(centre, [Rect { ..frame, left: -33_121 }]) == 101
-  expect metres_per_unit(centre, [Rect { ..frame, bottom: 25_921 }]) == 101
+  all
 }

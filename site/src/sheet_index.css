@@ -1,7 +1,7 @@
 polygon, .frame { vector-effect: non-scaling-stroke; }
 
 @media (prefers-reduced-motion: no-preference) {
-  .zoom { transition: transform 250ms ease-out; }
+  .ground { transition: transform 250ms ease-out; }
 }
 
 .park { fill: var(--park); stroke: var(--park-edge); stroke-width: 1.25; }

@@ -1,5 +1,5 @@
 // The first chart: the sheets, drawn over the park. Inside its `ground` group, units are metres.
-import ./camera
+import ./camera { Camera }
 import ./carrow
 import ./ground { Point, Rect }
 import ./planner
@@ -8,8 +8,7 @@ import ./words
 
 const boundary_points = carrow.boundary.map(point => "{point.x},{point.y}").join(" ")
 
-live centre = planner.park.bounds().centre()
-live unit = camera.metres_per_unit(@centre, planner.series.sheets.map(sheet => sheet.frame))
+live shot = Camera(planner.park.bounds().centre(), planner.series.sheets.map(sheet => sheet.frame))
 
 pub view SheetIndex() {
   <figure class="chart index">
@@ -31,12 +30,14 @@ pub view SheetIndex() {
         </pattern>
       </defs>
       <g transform="translate({camera.width / 2} {camera.height / 2})">
-        <g class="zoom" style.transform="scale({1.0 / F64(@unit)})">
-          <g class="ground" transform="translate({-@centre.x} {-@centre.y})">
-            <polygon class="park" points={boundary_points}/>
-            for sheet in planner.series.sheets { <SheetFrame sheet={sheet}/> }
-            for sheet in planner.series.sheets { <SheetLabel sheet={sheet}/> }
-          </g>
+        Camera { centre, unit } = @shot
+        <g
+          class="ground"
+          style.transform="scale({1.0 / F64(unit)}) translate({-centre.x}px, {-centre.y}px)"
+        >
+          <polygon class="park" points={boundary_points}/>
+          for sheet in planner.series.sheets { <SheetFrame sheet={sheet}/> }
+          for sheet in planner.series.sheets { <SheetLabel sheet={sheet}/> }
         </g>
       </g>
     </svg>
@@ -64,7 +65,7 @@ view SheetLabel(sheet: Sheet) {
   <g
     class="sheet-label"
     class.sliver={sheet.is_sliver()}
-    transform="translate({x} {y}) scale({@unit})"
+    transform="translate({x} {y}) scale({@shot.unit})"
   >
     <g class="lettering">
       <circle r="12"/>
@@ -82,6 +83,8 @@ view Legend() {
   <ul class="legend">
     <li><i class="swatch"></i>"A sheet, without its margins"</li>
     <li><i class="swatch sliver"></i>"Sliver: under {sliver_percent}% park"</li>
-    <li class="scale-bar" style.width="{100.0 * 10_000.0 / F64(@unit * camera.width)}%">"10 km"</li>
+    <li class="scale-bar" style.width="{100.0 * 10_000.0 / F64(@shot.unit * camera.width)}%">
+      "10 km"
+    </li>
   </ul>
 }
