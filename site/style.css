@@ -29,6 +29,14 @@ main {
 h1 { font-size: 0.75rem; font-weight: 600; letter-spacing: 0.14em; text-transform: uppercase; }
 h2 { font: 600 1.125rem/1.4 var(--font-serif); letter-spacing: 0; }
 
+.headline { margin: 0.125rem 0 0.75rem; font: clamp(1.125rem, 1.9vw, 1.6875rem) / 1.3 var(--font-serif); }
+.headline b { font-weight: 600; }
+.loss { color: var(--red); }
+
+.control { display: grid; gap: 0.125rem; min-width: 0; }
+.control .heading { display: flex; justify-content: space-between; color: var(--soft); font-size: 0.8125rem; white-space: nowrap; }
+.control .heading b { color: var(--ink); font-weight: 600; }
+
 .charts {
   display: grid;
   grid-template-columns: minmax(0, 1.42fr) minmax(0, 1fr);
@@ -39,7 +47,7 @@ h2 { font: 600 1.125rem/1.4 var(--font-serif); letter-spacing: 0; }
 .chart { margin: 0; }
 .chart.index { grid-row: span 2; }
 .chart figcaption { color: var(--ink); }
-.chart figcaption p { color: var(--soft); font-size: 0.8125rem; }
+.chart figcaption p { margin: 0; color: var(--soft); font-size: 0.8125rem; }
 .chart > svg { display: block; width: 100%; user-select: none; font-size: 11.5px; }
 
 /* Keeps lettering clear of the lines behind it. */

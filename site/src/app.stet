@@ -1,3 +1,6 @@
+import widgets/tooltips { Tooltips }
+import ./controls { Controls }
+import ./headline { Headline }
 import ./sheet_index { SheetIndex }
 
 view Page() {
@@ -5,8 +8,11 @@ view Page() {
     <header class="masthead">
       <h1>"Map Series Sheet Planner"</h1>
     </header>
+    <Headline/>
+    <Controls/>
     <div class="charts">
       <SheetIndex/>
     </div>
+    <Tooltips/>
   </main>
 }

@@ -4,11 +4,25 @@ pub fn scale(denominator: Int) -> Text { "1:{denominator.with_commas()}" }
 
 pub fn sheets(count: Int) -> Text { count.with_noun("sheet", "sheets") }
 
+pub fn copies(count: Int) -> Text { "{count.with_commas()} copies" }
+
 // This rounds down, so that a sliver never reads as 10%, nor a sheet with a gap as 100%.
 pub fn percent(part: Int, whole: Int) -> Text {
   rounded = part * 100 / whole
   if rounded == 0 and part > 0 { "<1%" } else { "{rounded}%" }
 }
 
+pub fn money(pence: Size) -> Text {
+  pounds = "£{(pence / 100).with_commas()}"
+  if pence % 100 == 0 { pounds } else { "{pounds}.{(pence % 100).zero_pad(2)}" }
+}
+
+// The number of kilometres, to the nearest tenth.
+pub fn km(metres: Size) -> Text { tenths((metres + 50) / 100) }
+
+fn tenths(count: Int) -> Text { "{(count / 10).with_commas()}.{count % 10}" }
+
 expect scale(25_500) == "1:25,500"
 expect [percent(1, 1000), percent(99, 1000), percent(5, 5)] == ["<1%", "9%", "100%"]
+expect [money(0), money(205), money(635_000)] == ["£0", "£2.05", "£6,350"]
+expect [km(0), km(13_850), km(20_025)] == ["0.0", "13.9", "20.0"]

@@ -1,0 +1,26 @@
+.controls {
+  display: grid;
+  grid-template-columns: 1.4fr minmax(15rem, 1.3fr) 1fr 1fr 1fr;
+  gap: 0.25rem clamp(1rem, 2.5vw, 2.25rem);
+  padding: 0.6rem 0 0.5rem;
+  border-top: 1px solid var(--ink);
+  border-bottom: 1px solid var(--rule);
+  background: var(--paper);
+}
+
+.choices { display: flex; }
+
+.choices button {
+  display: grid;
+  flex: 1;
+  place-content: center;
+  height: 1.75rem;
+  min-height: 0;
+  border-radius: var(--radius);
+  color: var(--soft);
+  font-size: 0.8125rem;
+}
+
+.choices button:hover { background: var(--rule); }
+.choices button[aria-pressed="true"] { background: var(--blue); color: var(--paper); }
+.choices .landscape { margin-inline-start: 0.75rem; }
