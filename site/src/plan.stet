@@ -1,9 +1,13 @@
 // Everything that the owner chooses. All that the page shows is worked out from one of these.
 import ./budget { Terms }
+import ./fit { grid_step }
 import ./ground { Point }
 import ./sheet_design { SheetDesign }
 
-pub data Plan { design: SheetDesign, terms: Terms, anchor: Point }
+// The grid either stays anchored where the owner left it, or is fitted afresh after each change.
+pub type Placement = by_hand(anchor: Point) | fitted
+
+pub data Plan { design: SheetDesign, terms: Terms, placement: Placement }
 
 // A likely first try, which leaves two slivers to get rid of.
 pub const opening = Plan {
@@ -15,5 +19,26 @@ pub const opening = Plan {
     overlap: 1000,
   },
   terms: Terms { run: 1500, price: 750, making_cost: 320_000, print_rate: 300 },
-  anchor: Point { x: 25_000, y: 18_000 },
+  placement: :by_hand(Point { x: 25_000, y: 18_000 }),
 }
+
+// The same grid, to the nearest step, anchored on its sheet that's nearest to `centre`. A change of
+// scale spreads the sheets out from the anchor, so a distant one would sweep them across the park.
+pub fn recentre(anchor: Point, centre: Point, design: SheetDesign) -> Point {
+  pitch = design.pitch()
+  Point {
+    x: nearest(anchor.x, centre.x, pitch.width),
+    y: nearest(anchor.y, centre.y, pitch.height),
+  }
+}
+
+fn nearest(position: Int, centre: Int, pitch: Int) -> Int {
+  lowest = centre - pitch / 2
+  exact = lowest + (position - lowest).floor_mod(pitch)
+  (exact + grid_step / 2).floor_div(grid_step) * grid_step
+}
+
+expect nearest(25_049, 27_000, 19_025) == 25_000
+expect nearest(25_050, 27_000, 19_025) == 25_100
+expect nearest(25_000 + 4 * 19_025, 27_000, 19_025) == 25_000
+expect nearest(25_000 - 4 * 19_025, 27_000, 19_025) == 25_000

@@ -1,7 +1,9 @@
 // The page's state: the plan, and what follows from it.
 import ./budget { Terms }
 import ./carrow
-import ./plan { opening }
+import ./fit
+import ./ground { Point }
+import ./plan { Placement, opening }
 import ./series { Series }
 import ./sheet_design { Scale, SheetDesign }
 
@@ -10,10 +12,28 @@ var current = opening
 pub live park = carrow.survey()
 pub live design = @current.design
 pub live terms = @current.terms
-pub live series = Series(@park, @design, @current.anchor, @terms)
+pub live placement = @current.placement
+
+pub live anchor = match @placement {
+  :by_hand(point) => point
+  :fitted => fit.best_anchor(@park, @design)
+}
+
+pub live series = Series(@park, @design, @anchor, @terms)
 
 pub fn set_design(design: SheetDesign) { @current.design = design }
 
 pub fn set_scale(scale: Scale) { @current.design.scale = scale }
 
 pub fn set_terms(terms: Terms) { @current.terms = terms }
+
+pub fn set_placement(placement: Placement) { @current.placement = placement }
+
+pub fn move_grid(to: Point) {
+  set_placement(:by_hand(plan.recentre(to, @park.bounds().centre(), @design)))
+}
+
+// Turning the fit off leaves the grid where it is.
+pub fn set_fitted(is_fitted: Bool) {
+  set_placement(if is_fitted { :fitted } else { :by_hand(@anchor) })
+}

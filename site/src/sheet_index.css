@@ -1,3 +1,8 @@
+figcaption { display: grid; grid-template-columns: 1fr auto; gap: 0 1rem; }
+label { grid-area: 1 / 2 / 3; align-self: center; font-size: 0.8125rem; }
+
+svg { cursor: grab; touch-action: none; }
+svg.held { cursor: grabbing; }
 polygon, .frame { vector-effect: non-scaling-stroke; }
 
 @media (prefers-reduced-motion: no-preference) {

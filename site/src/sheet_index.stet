@@ -1,6 +1,7 @@
 // The first chart: the sheets, drawn over the park. Inside its `ground` group, units are metres.
 import ./camera { Camera }
 import ./carrow
+import ./dragging
 import ./ground { Point, Rect }
 import ./planner
 import ./series { Sheet, sliver_percent }
@@ -8,15 +9,35 @@ import ./words
 
 const boundary_points = carrow.boundary.map(point => "{point.x},{point.y}").join(" ")
 
-live shot = Camera(planner.park.bounds().centre(), planner.series.sheets.map(sheet => sheet.frame))
-
 pub view SheetIndex() {
   <figure class="chart index">
     <figcaption>
       <h2>"Sheet index"</h2>
-      <p>"Carrow Fells National Park."</p>
+      <p>"Drag the grid across Carrow Fells National Park."</p>
+      <label>
+        <input
+          type="checkbox"
+          role="switch"
+          checked={planner.placement == :fitted}
+          on.change={planner.set_fitted(checked)}
+        />
+        "Best fit"
+      </label>
     </figcaption>
-    <svg id="index" viewBox="0 0 {camera.width} {camera.height}" role="img" aria-label="Sheet grid">
+    <svg
+      id="index"
+      viewBox="0 0 {camera.width} {camera.height}"
+      class.held={dragging.is_held}
+      tabindex="0"
+      role="application"
+      aria-label="Sheet grid"
+      aria-description="The arrow keys move the grid by 500 metres, or by 100 with Shift."
+      on.pointerdown={dragging.press(event)}
+      on.pointermove={dragging.move(event)}
+      on.pointerup={dragging.lift(event)}
+      on.pointercancel={dragging.cancel()}
+      on.keydown={dragging.press_key(event)}
+    >
       <defs>
         <clipPath id="park-clip"><polygon points={boundary_points}/></clipPath>
         <pattern
@@ -30,7 +51,7 @@ pub view SheetIndex() {
         </pattern>
       </defs>
       <g transform="translate({camera.width / 2} {camera.height / 2})">
-        Camera { centre, unit } = @shot
+        Camera { centre, unit } = dragging.shot
         <g
           class="ground"
           style.transform="scale({1.0 / F64(unit)}) translate({-centre.x}px, {-centre.y}px)"
@@ -65,7 +86,7 @@ view SheetLabel(sheet: Sheet) {
   <g
     class="sheet-label"
     class.sliver={sheet.is_sliver()}
-    transform="translate({x} {y}) scale({@shot.unit})"
+    transform="translate({x} {y}) scale({dragging.shot.unit})"
   >
     <g class="lettering">
       <circle r="12"/>
@@ -83,7 +104,10 @@ view Legend() {
   <ul class="legend">
     <li><i class="swatch"></i>"A sheet, without its margins"</li>
     <li><i class="swatch sliver"></i>"Sliver: under {sliver_percent}% park"</li>
-    <li class="scale-bar" style.width="{100.0 * 10_000.0 / F64(@shot.unit * camera.width)}%">
+    <li
+      class="scale-bar"
+      style.width="{100.0 * 10_000.0 / F64(dragging.shot.unit * camera.width)}%"
+    >
       "10 km"
     </li>
   </ul>

@@ -1,0 +1,65 @@
+// Moving the grid, by the pointer or the keys.
+import extra/gestures { Pointers }
+import ./camera { Camera }
+import ./fit { grid_step }
+import ./ground { Point }
+import ./plan { Placement }
+import ./planner
+
+// `east` and `south` are the metres that the drag has gone from `start`.
+data Drag { before: Placement, start: Point, shot: Camera, east: F64 = 0.0, south: F64 = 0.0 }
+
+var pointers = Pointers()
+var drag: Drag? = none
+
+pub live is_held = @drag is not none
+
+// The view holds still during a drag, so that the grid stays under the pointer.
+pub live shot: Camera = @drag?.shot
+  else Camera(planner.park.bounds().centre(), planner.series.sheets.map(sheet => sheet.frame))
+
+pub fn press(event: PointerEvent) {
+  if event.button == 0 { @pointers.press(event) }
+}
+
+pub fn move(event: PointerEvent) {
+  motion = @pointers.move(event) else return
+  var moved = @drag else Drag { before: planner.placement, start: planner.anchor, shot: @shot }
+  metres_per_pixel = F64(moved.shot.unit * camera.width) / event.width
+  moved.east += motion.dx * metres_per_pixel
+  moved.south += motion.dy * metres_per_pixel
+  shift(moved.start, moved.east.to_int_clamped(), moved.south.to_int_clamped())
+  @drag = moved
+}
+
+pub fn lift(event: PointerEvent) {
+  @pointers.lift(event)
+  if @pointers.count() == 0 { @drag = none }
+}
+
+// Puts the grid back where the drag found it.
+pub fn cancel() {
+  if @drag.take() is some(dropped) { planner.set_placement(dropped.before) }
+  @pointers = Pointers()
+}
+
+pub fn press_key(event: KeyEvent) {
+  if event.key == "Escape" { cancel() }
+  if @is_held or event.ctrl or event.alt or event.meta { return }
+  (east, south) = direction(event.key) else return
+  event.prevent_default()
+  metres = if event.shift { grid_step } else { 5 * grid_step }
+  shift(planner.anchor, east * metres, south * metres)
+}
+
+table direction(key: Str) -> (Int, Int)? {
+  "ArrowLeft"  => (-1, 0)
+  "ArrowRight" => (1, 0)
+  "ArrowUp"    => (0, -1)
+  "ArrowDown"  => (0, 1)
+  else         => none
+}
+
+fn shift(from: Point, east: Int, south: Int) {
+  planner.move_grid(Point { x: from.x + east, y: from.y + south })
+}

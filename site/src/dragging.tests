@@ -1,0 +1,75 @@
+import test_tabs { BrowserTab, css, open_tab }
+import ./helpers { drawn_frame, drawn_frames, text_of }
+
+with test_tabs
+
+// Takes hold of the grid and pulls it, in the drawing's units, without letting go.
+fn pull(tab: BrowserTab, across: F64, down: F64) {
+  tab.point_at("Sheet grid", 300.0, 250.0)
+  tab.pointer_down()
+  tab.point_at("Sheet grid", 300.0 + across, 250.0 + down)
+}
+
+test "the grid follows the pointer, and the count and the cost follow the grid" {
+  tab = open_tab("/")
+  pixels = tab.bounding_box("Sheet grid").width / 760.0
+  before = tab.bounding_box(css(".frame[data-sheet='5']"))
+  pull(tab, 15.0, 24.0)
+  after = tab.bounding_box(css(".frame[data-sheet='5']"))
+  expect (after.x - before.x).is_near(15.0 * pixels, 1.0)
+  expect (after.y - before.y).is_near(24.0 * pixels, 1.0)
+  tab.pointer_up()
+
+  // Nine sheets at £6,350 are £57,150.
+  dropped = drawn_frames(tab)
+  expect dropped.size == 9 and text_of(tab, ".headline b") == "9 sheets | 7,620 copies"
+  tab.point_at("Sheet grid", 100.0, 100.0)
+  expect drawn_frames(tab) == dropped
+}
+
+test "Escape calls off a drag, even if the pointer goes on moving" {
+  tab = open_tab("/")
+  tab.click("Best fit")
+  before = drawn_frames(tab)
+  pull(tab, 60.0, 40.0)
+  expect drawn_frames(tab) != before and not tab.is_checked("Best fit")
+  tab.press("escape")
+  tab.point_at("Sheet grid", 100.0, 100.0)
+  tab.pointer_up()
+  expect drawn_frames(tab) == before and tab.is_checked("Best fit")
+}
+
+test "a touch that's interrupted puts the grid back" {
+  tab = open_tab("/")
+  before = drawn_frames(tab)
+  tab.finger_down("Sheet grid", 300.0, 250.0)
+  tab.finger_move("Sheet grid", 350.0, 300.0)
+  expect drawn_frames(tab) != before
+  tab.cancel_touch()
+  expect drawn_frames(tab) == before
+}
+
+test "a click on the map isn't a drag" {
+  tab = open_tab("/")
+  tab.click("Best fit")
+  pull(tab, 1.0, 1.0)
+  tab.pointer_up()
+  expect tab.is_checked("Best fit")
+}
+
+test "the arrows move the grid by 500 metres, or by 100 with Shift" {
+  tab = open_tab("/")
+  for key in ["right", "down", "down", "shift+left", "shift+up"] { tab.press_in("Sheet grid", key) }
+  expect drawn_frame(tab, 5).centre() == Point { x: 25_400, y: 18_900 }
+}
+
+test "the best fit follows the scale, and stays put when it's turned off" {
+  tab = open_tab("/")
+  tab.click("Best fit")
+  expect drawn_frames(tab).size == 9
+  tab.type("Scale", "30000")
+  fitted = drawn_frames(tab)
+  expect fitted.size == 6
+  tab.click("Best fit")
+  expect drawn_frames(tab) == fitted and not tab.is_checked("Best fit")
+}
