@@ -27,7 +27,7 @@ main {
 }
 
 h1 { font-size: 0.75rem; font-weight: 600; letter-spacing: 0.14em; text-transform: uppercase; }
-h2 { font: 600 1.125rem/1.4 var(--font-serif); letter-spacing: 0; }
+h2 { margin: 0; font: 600 1.125rem/1.4 var(--font-serif); letter-spacing: 0; }
 
 .headline { margin: 0.125rem 0 0.75rem; font: clamp(1.125rem, 1.9vw, 1.6875rem) / 1.3 var(--font-serif); }
 .headline b { font-weight: 600; }
@@ -48,7 +48,7 @@ h2 { font: 600 1.125rem/1.4 var(--font-serif); letter-spacing: 0; }
 .chart.index { grid-row: span 2; }
 .chart figcaption { color: var(--ink); }
 .chart figcaption p { margin: 0; color: var(--soft); font-size: 0.8125rem; }
-.chart > svg { display: block; width: 100%; user-select: none; font-size: 11.5px; }
+.chart > svg { display: block; width: 100%; user-select: none; font-size: 12px; }
 
 /* Keeps lettering clear of the lines behind it. */
 .halo { paint-order: stroke; stroke: var(--paper); stroke-width: 3.5px; stroke-linejoin: round; }

@@ -2,6 +2,7 @@ import widgets/tooltips { Tooltips }
 import ./controls { Controls }
 import ./headline { Headline }
 import ./sheet_index { SheetIndex }
+import ./staircase_chart { StaircaseChart }
 
 view Page() {
   <main>
@@ -12,6 +13,7 @@ view Page() {
     <Controls/>
     <div class="charts">
       <SheetIndex/>
+      <StaircaseChart/>
     </div>
     <Tooltips/>
   </main>

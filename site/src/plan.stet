@@ -2,10 +2,18 @@
 import ./budget { Terms }
 import ./fit { grid_step }
 import ./ground { Point }
+import ./park { Park }
 import ./sheet_design { SheetDesign }
 
 // The grid either stays anchored where the owner left it, or is fitted afresh after each change.
 pub type Placement = by_hand(anchor: Point) | fitted
+
+pub fn Placement.anchor(self, park: Park, design: SheetDesign) -> Point {
+  match self {
+    :by_hand(point) => point
+    :fitted => fit.best_anchor(park, design)
+  }
+}
 
 pub data Plan { design: SheetDesign, terms: Terms, placement: Placement }
 

@@ -1,11 +1,11 @@
 // The page's state: the plan, and what follows from it.
 import ./budget { Terms }
 import ./carrow
-import ./fit
 import ./ground { Point }
 import ./plan { Placement, opening }
 import ./series { Series }
-import ./sheet_design { Scale, SheetDesign }
+import ./sheet_design { Scale, SheetDesign, first_scale }
+import ./staircase
 
 var current = opening
 
@@ -14,12 +14,18 @@ pub live design = @current.design
 pub live terms = @current.terms
 pub live placement = @current.placement
 
-pub live anchor = match @placement {
-  :by_hand(point) => point
-  :fitted => fit.best_anchor(@park, @design)
-}
-
+pub live anchor = @placement.anchor(@park, @design)
 pub live series = Series(@park, @design, @anchor, @terms)
+
+// A staircase has every scale, so leaving the chosen one out saves searching again when it changes.
+live unscaled = SheetDesign { ..@design, scale: first_scale }
+pub live fitted_steps = staircase.of(@park, @unscaled, :fitted)
+
+pub live steps = if @placement == :fitted {
+  @fitted_steps
+} else {
+  staircase.of(@park, @unscaled, @placement)
+}
 
 pub fn set_design(design: SheetDesign) { @current.design = design }
 

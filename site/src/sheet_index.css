@@ -22,7 +22,7 @@ polygon, .frame { vector-effect: non-scaling-stroke; }
 .sheet-label.sliver .sheet-number { fill: var(--paper); }
 .sheet-label.sliver .share { fill: var(--red); }
 
-.scale-bar {
+.legend .scale-bar {
   justify-content: center;
   margin-inline-start: auto;
   border-bottom: 1px solid var(--ink);

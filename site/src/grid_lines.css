@@ -1,0 +1,8 @@
+text { fill: var(--soft); }
+
+.level line { stroke: var(--rule); stroke-width: 0.75; }
+.level text { text-anchor: end; }
+
+.tick line { stroke: var(--soft); stroke-width: 0.75; }
+.tick text { text-anchor: middle; }
+.tick.last text { text-anchor: end; translate: 6px; }

@@ -1,0 +1,23 @@
+import ./sheet_design { a1_at_25k }
+
+test "a strip 45 km long, worked by hand" {
+  // Two sheets of 801 mm have to span 46 km with their overlap, which they do from 1:28,714. One
+  // spans 45 km from 1:56,180.
+  strip = Park(450, List.filled(10, List.filled(450, true)))
+  expect of(strip, a1_at_25k, :fitted) == [
+    Step { first: 20_000, last: 28_500, sheets: 3 },
+    Step { first: 29_000, last: 56_000, sheets: 2 },
+    Step { first: 56_500, last: 60_000, sheets: 1 },
+  ]
+}
+
+const uneven = [
+  Step { first: 20_000, last: 24_500, sheets: 5 },
+  Step { first: 25_000, last: 29_500, sheets: 6 },
+  Step { first: 30_000, last: 60_000, sheets: 4 },
+]
+
+expect next_saving(uneven, 22_000, 5) == uneven[2]
+expect next_saving(uneven, 30_000, 4) is none
+expect neighbour(uneven, 29_500, -1) == uneven[0]
+expect neighbour(uneven, 22_000, -1) is none

@@ -1,0 +1,66 @@
+import test_tabs { BrowserTab, css, open_tab }
+import ./helpers { number_in, text_of }
+
+with test_tabs
+
+// Reads a height off the chart as a person would, by its labelled lines.
+fn sheets_at(tab: BrowserTab, y: F64) -> Int {
+  zero = number_in(tab, "#staircase .level [data-label='0']", "y1")
+  ten = number_in(tab, "#staircase .level [data-label='10']", "y1")
+  (10.0 * (y - zero) / (ten - zero)).round().to_int_clamped()
+}
+
+test "on every step, the sheets plotted are those drawn, counted and costed" {
+  tab = open_tab("/")
+  if each(false, true) { tab.click("Best fit") }
+  tab.type("Scale", "20000")
+  chosen = ".step[aria-selected='true']"
+  var visited = Set<Text>()
+  for _ in 0..tab.count(css(".step")) {
+    drawn = tab.count(css(".frame"))
+    expect sheets_at(tab, number_in(tab, "{chosen} line", "y1")) == drawn
+    expect sheets_at(tab, number_in(tab, "#staircase .marker circle", "cy")) == drawn
+    expect tab.name_of(css(chosen)).starts_with("{drawn} sheets ")
+    expect tab.texts(css("#count b"))[0] == "{drawn} sheets"
+    expect text_of(tab, "#verdict b") == "{(drawn * 635_000).ceil_div(750).with_commas()} copies"
+    visited.add(tab.value("Scale"))
+    tab.press_in("Steps", "right")
+  }
+
+  expect visited.size == tab.count(css(".step")) and visited.size > 5
+}
+
+test "picking a step takes its most detailed scale" {
+  tab = open_tab("/")
+  tab.click("Best fit")
+  tab.click("6 sheets from 1:30,000 to 1:33,500")
+  expect tab.value("Scale") == "30000" and tab.count(css(".frame")) == 6
+  expect number_in(tab, "#staircase .marker circle", "cx")
+    == number_in(tab, "[data-label='1:30,000']", "x1")
+}
+
+// The sheets on each tread of a line, and where that tread ends.
+fn treads(tab: BrowserTab, line: Str) -> List<(Int, F64)> {
+  path = tab.attribute(css("svg > {line}"), "d") else ""
+  numbers = path.words().list()[1..].filter_map(move => move[1..].to_float())
+  numbers.chunks(2).list().map(pair => (sheets_at(tab, pair[0]), pair[1]))
+}
+
+test "the dotted line is the staircase that the best fit then gives" {
+  tab = open_tab("/")
+  promised = treads(tab, ".best")
+  expect promised.map(tread => tread.0) == [13, 11, 10, 9, 8, 7, 6, 5, 4, 3]
+  expect treads(tab, ".stairs").map(tread => tread.0) == [13, 12, 11, 10, 9, 7, 6, 5, 4]
+  tab.click("Best fit")
+  expect treads(tab, ".stairs") == promised and tab.count(css(".best")) == 0
+  expect promised[6].1 == number_in(tab, "#step-30000 line", "x2")
+}
+
+test "the saving that's offered is the one that's made" {
+  tab = open_tab("/")
+  expect text_of(tab, "#saving") == "Pick a step. Going to 1:25,500 saves 1 sheet and £6,350."
+  tab.click("Going to 1:25,500")
+  expect tab.count(css(".frame")) == 10
+  tab.type("Scale", "60000")
+  expect text_of(tab, "#saving") == "Pick a step. No smaller scale here saves a sheet."
+}
