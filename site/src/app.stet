@@ -1,4 +1,5 @@
 import widgets/tooltips { Tooltips }
+import ./break_even_chart { BreakEvenChart }
 import ./controls { Controls }
 import ./headline { Headline }
 import ./sheet_index { SheetIndex }
@@ -14,6 +15,7 @@ view Page() {
     <div class="charts">
       <SheetIndex/>
       <StaircaseChart/>
+      <BreakEvenChart/>
     </div>
     <Tooltips/>
   </main>

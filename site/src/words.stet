@@ -17,6 +17,11 @@ pub fn money(pence: Size) -> Text {
   if pence % 100 == 0 { pounds } else { "{pounds}.{(pence % 100).zero_pad(2)}" }
 }
 
+// For the round amounts on an axis.
+pub fn short_money(pence: Size) -> Text {
+  if pence < 100_000 { money(pence) } else { "£{F64(pence) / 100_000.0}k".replace(".0k", "k") }
+}
+
 // The number of kilometres, to the nearest tenth.
 pub fn km(metres: Size) -> Text { tenths((metres + 50) / 100) }
 
@@ -26,3 +31,4 @@ expect scale(25_500) == "1:25,500"
 expect [percent(1, 1000), percent(99, 1000), percent(5, 5)] == ["<1%", "9%", "100%"]
 expect [money(0), money(205), money(635_000)] == ["£0", "£2.05", "£6,350"]
 expect [km(0), km(13_850), km(20_025)] == ["0.0", "13.9", "20.0"]
+expect [50_000, 150_000, 2_000_000].map(it => short_money(it)) == ["£500", "£1.5k", "£20k"]

@@ -1,0 +1,61 @@
+import test_tabs { BrowserTab, css, open_tab }
+import ./helpers { number_in, text_of }
+
+with test_tabs
+
+// These two read the chart as a person would, by its labelled lines.
+fn shows_pounds(tab: BrowserTab, selector: Str, attribute: Str, pounds: F64) -> Bool {
+  zero = number_in(tab, "[data-label='£0']", "y1")
+  mark = number_in(tab, "[data-label='£40k']", "y1")
+  (40_000.0 * (number_in(tab, selector, attribute) - zero) / (mark - zero)).is_near(pounds, 0.01)
+}
+
+fn shows_copies(tab: BrowserTab, selector: Str, attribute: Str, copies: F64) -> Bool {
+  zero = number_in(tab, ".tick [data-label='0']", "x1")
+  mark = number_in(tab, ".tick [data-label='5,000']", "x1")
+  (5000.0 * (number_in(tab, selector, attribute) - zero) / (mark - zero)).is_near(copies, 0.01)
+}
+
+test "there's a band for each sheet, with the slivers on top" {
+  tab = open_tab("/")
+  expect tab.count(css(".band")) == 11 and tab.count(css(".band.sliver")) == 2
+  for sheet in 1..=11 {
+    expect shows_pounds(tab, ".band[data-sheet='{sheet}']", "y", 6350.0 * F64(sheet))
+  }
+
+  expect shows_pounds(tab, ".outlay line", "y1", 69_850.0)
+  expect text_of(tab, ".outlay") == "Outlay £69,850"
+  expect tab.is_visible("One sheet, made and printed: £6,350")
+}
+
+test "the takings cross the outlay at the copies that are named" {
+  tab = open_tab("/")
+  expect text_of(tab, "#explanation")
+    == "Sell 9,314 of the 16,500 printed, or about 847 of each sheet."
+  expect text_of(tab, ".crossing") == "9,314 copies"
+  expect shows_copies(tab, ".crossing circle", "cx", 9314.0)
+  expect shows_pounds(tab, ".crossing circle", "cy", 69_850.0)
+  expect shows_copies(tab, ".takings", "x2", 16_000.0)
+  expect shows_pounds(tab, ".takings", "y2", 120_000.0)
+}
+
+test "below the cost of printing, the lines never meet" {
+  tab = open_tab("/")
+  tab.type("Price", "200")
+  expect text_of(tab, "#explanation")
+    == "It never breaks even: a copy sells for £2 and costs £2.10 to print."
+  expect tab.count(css(".crossing")) == 0
+  expect shows_copies(tab, ".takings", "x2", 16_500.0)
+  expect shows_pounds(tab, ".takings", "y2", 33_000.0)
+  expect text_of(tab, ".shortfall") == "Sold out, and £36,850 short"
+}
+
+test "a run that's too short says how long it has to be" {
+  tab = open_tab("/")
+  tab.type("Print run", "500")
+  expect text_of(tab, "#explanation")
+    == "It takes 6,234, and only 5,500 are printed. Print at least 593 a sheet."
+  expect text_of(tab, ".shortfall") == "Sold out, and £5,500 short"
+  tab.type("Print run", "600")
+  expect text_of(tab, ".crossing") == "6,542 copies"
+}
