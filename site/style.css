@@ -13,6 +13,8 @@
   --green: light-dark(#3b6e3f, #93c58e);
   --park: light-dark(#e6edd3, #232f24);
   --park-edge: light-dark(#5f8a52, #76a06b);
+  --contour: light-dark(#b08d57, #7d7350);
+  --water: light-dark(#6fb0cf, #4b87a5);
   --background: var(--paper);
   --radius: 3px;
   --font-serif: "Iowan Old Style", Charter, Georgia, "Liberation Serif", serif;

@@ -1,5 +1,6 @@
-.band { fill: var(--blue); fill-opacity: 0.07; stroke: var(--blue); stroke-opacity: 0.35; stroke-width: 0.5; }
-.band.sliver { fill: var(--red); fill-opacity: 0.22; stroke: var(--red); stroke-opacity: 0.7; }
+/* The bands are opaque, so that a level behind them isn't taken for another sheet. */
+.band { fill: color-mix(in srgb, var(--blue) 7%, var(--paper)); stroke: var(--blue); stroke-opacity: 0.5; stroke-width: 0.5; }
+.band.sliver { fill: color-mix(in srgb, var(--red) 22%, var(--paper)); stroke: var(--red); stroke-opacity: 0.9; }
 
 g, .takings { pointer-events: none; }
 

@@ -5,7 +5,7 @@ import ./outline
 import ./park { Park }
 
 // The boundary's main corners, clockwise, in hundreds of metres. Its arms are what leave slivers.
-const corners = [
+const corners: List<(Int, Int)> = [
   (118, 62), (142, 38), (176, 34), (204, 52), (232, 78), (268, 84), (300, 66), (322, 34),
   (352, 12), (378, 18), (380, 50), (372, 84), (396, 108), (436, 112), (470, 130), (476, 164),
   (452, 192), (446, 224), (470, 252), (506, 268), (538, 292), (540, 318), (510, 324), (472, 306),
@@ -14,14 +14,23 @@ const corners = [
   (60, 226), (26, 218), (12, 194), (32, 174), (68, 168), (100, 152), (112, 124), (106, 92),
 ]
 
-pub const boundary: List<Point> = wandering_boundary()
+pub const boundary: List<Point> = wandering(corners + [corners[0]])
+
+// Each runs from its source to beyond the boundary.
+pub const rivers: List<List<Point>> = [
+  wandering([(236, 206), (274, 218), (314, 216), (330, 244), (324, 290)]),
+  wandering([(196, 136), (160, 172), (150, 212), (124, 232), (90, 250)]),
+  wandering([(286, 168), (330, 158), (376, 164), (420, 158), (490, 160)]),
+  wandering([(268, 128), (292, 106), (272, 70)]),
+  wandering([(238, 262), (256, 300), (256, 346), (236, 410)]),
+]
 
 pub type Landmark = summit | village
 
 pub data Place { key name: Text, kind: Landmark, at: Point }
 
 pub const places: List<Place> = [
-  place("High Carrow", :summit, 232, 158),
+  place("High Carrow", :summit, 232, 148),
   place("Raven Pike", :summit, 156, 84),
   place("Grey Horn", :summit, 350, 56),
   place("Whin Law", :summit, 406, 246),
@@ -46,12 +55,12 @@ fn place(name: Str, kind: Landmark, x: Int, y: Int) -> Place {
   Place { name, kind, at: Point { x: x * 100, y: y * 100 } }
 }
 
-// Joins the corners by lines that wander, as if they followed walls and streams.
-fn wandering_boundary() -> List<Point> {
+// Joins the turns by lines that wander, as walls and streams do. It stops just short of the last.
+fn wandering(turns: [(Int, Int)]) -> List<Point> {
   steps = 12
   var points = List<Point>()
-  for at, (x, y) in corners {
-    (next_x, next_y) = corners[(at + 1) % corners.size]
+  for at, (next_x, next_y) in turns[1..] {
+    (x, y) = turns[at]
     for step in 0..steps {
       straight = Point {
         x: 100 * x + 100 * (next_x - x) * step / steps,

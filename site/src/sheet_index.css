@@ -3,13 +3,13 @@ label { grid-area: 1 / 2 / 3; align-self: center; font-size: 0.8125rem; }
 
 svg { cursor: grab; touch-action: none; }
 svg.held { cursor: grabbing; }
-polygon, .frame { vector-effect: non-scaling-stroke; }
+
+.frame { vector-effect: non-scaling-stroke; }
 
 @media (prefers-reduced-motion: no-preference) {
   .ground { transition: transform 250ms ease-out; }
 }
 
-.park { fill: var(--park); stroke: var(--park-edge); stroke-width: 1.25; }
 .frame { fill: var(--blue); fill-opacity: 0.055; stroke: var(--blue); stroke-width: 0.75; }
 .sliver .frame { fill: var(--red); fill-opacity: 0.04; stroke: var(--red); stroke-width: 1; }
 .hatch { fill: var(--red); opacity: 0.4; }

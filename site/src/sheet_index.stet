@@ -3,11 +3,10 @@ import ./camera { Camera }
 import ./carrow
 import ./dragging
 import ./ground { Point, Rect }
+import ./park_map { ParkMap, PlaceNames }
 import ./planner
 import ./series { Sheet, sliver_percent }
 import ./words
-
-const boundary_points = carrow.boundary.map(point => "{point.x},{point.y}").join(" ")
 
 pub view SheetIndex() {
   <figure class="chart index">
@@ -39,7 +38,6 @@ pub view SheetIndex() {
       on.keydown={dragging.press_key(event)}
     >
       <defs>
-        <clipPath id="park-clip"><polygon points={boundary_points}/></clipPath>
         <pattern
           id="hatch"
           width="700"
@@ -56,8 +54,12 @@ pub view SheetIndex() {
           class="ground"
           style.transform="scale({1.0 / F64(unit)}) translate({-centre.x}px, {-centre.y}px)"
         >
-          <polygon class="park" points={boundary_points}/>
+          <ParkMap/>
           for sheet in planner.series.sheets { <SheetFrame sheet={sheet}/> }
+          <PlaceNames
+            unit={unit}
+            numbers={planner.series.sheets.map(sheet => sheet.frame.centre())}
+          />
           for sheet in planner.series.sheets { <SheetLabel sheet={sheet}/> }
         </g>
       </g>

@@ -28,3 +28,10 @@ test "the scale bar is to the map's scale" {
   sheet = tab.bounding_box(css(".frame[data-sheet='5']"))
   expect tab.bounding_box(css(".scale-bar")).width.is_near(sheet.width * 10.0 / 20.025, 1.0)
 }
+
+test "a place's name makes way for a sheet's number" {
+  tab = open_tab("/")
+  expect tab.is_visible("High Carrow") and not tab.is_visible("Ness End")
+  for _ in 0..8 { tab.press_in("Sheet grid", "up") }
+  expect tab.is_visible("Ness End")
+}
