@@ -70,3 +70,15 @@ h2 { margin: 0; font: 600 1.125rem/1.4 var(--font-serif); letter-spacing: 0; }
   color: var(--red);
   background: repeating-linear-gradient(135deg, currentColor 0 0.75px, transparent 0.75px 4px);
 }
+
+.workings {
+  display: grid;
+  grid-template-columns: minmax(0, 1.75fr) minmax(0, 1fr) minmax(0, 1.25fr);
+  gap: 2rem 2.5rem;
+  margin-top: 1.5rem;
+  padding-top: 1rem;
+  border-top: 1px solid var(--ink);
+}
+
+.workings p { margin: 0; color: var(--soft); font-size: 0.8125rem; }
+.workings .control { margin-bottom: 0.5rem; }

@@ -1,7 +1,9 @@
 import widgets/tooltips { Tooltips }
+import ./accounts { Accounts }
 import ./break_even_chart { BreakEvenChart }
 import ./controls { Controls }
 import ./headline { Headline }
+import ./paper_diagram { PaperDiagram }
 import ./sheet_index { SheetIndex }
 import ./staircase_chart { StaircaseChart }
 
@@ -16,6 +18,10 @@ view Page() {
       <SheetIndex/>
       <StaircaseChart/>
       <BreakEvenChart/>
+    </div>
+    <div class="workings">
+      <PaperDiagram/>
+      <Accounts/>
     </div>
     <Tooltips/>
   </main>

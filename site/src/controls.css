@@ -24,3 +24,8 @@
 .choices button:hover { background: var(--rule); }
 .choices button[aria-pressed="true"] { background: var(--blue); color: var(--paper); }
 .choices .landscape { margin-inline-start: 0.75rem; }
+
+/* The controls stay in reach of whatever is scrolled to, unless they'd hide too much of it. */
+@media screen and (min-height: 36rem) {
+  .controls { position: sticky; top: 0; z-index: 5; }
+}

@@ -1,0 +1,76 @@
+// The sums behind the break-even, and the costs that they start from.
+import ./budget { Terms, finishing_cost }
+import ./planner
+import ./slider { Slider }
+import ./words { money }
+
+pub view Accounts() {
+  <section id="accounts">
+    <h2>"The sums"</h2>
+    <p>"The whole run is paid for before a copy is sold."</p>
+    <Sums/>
+    <Slider
+      label="Making a sheet"
+      reading={money(planner.terms.making_cost)}
+      amount={planner.terms.making_cost}
+      min="20000"
+      max="1000000"
+      step="10000"
+      on.slide={planner.set_terms(Terms { ..planner.terms, making_cost: value })}
+    />
+    <Slider
+      label="Paper and ink"
+      reading="{money(planner.terms.print_rate)} a square metre"
+      amount={planner.terms.print_rate}
+      min="100"
+      max="1000"
+      step="10"
+      on.slide={planner.set_terms(Terms { ..planner.terms, print_rate: value })}
+    />
+    <p>
+      "Making is the survey, cartography and plates. "
+      "Printing is paper and ink, and {finishing_cost}p to fold and cover each copy."
+    </p>
+  </section>
+}
+
+view Sums() {
+  costs = planner.series.budget
+  printed = costs.copies_printed().with_commas()
+  slivers = planner.series.slivers().size
+  profit = costs.profit_if_sold_out()
+
+  <dl>
+    <Sum
+      label="Making"
+      working="{costs.sheets} × {money(costs.terms.making_cost)}"
+      pence={costs.making()}
+    />
+    <Sum label="Printing" working="{printed} × {money(costs.copy_cost)}" pence={costs.printing()}/>
+    <Sum label="Outlay" pence={costs.outlay()} class="total"/>
+    <Sum
+      label="Of that, on slivers"
+      working="{slivers} × {money(costs.sheet_cost())}"
+      pence={slivers * costs.sheet_cost()}
+      class.loss={slivers > 0}
+    />
+    <Sum
+      label="Takings if all sell"
+      working="{printed} × {money(costs.terms.price)}"
+      pence={costs.takings(costs.copies_printed())}
+    />
+    <Sum
+      label={if profit < 0 { "Loss if all sell" } else { "Profit if all sell" }}
+      pence={profit.abs()}
+      class="total"
+      class.loss={profit < 0}
+    />
+  </dl>
+}
+
+view Sum(label: Str, pence: Int, working: Str = "", ...div) {
+  <div ...>
+    <dt>"{label} " <small>{working}</small></dt>
+    <dd>{money(pence)}</dd>
+  </div>
+}

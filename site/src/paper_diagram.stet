@@ -1,0 +1,40 @@
+// One sheet of paper, to show how much of it is map. The drawing's units are millimetres.
+import ./planner
+import ./sheet_design { SheetDesign }
+import ./slider { Slider }
+import ./words { km }
+
+pub view PaperDiagram() {
+  design = planner.design
+  (paper, map, ground) = (design.paper_size(), design.map_size(), design.ground_size())
+
+  <section id="one-sheet">
+    <h2>"One sheet"</h2>
+    <p>"The margins leave {map.width} × {map.height} mm of map."</p>
+    <svg
+      viewBox="0 0 {paper.width} {paper.height}"
+      role="img"
+      aria-label="It shows {km(ground.width)} by {km(ground.height)} km"
+    >
+      <rect class="blank" width={paper.width} height={paper.height}/>
+      <rect
+        class="mapped"
+        x={design.margin}
+        y={design.margin}
+        width={map.width}
+        height={map.height}
+      />
+      <text x="50%" y="50%" font-size={F64(paper.height) / 14.0}>
+        "{km(ground.width)} × {km(ground.height)} km"
+      </text>
+    </svg>
+    <Slider
+      label="Margin"
+      reading="{design.margin} mm"
+      amount={design.margin}
+      min="0"
+      max="40"
+      on.slide={planner.set_design(SheetDesign { ..planner.design, margin: value })}
+    />
+  </section>
+}
