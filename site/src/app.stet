@@ -4,11 +4,13 @@ import ./break_even_chart { BreakEvenChart }
 import ./controls { Controls }
 import ./headline { Headline }
 import ./paper_diagram { PaperDiagram }
+import ./planner
 import ./sheet_index { SheetIndex }
+import ./sheet_list { SheetList }
 import ./staircase_chart { StaircaseChart }
 
 view Page() {
-  <main>
+  <main on.pointerout={planner.point_at(none)}>
     <header class="masthead">
       <h1>"Map Series Sheet Planner"</h1>
     </header>
@@ -20,6 +22,7 @@ view Page() {
       <BreakEvenChart/>
     </div>
     <div class="workings">
+      <SheetList/>
       <PaperDiagram/>
       <Accounts/>
     </div>

@@ -1,6 +1,8 @@
 /* The bands are opaque, so that a level behind them isn't taken for another sheet. */
 .band { fill: color-mix(in srgb, var(--blue) 7%, var(--paper)); stroke: var(--blue); stroke-opacity: 0.5; stroke-width: 0.5; }
 .band.sliver { fill: color-mix(in srgb, var(--red) 22%, var(--paper)); stroke: var(--red); stroke-opacity: 0.9; }
+.band.pointed { fill: var(--blue); }
+.band.sliver.pointed { fill: var(--red); }
 
 g, .takings { pointer-events: none; }
 

@@ -76,6 +76,8 @@ view Band(sheet: Sheet, below: Int) {
   <rect
     class="band"
     class.sliver={sheet.is_sliver()}
+    class.pointed={planner.pointed_sheet == sheet.number}
+    on.pointerover={planner.point_at(sheet.number)}
     data-sheet={sheet.number}
     x={plot.left}
     y={head}

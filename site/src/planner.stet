@@ -9,6 +9,9 @@ import ./staircase
 
 var current = opening
 
+// The number of the sheet that the pointer is on, which is picked out wherever it's shown.
+pub var pointed_sheet: Int? = none
+
 pub live park = carrow.survey()
 pub live design = @current.design
 pub live terms = @current.terms
@@ -26,6 +29,8 @@ pub live steps = if @placement == :fitted {
 } else {
   staircase.of(@park, @unscaled, @placement)
 }
+
+pub fn point_at(sheet: Int?) { @pointed_sheet = sheet }
 
 pub fn set_design(design: SheetDesign) { @current.design = design }
 

@@ -12,6 +12,7 @@ svg.held { cursor: grabbing; }
 
 .frame { fill: var(--blue); fill-opacity: 0.055; stroke: var(--blue); stroke-width: 0.75; }
 .sliver .frame { fill: var(--red); fill-opacity: 0.04; stroke: var(--red); stroke-width: 1; }
+.pointed .frame { fill-opacity: 0.13; stroke-width: 1.75; }
 .hatch { fill: var(--red); opacity: 0.4; }
 .scrap { fill: var(--red); opacity: 0.7; }
 

@@ -69,7 +69,12 @@ pub view SheetIndex() {
 }
 
 view SheetFrame(sheet: Sheet) {
-  <g class="sheet" class.sliver={sheet.is_sliver()}>
+  <g
+    class="sheet"
+    class.sliver={sheet.is_sliver()}
+    class.pointed={planner.pointed_sheet == sheet.number}
+    on.pointerover={planner.point_at(sheet.number)}
+  >
     if sheet.is_sliver() {
       <Box rect={sheet.frame} fill="url(#hatch)"/>
       <Box rect={sheet.frame} class="scrap" clip-path="url(#park-clip)"/>

@@ -31,7 +31,8 @@ test "the scale bar is to the map's scale" {
 
 test "a place's name makes way for a sheet's number" {
   tab = open_tab("/")
-  expect tab.is_visible("High Carrow") and not tab.is_visible("Ness End")
+  expect tab.is_visible(css(".place", text: "High Carrow"))
+    and not tab.is_visible(css(".place", text: "Ness End"))
   for _ in 0..8 { tab.press_in("Sheet grid", "up") }
-  expect tab.is_visible("Ness End")
+  expect tab.is_visible(css(".place", text: "Ness End"))
 }

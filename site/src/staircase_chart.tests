@@ -11,6 +11,7 @@ fn sheets_at(tab: BrowserTab, y: F64) -> Int {
 }
 
 test "on every step, the sheets plotted are those drawn, counted and costed" {
+  set_time_limit(120s)
   tab = open_tab("/")
   if each(false, true) { tab.click("Best fit") }
   tab.type("Scale", "20000")

@@ -25,10 +25,19 @@ pub fn short_money(pence: Size) -> Text {
 // The number of kilometres, to the nearest tenth.
 pub fn km(metres: Size) -> Text { tenths((metres + 50) / 100) }
 
+pub fn area(square_metres: Size) -> Text {
+  if square_metres < 100_000 {
+    "<0.1 km²"
+  } else {
+    "{tenths((square_metres + 50_000) / 100_000)} km²"
+  }
+}
+
 fn tenths(count: Int) -> Text { "{(count / 10).with_commas()}.{count % 10}" }
 
 expect scale(25_500) == "1:25,500"
 expect [percent(1, 1000), percent(99, 1000), percent(5, 5)] == ["<1%", "9%", "100%"]
 expect [money(0), money(205), money(635_000)] == ["£0", "£2.05", "£6,350"]
+expect [area(99_999), area(12_350_000)] == ["<0.1 km²", "12.4 km²"]
 expect [km(0), km(13_850), km(20_025)] == ["0.0", "13.9", "20.0"]
 expect [50_000, 150_000, 2_000_000].map(it => short_money(it)) == ["£500", "£1.5k", "£20k"]

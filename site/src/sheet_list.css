@@ -1,0 +1,13 @@
+.sheets { margin-top: 0.5rem; border: 0; border-radius: 0; background: none; font-size: 0.8125rem; }
+.sheets :global(:is(th, td)) { height: 1.75rem; padding: 0 0.5rem; font-size: 0.8125rem; }
+.sheets :global(th) { background: var(--paper); }
+.sheets :global(tr) { --row-background: var(--paper); }
+.sheets :global(tr.pointed) { --row-background: color-mix(in srgb, var(--blue) 12%, var(--paper)); }
+
+@media screen {
+  .sheets { max-height: 24rem; }
+}
+
+.gauge { display: inline-block; width: 3rem; margin-inline-start: 0.5rem; background: var(--rule); vertical-align: middle; }
+.gauge i { display: block; min-width: 1px; height: 4px; background: var(--park-edge); }
+.loss .gauge i { background: var(--red); }

@@ -1,0 +1,33 @@
+import test_tabs { css, open_tab }
+import ./helpers { text_of }
+
+with test_tabs
+
+test "each sheet has a row, and the slivers cost as much as the rest" {
+  tab = open_tab("/")
+  rows = tab.texts(css("#sheet-list tbody tr"))
+  expect rows.size == 11 and rows.all(row => row.ends_with("£6,350"))
+
+  // Sheet 5 is all park, and has 18.025 by 11.85 km inside its overlaps.
+  expect rows[4] == "5 High Carrow 100% 213.6 km² £6,350"
+  expect rows[9].starts_with("10 Far Howe sliver 1% ")
+    and rows[10].starts_with("11 Kelder sliver 4% ")
+}
+
+test "the emptiest sheets can be brought to the top" {
+  tab = open_tab("/")
+  tab.click("Park on it")
+  expect tab.texts(css("#sheet-list tbody tr > :first-child"))[..2] == ["10", "11"]
+}
+
+test "pointing at a sheet picks it out on the map, in the outlay and in the table" {
+  tab = open_tab("/")
+  tab.hover(css(each(".frame[data-sheet='10']", ".band[data-sheet='10']")))
+  expect tab.attribute(css(".pointed .frame"), "data-sheet") == "10"
+  expect tab.attribute(css(".band.pointed"), "data-sheet") == "10"
+  expect text_of(tab, "tr.pointed").starts_with("10 ")
+  tab.hover(css("td", text: "High Carrow"))
+  expect tab.attribute(css(".pointed .frame"), "data-sheet") == "5"
+  tab.hover(css("h1"))
+  expect tab.count(css(".pointed")) == 0
+}
