@@ -31,6 +31,10 @@ main {
 h1 { font-size: 0.75rem; font-weight: 600; letter-spacing: 0.14em; text-transform: uppercase; }
 h2 { margin: 0; font: 600 1.125rem/1.4 var(--font-serif); letter-spacing: 0; }
 
+.masthead { display: flex; align-items: center; }
+.masthead h1 { margin: 0 auto 0 0; }
+.masthead button { flex: none; }
+
 .headline { margin: 0.125rem 0 0.75rem; font: clamp(1.125rem, 1.9vw, 1.6875rem) / 1.3 var(--font-serif); }
 .headline b { font-weight: 600; }
 .loss { color: var(--red); }

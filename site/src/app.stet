@@ -1,3 +1,6 @@
+import browser
+import router
+import widgets/toasts { ToastList }
 import widgets/tooltips { Tooltips }
 import ./accounts { Accounts }
 import ./break_even_chart { BreakEvenChart }
@@ -13,6 +16,10 @@ view Page() {
   <main on.pointerout={planner.point_at(none)}>
     <header class="masthead">
       <h1>"Map Series Sheet Planner"</h1>
+      <button class="ghost small" on.click={copy_link()}>"Copy link"</button>
+      <button class="ghost small" disabled={not planner.is_changed} on.click={planner.start_over()}>
+        "Start over"
+      </button>
     </header>
     <Headline/>
     <Controls/>
@@ -27,5 +34,16 @@ view Page() {
       <Accounts/>
     </div>
     <Tooltips/>
+    <ToastList/>
   </main>
+}
+
+action copy_link() {
+  skip if running
+
+  if await Clipboard.write("{window.origin}{router.url}") {
+    toasts.show("Copied a link to this plan.")
+  } else {
+    toasts.show("This browser wouldn't copy it. The address bar has the same link.", kind: :error)
+  }
 }

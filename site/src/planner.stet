@@ -1,18 +1,22 @@
 // The page's state: the plan, and what follows from it.
+import router
+import widgets/toasts
 import ./budget { Terms }
 import ./carrow
 import ./ground { Point }
+import ./link
 import ./plan { Placement, opening }
 import ./series { Series }
 import ./sheet_design { Scale, SheetDesign, first_scale }
 import ./staircase
 
-var current = opening
+var current = link.read_plan(Window.address())
 
 // The number of the sheet that the pointer is on, which is picked out wherever it's shown.
 pub var pointed_sheet: Int? = none
 
 pub live park = carrow.survey()
+pub live is_changed = @current != opening
 pub live design = @current.design
 pub live terms = @current.terms
 pub live placement = @current.placement
@@ -28,6 +32,21 @@ pub live steps = if @placement == :fitted {
   @fitted_steps
 } else {
   staircase.of(@park, @unscaled, @placement)
+}
+
+task keep_in_address {
+  restart on @current
+
+  (path, _) = Window.address().cut('#').0.cut('?')
+  query = if @is_changed { link.to_plan(@current) } else { "" }
+  if Href.on_this_site("{path}{query}") is some(address) { router.replace(address) }
+}
+
+pub action start_over() {
+  overlap if running
+
+  before = replace(edit @current, opening)
+  if await toasts.show_with_button("Back to the opening plan.", "Undo") { @current = before }
 }
 
 pub fn point_at(sheet: Int?) { @pointed_sheet = sheet }

@@ -1,0 +1,29 @@
+import test_tabs { css, open_tab }
+import ./helpers { drawn_frames, text_of }
+
+with test_tabs
+
+test "a plan outlasts a reload, and its link opens the same plan for someone else" {
+  tab = open_tab("/")
+  tab.click("B1")
+  tab.type("Price", "900")
+  tab.press_in("Sheet grid", "left")
+  shown = (drawn_frames(tab), text_of(tab, ".headline"))
+  tab.click("Copy link")
+  expect tab.is_visible("Copied a link to this plan.")
+  expect (tab.copied() else "").ends_with(tab.address())
+  tab.reload()
+  expect (drawn_frames(tab), text_of(tab, ".headline")) == shown
+  friend = open_tab(tab.address(), browser: "friend")
+  expect (drawn_frames(friend), text_of(friend, ".headline")) == shown
+}
+
+test "starting over can be undone" {
+  tab = open_tab("/?scale=40000&grid=fitted")
+  expect tab.count(css(".frame")) == 4
+  tab.click("Start over")
+  expect tab.count(css(".frame")) == 11 and tab.value("Scale") == "25000"
+  expect tab.address() == "/" and tab.is_disabled("Start over")
+  tab.click("Undo")
+  expect tab.count(css(".frame")) == 4 and tab.is_checked("Best fit")
+}
