@@ -20,6 +20,8 @@
   --font-serif: "Iowan Old Style", Charter, Georgia, "Liberation Serif", serif;
 }
 
+html { scroll-padding-top: 8rem; }
+
 main {
   max-width: 88rem;
   margin: 0 auto;
@@ -36,11 +38,11 @@ h2 { margin: 0; font: 600 1.125rem/1.4 var(--font-serif); letter-spacing: 0; }
 .masthead button { flex: none; }
 
 .headline { margin: 0.125rem 0 0.75rem; font: clamp(1.125rem, 1.9vw, 1.6875rem) / 1.3 var(--font-serif); }
-.headline b { font-weight: 600; }
+.headline b { font-weight: 600; white-space: nowrap; }
 .loss { color: var(--red); }
 
 .control { display: grid; gap: 0.125rem; min-width: 0; }
-.control .heading { display: flex; justify-content: space-between; color: var(--soft); font-size: 0.8125rem; white-space: nowrap; }
+.control .heading { display: flex; gap: 0.4rem; color: var(--soft); font-size: 0.8125rem; white-space: nowrap; }
 .control .heading b { color: var(--ink); font-weight: 600; }
 
 .charts {
@@ -86,3 +88,18 @@ h2 { margin: 0; font: 600 1.125rem/1.4 var(--font-serif); letter-spacing: 0; }
 
 .workings p { margin: 0; color: var(--soft); font-size: 0.8125rem; }
 .workings .control { margin-bottom: 0.5rem; }
+
+/* The headline keeps room for its longest wording, or the map would jump under a dragging finger. */
+@media (width < 62rem) {
+  .headline { min-height: 2lh; font-size: 1.25rem; }
+  .charts, .workings { grid-template-columns: repeat(2, minmax(0, 1fr)); gap: 1.5rem; }
+  .chart.index, #sheet-list { grid-area: auto / span 2; }
+  .chart:not(.index) figcaption p { min-height: 2lh; }
+  .chart > svg { font-size: 14px; }
+}
+
+@media (width < 40rem) {
+  h1 { font-size: 0.6875rem; letter-spacing: 0.03em; }
+  .headline { min-height: 3lh; font-size: 1.0625rem; }
+  .charts > *, .workings > * { grid-column: span 2; }
+}

@@ -27,3 +27,15 @@ test "starting over can be undone" {
   tab.click("Undo")
   expect tab.count(css(".frame")) == 4 and tab.is_checked("Best fit")
 }
+
+test "the page fits its window, and the map stays put as the headline changes" {
+  set_time_limit(120s)
+  tab = open_tab("/?scale=20000&paper=a2&overlap=3000&margin=40&run=6000")
+  tab.resize(each(360, 660, 1000, 1280), 800)
+  expect not tab.overflows_horizontally(css("html, .control"))
+  top = tab.bounding_box("Sheet grid").y
+  tab.type("Scale", "60000")
+  tab.type("Price", "50")
+  tab.click("Best fit")
+  expect tab.bounding_box("Sheet grid").y == top
+}

@@ -29,7 +29,8 @@ pub view Controls() {
     />
     <Slider
       label="Print run"
-      reading="{planner.terms.run.with_commas()} a sheet"
+      reading={planner.terms.run.with_commas()}
+      unit="a sheet"
       amount={planner.terms.run}
       min="100"
       max="6000"
@@ -38,7 +39,8 @@ pub view Controls() {
     />
     <Slider
       label="Price"
-      reading="{words.money(planner.terms.price)} a copy"
+      reading={words.money(planner.terms.price)}
+      unit="a copy"
       amount={planner.terms.price}
       min="50"
       max="1500"

@@ -5,4 +5,3 @@ text { fill: var(--soft); }
 
 .tick line { stroke: var(--soft); stroke-width: 0.75; }
 .tick text { text-anchor: middle; }
-.tick.last text { text-anchor: end; translate: 6px; }

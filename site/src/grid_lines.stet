@@ -8,9 +8,9 @@ pub view Level(y: F64, label: Str) {
   </g>
 }
 
-// A mark under a chart. A label at the right edge is kept inside it.
+// A mark under a chart.
 pub view Tick(x: F64, label: Str) {
-  <g class="tick" class.last={x > plot.right - 20.0}>
+  <g class="tick">
     <line x1={x} x2={x} y1={plot.bottom} y2={plot.bottom + 4.0} data-label={label}/>
     <text x={x} y={plot.bottom + 18.0}>{label}</text>
   </g>

@@ -8,3 +8,7 @@ g, polygon { pointer-events: none; }
 .place { fill: var(--ink); font: 11.5px var(--font-serif); text-anchor: middle; }
 .place text { paint-order: stroke; stroke: var(--park); stroke-width: 2.5px; stroke-linejoin: round; stroke-opacity: 0.8; }
 .summit { font-style: italic; }
+
+@media (width < 40rem) {
+  .place text { display: none; }
+}

@@ -4,8 +4,8 @@ pub const width = 520
 pub const height = 244
 
 // The edges of the area inside the axes.
-pub const left = 42.0
-pub const right = 512.0
+pub const left = 48.0
+pub const right = 492.0
 pub const top = 16.0
 pub const bottom = 220.0
 

@@ -29,3 +29,7 @@ svg.held { cursor: grabbing; }
   border-bottom: 1px solid var(--ink);
   white-space: nowrap;
 }
+
+@media (width < 40rem) {
+  .lettering { scale: 1.6; }
+}

@@ -1,4 +1,6 @@
 .sheets { margin-top: 0.5rem; border: 0; border-radius: 0; background: none; font-size: 0.8125rem; }
+.sheets :global(table) { width: 100%; min-width: 0 !important; table-layout: auto !important; }
+.sheets :global(:is(col, th)) { width: auto !important; min-width: 0 !important; }
 .sheets :global(:is(th, td)) { height: 1.75rem; padding: 0 0.5rem; font-size: 0.8125rem; }
 .sheets :global(th) { background: var(--paper); }
 .sheets :global(tr) { --row-background: var(--paper); }
@@ -11,3 +13,7 @@
 .gauge { display: inline-block; width: 3rem; margin-inline-start: 0.5rem; background: var(--rule); vertical-align: middle; }
 .gauge i { display: block; min-width: 1px; height: 4px; background: var(--park-edge); }
 .loss .gauge i { background: var(--red); }
+
+@media (width < 40rem) {
+  .gauge, .sheets :global(tr > :nth-child(4)) { display: none; }
+}

@@ -11,15 +11,15 @@ input::-webkit-slider-thumb {
   appearance: none;
   width: 15px;
   height: 15px;
-  border: 1.5px solid var(--blue);
+  border: 0;
   border-radius: 50%;
-  background: var(--paper);
+  background: var(--blue);
 }
 
 input::-moz-range-thumb {
-  width: 12px;
-  height: 12px;
-  border: 1.5px solid var(--blue);
+  width: 15px;
+  height: 15px;
+  border: 0;
   border-radius: 50%;
-  background: var(--paper);
+  background: var(--blue);
 }
