@@ -59,8 +59,8 @@ fn explanation() -> Text {
       each_sheet = copies.ceil_div(@budget.sheets).with_commas()
       "Sell {copies.with_commas()} of the {printed} printed, or about {each_sheet} of each sheet."
     }
-    :run_too_short(copies, run) => {
-      "It takes {copies.with_commas()}, and only {printed} are printed. Print at least {run.with_commas()} a sheet."
+    :run_too_short(run) => {
+      "Selling all {printed} isn't enough. This price needs a run of {run.with_commas()} a sheet."
     }
     :never_at_this_price => {
       (price, cost) = (words.money(@budget.terms.price), words.money(@budget.copy_cost))

@@ -54,7 +54,7 @@ test "a run that's too short says how long it has to be" {
   tab = open_tab("/")
   tab.type("Print run", "500")
   expect text_of(tab, "#explanation")
-    == "It takes 6,234, and only 5,500 are printed. Print at least 593 a sheet."
+    == "Selling all 5,500 isn't enough. This price needs a run of 593 a sheet."
   expect text_of(tab, ".shortfall") == "Sold out, and £5,500 short"
   tab.type("Print run", "600")
   expect text_of(tab, ".crossing") == "6,542 copies"

@@ -19,10 +19,7 @@ pub type PrintRate = Int where 100 <= it <= 1000 and it % 10 == 0
 
 pub data Terms { run: PrintRun, price: Price, making_cost: MakingCost, print_rate: PrintRate }
 
-pub type BreakEven =
-  | after(copies: Int)
-  | run_too_short(copies: Int, run_needed: Int)
-  | never_at_this_price
+pub type BreakEven = after(copies: Int) | run_too_short(run_needed: Int) | never_at_this_price
 
 pub data Budget { sheets: Size, copy_cost: Int, terms: Terms } where sheets > 0 and copy_cost > 0
 
@@ -61,9 +58,7 @@ pub fn Budget.break_even(self) -> BreakEven {
   claim (result == :never_at_this_price) == (price <= @copy_cost)
   claim match result {
     :after(copies) => is_fewest(copies, price, spent) and copies <= @sheets * @terms.run
-    :run_too_short(copies, run) => {
-      is_fewest(copies, price, spent) and is_fewest(run, price - @copy_cost, @terms.making_cost)
-    }
+    :run_too_short(run) => is_fewest(run, price - @copy_cost, @terms.making_cost)
     :never_at_this_price => true
   }
 
@@ -74,7 +69,7 @@ pub fn Budget.break_even(self) -> BreakEven {
   if surplus <= 0 { return :never_at_this_price }
   copies = @outlay().ceil_div(@terms.price)
   if copies <= @copies_printed() { return :after(copies) }
-  :run_too_short(copies, @terms.making_cost.ceil_div(surplus))
+  :run_too_short(@terms.making_cost.ceil_div(surplus))
 }
 
 // Whether this many payments of `each` reach the goal, and one fewer wouldn't.

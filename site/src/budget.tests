@@ -18,7 +18,7 @@ test "a copy that earns nothing over its printing never pays for the making" {
 
 test "a short run can sell out and still lose money" {
   // Each copy leaves £5.40, and 593 of those are the first to reach £3,200.
-  expect Budget(10, :a1, Terms { ..terms, run: 500 }).break_even() == :run_too_short(5667, 593)
+  expect Budget(10, :a1, Terms { ..terms, run: 500 }).break_even() == :run_too_short(593)
 }
 
 test "a series can break even with its very last copy" {

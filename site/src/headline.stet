@@ -25,7 +25,7 @@ view Verdict(budget: Budget) {
     :after(copies) => {
       "The series breaks even at " <b>{words.copies(copies)}</b> "."
     }
-    :run_too_short(_, _) => {
+    :run_too_short(_) => {
       "The print run is " <b class="loss">"too short to break even"</b> "."
     }
     :never_at_this_price => { "The series " <b class="loss">"never breaks even"</b> "." }
