@@ -12,7 +12,7 @@ pub view SheetIndex() {
   <figure class="chart index">
     <figcaption>
       <h2>"Sheet index"</h2>
-      <p>"Drag the grid across Carrow Fells National Park."</p>
+      <p>"Drag the grid across Carrow Fells, an invented national park."</p>
       <label>
         <input
           type="checkbox"
