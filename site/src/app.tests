@@ -39,3 +39,15 @@ test "the page fits its window, and the map stays put as the headline changes" {
   tab.click("Best fit")
   expect tab.bounding_box("Sheet grid").y == top
 }
+
+test "whatever is pressed, the sheets drawn are the sheets counted and costed" {
+  set_time_limit(120s)
+  tab = open_tab("/")
+  for _ in 0..8 {
+    tab.run_random_steps(5)
+    drawn = tab.count(css(".frame"))
+    expect text_of(tab, "#count b").starts_with("{drawn} sheet")
+      and tab.count(css(".band")) == drawn
+    expect text_of(tab, "#accounts small").starts_with("{drawn} × ")
+  }
+}

@@ -1,4 +1,5 @@
-import test_tabs { BrowserTab, css, open_tab }
+import test_tabs { BrowserTab, css, open_tab, wait }
+import ./carrow
 import ./helpers { drawn_frame, drawn_frames, text_of }
 
 with test_tabs
@@ -72,4 +73,30 @@ test "the best fit follows the scale, and stays put when it's turned off" {
   expect fitted.size == 6
   tab.click("Best fit")
   expect drawn_frames(tab) == fitted and not tab.is_checked("Best fit")
+}
+
+test "a drag goes on when the sheet that it began on is no longer needed" {
+  tab = open_tab("/")
+  tab.finger_down("Sheet grid", 300.0, 550.0)
+  expect tab.attribute(css(".pointed .frame"), "data-sheet") == "11"
+  tab.finger_move("Sheet grid", 315.0, 574.0)
+  expect drawn_frames(tab).size == 9
+  tab.finger_move("Sheet grid", 300.0, 550.0)
+  tab.finger_up()
+  expect drawn_frames(tab).size == 11 and tab.count(css(".held")) == 0
+}
+
+test "a drag that ends outside the map leaves the park covered, and every sheet in view" {
+  tab = open_tab("/")
+  pull(tab, 700.0, -280.0)
+  expect tab.count(css(".held")) == 1
+  tab.pointer_up()
+  wait(1s)
+  frames = drawn_frames(tab)
+  expect carrow.boundary.all(point => frames.any(frame => frame.has(point.x, point.y)))
+  map = tab.bounding_box("Sheet grid")
+  for sheet in tab.bounding_boxes(css(".frame")) {
+    expect sheet.x >= map.x and sheet.x + sheet.width <= map.x + map.width
+    expect sheet.y >= map.y and sheet.y + sheet.height <= map.y + map.height
+  }
 }
