@@ -112,25 +112,13 @@ proof fn counts_each_hectare(park: Park, block: Rect, column: Int, row: Int) {
 
   block_is_not_negative(park, block.left, block.top, block.right, row)
   block_is_not_negative(park, block.left, row + 1, block.right, block.bottom)
-  row_is_not_negative(park, block.left, column, row)
-  row_is_not_negative(park, column + 1, block.right, row)
 }
 
 proof fn block_is_not_negative(park: Park, left: Int, top: Int, right: Int, bottom: Int) {
   require 0 <= left <= right <= park.columns and 0 <= top <= bottom <= park.rows
   claim park.counted(left, top, right, bottom) >= 0
 
-  if top < bottom {
-    block_is_not_negative(park, left, top, right, bottom - 1)
-    row_is_not_negative(park, left, right, bottom - 1)
-  }
-}
-
-proof fn row_is_not_negative(park: Park, left: Int, right: Int, row: Int) {
-  require 0 <= left <= right <= park.columns and 0 <= row < park.rows
-  claim park.counted(left, row, right, row + 1) >= 0
-
-  if left < right { row_is_not_negative(park, left, right - 1, row) }
+  if top < bottom { block_is_not_negative(park, left, top, right, bottom - 1) }
 }
 
 spec fn Park.counted(self, left: Int, top: Int, right: Int, bottom: Int) -> Int {
