@@ -57,6 +57,7 @@ h2 { margin: 0; font: 600 1.125rem/1.4 var(--font-serif); letter-spacing: 0; }
 .chart figcaption { color: var(--ink); }
 .chart figcaption p { margin: 0; color: var(--soft); font-size: 0.8125rem; }
 .chart > svg { display: block; width: 100%; user-select: none; font-size: 12px; }
+.chart > svg:focus:not(:focus-visible) { outline: none; }
 
 /* Keeps lettering clear of the lines behind it. */
 .halo { paint-order: stroke; stroke: var(--paper); stroke-width: 3.5px; stroke-linejoin: round; }
