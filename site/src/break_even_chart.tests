@@ -59,3 +59,9 @@ test "a run that's too short says how long it has to be" {
   tab.type("Print run", "600")
   expect text_of(tab, ".crossing") == "6,542 copies"
 }
+
+test "a sliver's band is on top whatever its number" {
+  tab = open_tab("/?x=28000&y=15000")
+  expect tab.attribute(css(".band.sliver"), "data-sheet") == "3"
+  expect shows_pounds(tab, ".band.sliver", "y", 63_500.0)
+}

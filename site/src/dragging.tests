@@ -100,3 +100,11 @@ test "a drag that ends outside the map leaves the park covered, and every sheet 
     expect sheet.y >= map.y and sheet.y + sheet.height <= map.y + map.height
   }
 }
+
+test "a grid that's moved a long way is anchored again near the park's centre" {
+  tab = open_tab("/?x=36000&y=18000")
+  for _ in 0..3 { tab.press_in("Sheet grid", "right") }
+
+  // That's 37,500 less one pitch of 19,025, to the nearest 100 metres.
+  expect tab.address().ends_with("&x=18500&y=18000")
+}

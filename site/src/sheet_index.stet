@@ -1,6 +1,5 @@
 // The first chart: the sheets, drawn over the park. Inside its `ground` group, units are metres.
 import ./camera { Camera }
-import ./carrow
 import ./dragging
 import ./ground { Point, Rect }
 import ./park_map { ParkMap, PlaceNames }

@@ -1,4 +1,5 @@
 import test_tabs { css, open_tab }
+import ./carrow
 import ./helpers { drawn_frame, drawn_frames, text_of }
 
 with test_tabs

@@ -31,3 +31,10 @@ test "pointing at a sheet picks it out on the map, in the outlay and in the tabl
   tab.hover(css("h1"))
   expect tab.count(css(".pointed")) == 0
 }
+
+test "a sheet that's all park fills its gauge" {
+  tab = open_tab("/")
+  gauges = tab.bounding_boxes(css(".gauge i"))
+  expect gauges[4].width == tab.bounding_boxes(css(".gauge"))[4].width
+  expect gauges[10].width.is_near(0.04 * gauges[4].width, 0.1)
+}

@@ -65,3 +65,19 @@ test "the saving that's offered is the one that's made" {
   tab.type("Scale", "60000")
   expect text_of(tab, "#saving") == "Pick a step. No smaller scale here saves a sheet."
 }
+
+test "a step that saves two sheets saves the cost of both" {
+  tab = open_tab("/?scale=30000")
+  expect tab.count(css(".frame")) == 9
+  expect text_of(tab, "#saving") == "Pick a step. Going to 1:34,000 saves 2 sheets and £12,700."
+  tab.click("Going to 1:34,000")
+  expect tab.count(css(".frame")) == 7
+}
+
+test "the left arrow climbs the staircase, and stops at the top" {
+  tab = open_tab("/?scale=23500&grid=fitted")
+  for scale in ["20500", "20000", "20000"] {
+    tab.press_in("Steps", "left")
+    expect tab.value("Scale") == scale
+  }
+}
