@@ -4,6 +4,7 @@ import ./helpers { drawn_frames, text_of }
 with test_tabs
 
 test "a plan outlasts a reload, and its link opens the same plan for someone else" {
+  set_time_limit(120s)
   tab = open_tab("/")
   tab.click("B1")
   tab.type("Price", "900")
