@@ -1,15 +1,8 @@
 import test_tabs { BrowserTab, css, open_tab, wait }
 import ./carrow
-import ./helpers { drawn_frame, drawn_frames, text_of }
+import ./helpers { drawn_frame, drawn_frames, pull, text_of }
 
 with test_tabs
-
-// Takes hold of the grid and pulls it, in the drawing's units, without letting go.
-fn pull(tab: BrowserTab, across: F64, down: F64) {
-  tab.point_at("Sheet grid", 300.0, 250.0)
-  tab.pointer_down()
-  tab.point_at("Sheet grid", 300.0 + across, 250.0 + down)
-}
 
 test "the grid follows the pointer, and the count and the cost follow the grid" {
   tab = open_tab("/")

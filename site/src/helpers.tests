@@ -20,3 +20,10 @@ pub fn drawn_frame(tab: BrowserTab, sheet: Int) -> Rect {
 pub fn drawn_frames(tab: BrowserTab) -> List<Rect> {
   List.filled_by(tab.count(css(".frame")), at => drawn_frame(tab, at + 1))
 }
+
+// Takes hold of the grid and pulls it, in the drawing's units, without letting go.
+pub fn pull(tab: BrowserTab, across: F64, down: F64) {
+  tab.point_at("Sheet grid", 300.0, 250.0)
+  tab.pointer_down()
+  tab.point_at("Sheet grid", 300.0 + across, 250.0 + down)
+}

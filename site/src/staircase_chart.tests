@@ -1,5 +1,5 @@
 import test_tabs { BrowserTab, css, open_tab }
-import ./helpers { number_in, text_of }
+import ./helpers { number_in, pull, text_of }
 
 with test_tabs
 
@@ -80,4 +80,44 @@ test "the left arrow climbs the staircase, and stops at the top" {
     tab.press_in("Steps", "left")
     expect tab.value("Scale") == scale
   }
+}
+
+// The sheets that a line plots above three of the axis's labels.
+fn plotted(tab: BrowserTab, line: Str) -> List<Int> {
+  found = treads(tab, line)
+  ["1:20,000", "1:30,000", "1:50,000"].map(label => {
+    x = number_in(tab, "[data-label='{label}']", "x1")
+    (found.first_where(tread => tread.1 > x) else panic("the line stops short")).0
+  })
+}
+
+// Goes to each of those scales, and counts the sheets in the index.
+fn counted(tab: BrowserTab) -> List<Int> {
+  ["20000", "30000", "50000"].map(scale => {
+    tab.type("Scale", scale)
+    tab.count(css(".frame"))
+  })
+}
+
+test "both lines follow the paper, its orientation, the margin and the overlap" {
+  set_time_limit(120s)
+  tab = open_tab("/?margin=0&overlap=0")
+  before = (plotted(tab, ".stairs"), plotted(tab, ".best"))
+  control = each("B2", "Portrait", "Margin", "Overlap")
+  if control is "B2" | "Portrait" { tab.click(control) } else { tab.press_in(control, "end") }
+  (by_hand, best) = (plotted(tab, ".stairs"), plotted(tab, ".best"))
+  expect by_hand != before.0 and best != before.1
+  expect counted(tab) == by_hand
+  tab.click("Best fit")
+  expect counted(tab) == best
+}
+
+test "the staircase follows a drag before it's let go, and the dotted line stays" {
+  tab = open_tab("/")
+  before = (plotted(tab, ".stairs"), plotted(tab, ".best"))
+  pull(tab, 60.0, 40.0)
+  dragged = plotted(tab, ".stairs")
+  expect dragged != before.0 and plotted(tab, ".best") == before.1
+  tab.pointer_up()
+  expect counted(tab) == dragged
 }
