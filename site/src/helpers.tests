@@ -1,6 +1,6 @@
 // What the page tests share.
 import test_tabs { BrowserTab, css }
-import ./ground { Rect }
+import ./ground { Point, Rect }
 
 pub fn text_of(tab: BrowserTab, selector: Str) -> Text { tab.texts(css(selector)).join(" | ") }
 
@@ -26,4 +26,13 @@ pub fn pull(tab: BrowserTab, across: F64, down: F64) {
   tab.point_at("Sheet grid", 300.0, 250.0)
   tab.pointer_down()
   tab.point_at("Sheet grid", 300.0 + across, 250.0 + down)
+}
+
+// The ground at each corner of a polygon in the index.
+pub fn drawn_outline(tab: BrowserTab, selector: Str) -> List<Point> {
+  points = tab.attribute(css(selector), "points") else panic("it isn't a polygon")
+  points.words().list().map(pair => {
+    [x, y] = pair.split(',').list().filter_map(part => part.to_int()) else panic("it isn't a point")
+    Point { x, y }
+  })
 }

@@ -17,6 +17,15 @@ test "the index draws numbered sheets that cover the boundary" {
   expect frames[4].right - frames[5].left == 1000 and frames[4].bottom - frames[7].top == 1000
 }
 
+test "each sheet's number is in the middle of its frame" {
+  tab = open_tab("/")
+  numbers = tab.bounding_boxes(css(".sheet-label circle"))
+  for at, frame in tab.bounding_boxes(css(".frame")) {
+    expect (numbers[at].x + numbers[at].width / 2.0).is_near(frame.x + frame.width / 2.0, 1.0)
+    expect (numbers[at].y + numbers[at].height / 2.0).is_near(frame.y + frame.height / 2.0, 1.0)
+  }
+}
+
 test "slivers stand out, and say how little they hold" {
   tab = open_tab("/")
   expect text_of(tab, ".sliver .sheet-number") == "10 | 11"
