@@ -35,7 +35,9 @@ pub live steps = if @placement == :fitted {
 }
 
 // The staircase is worked out apart from the series, and the two have to agree after every event.
-tested claim any step in @steps { step.has(@design.scale) and step.sheets == @series.sheets.size }
+tested claim any step in @steps {
+  step.has(@design.scale) and step.sheets == @series.sheets.size
+}
 
 task keep_in_address {
   restart on @current
