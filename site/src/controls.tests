@@ -24,6 +24,28 @@ test "the scale and the paper set the size of the sheets that are drawn" {
   expect tab.texts(css("#count b"))[0] == "{drawn_frames(tab).size} sheets"
 }
 
+// ISO 216's sides, and a copy's cost at £3 a square metre, rounded up, with 60p for finishing.
+const papers: List<(Text, Int, Int, Text)> = [
+  ("A2", 594, 420, "£1.35"),
+  ("B2", 707, 500, "£1.67"),
+  ("A1", 841, 594, "£2.10"),
+  ("B1", 1000, 707, "£2.73"),
+  ("A0", 1189, 841, "£3.60"),
+]
+
+test "each paper is named, drawn and charged for at its standard size" {
+  set_time_limit(120s)
+  tab = open_tab("/")
+  for (name, width, height, cost) in papers {
+    tab.click(name)
+    expect text_of(tab, ".paper b") == "{width} × {height} mm"
+    expect tab.texts(css(".paper [aria-pressed='true']"))[0] == name
+    frame = drawn_frame(tab, 1)
+    expect (frame.width(), frame.height()) == ((width - 40) * 25, (height - 40) * 25)
+    expect tab.texts(css("#accounts small"))[1].ends_with(" × {cost}")
+  }
+}
+
 test "the overlap is the ground that neighbours share" {
   tab = open_tab("/")
   tab.type("Overlap", "2500")

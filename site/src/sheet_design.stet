@@ -22,6 +22,15 @@ pub table Paper | label: Str | long_side: Int | short_side: Int {
   a0            | "A0"       | 1189           | 841
 }
 
+// They're ISO 216's sizes, where each is the one above it folded in half.
+claim (Paper.a0.long_side, Paper.a0.short_side) == (1189, 841)
+claim (Paper.b1.long_side, Paper.b1.short_side) == (1000, 707)
+claim is_half_of(:a1, :a0) and is_half_of(:a2, :a1) and is_half_of(:b2, :b1)
+
+spec fn is_half_of(half: Paper, whole: Paper) -> Bool {
+  half.long_side == whole.short_side and half.short_side == whole.long_side / 2
+}
+
 pub type Orientation = landscape | portrait
 
 pub data SheetDesign {
@@ -36,6 +45,10 @@ pub data Extent { width: Int, height: Int }
 
 // The whole paper, in millimetres.
 pub fn SheetDesign.paper_size(self) -> Extent {
+  claim max(result.width, result.height) == @paper.long_side
+  claim min(result.width, result.height) == @paper.short_side
+  claim (result.width > result.height) == (@orientation == :landscape)
+
   match @orientation {
     :landscape => Extent { width: @paper.long_side, height: @paper.short_side }
     :portrait => Extent { width: @paper.short_side, height: @paper.long_side }
