@@ -25,6 +25,7 @@ pub data Budget { sheets: Size, copy_cost: Int, terms: Terms } where sheets > 0 
 
 pub fn Budget.new(sheets: Size, paper: Paper, terms: Terms) -> Budget {
   require sheets > 0
+  claim result.sheets == sheets and result.terms == terms and result.is_printed_on(paper)
 
   Budget { sheets, copy_cost: copy_cost(paper, terms.print_rate), terms }
 }
@@ -32,6 +33,12 @@ pub fn Budget.new(sheets: Size, paper: Paper, terms: Terms) -> Budget {
 // The printer charges for the margins too, and rounds up to a penny.
 fn copy_cost(paper: Paper, rate: PrintRate) -> Int {
   finishing_cost + (paper.long_side * paper.short_side * rate).ceil_div(1_000_000)
+}
+
+// Whether a copy costs its finishing, and the fewest pence that pay for all of this paper.
+pub spec fn Budget.is_printed_on(self, paper: Paper) -> Bool {
+  square_millimetres = paper.long_side * paper.short_side
+  is_fewest(@copy_cost - finishing_cost, 1_000_000, square_millimetres * @terms.print_rate)
 }
 
 pub fn Budget.copies_printed(self) -> Int { @sheets * @terms.run }
@@ -50,7 +57,14 @@ pub fn Budget.outlay(self) -> Int {
 
 pub fn Budget.takings(self, copies: Int) -> Int { copies * @terms.price }
 
-pub fn Budget.profit_if_sold_out(self) -> Int { @takings(@copies_printed()) - @outlay() }
+pub fn Budget.profit_if_sold_out(self) -> Int {
+  claim result == @sheets * (@terms.run * (@terms.price - @copy_cost) - @terms.making_cost)
+
+  // The owner is never shown a profit beside a warning, or a loss beside a break-even.
+  claim (result >= 0) == (@break_even() is :after(_))
+
+  @takings(@copies_printed()) - @outlay()
+}
 
 pub fn Budget.break_even(self) -> BreakEven {
   spec price = @terms.price
@@ -64,6 +78,9 @@ pub fn Budget.break_even(self) -> BreakEven {
 
   // The owner is told that the series breaks even just when selling every copy would pay for it.
   claim (result is :after(_)) == (@sheets * @terms.run * price >= spent)
+
+  // They aren't sent to a run that's no longer than the one that has just fallen short.
+  claim if result is :run_too_short(run) { run > @terms.run }
 
   surplus = @terms.price - @copy_cost
   if surplus <= 0 { return :never_at_this_price }
