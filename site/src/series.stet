@@ -26,6 +26,7 @@ pub fn Series.new(park: Park, design: SheetDesign, anchor: Point, terms: Terms) 
   }
 
   claim every sheet in result.sheets { grid.has_size(sheet.frame, design) }
+  claim result.sheets.map(sheet => sheet.frame) == grid.lay_out(park, design, anchor)
   claim result.budget.terms == terms and result.budget.is_printed_on(design.paper)
 
   frames = grid.lay_out(park, design, anchor)

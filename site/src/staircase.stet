@@ -1,7 +1,8 @@
 // The number of sheets at every scale.
 import ./grid
 import ./park { Park }
-import ./plan { Placement }
+import ./plan { Placement, Plan }
+import ./series { Series }
 import ./sheet_design { Scale, SheetDesign, first_scale, last_scale, scale_step }
 
 // A run of scales that all take the same number of sheets. `first` is its most detailed.
@@ -10,10 +11,22 @@ pub data Step { key first: Scale, last: Scale, sheets: Int }
 pub fn Step.has(self, scale: Int) -> Bool { @first <= scale <= @last }
 
 pub fn of(park: Park, design: SheetDesign, placement: Placement) -> List<Step> {
+  claim runs_to(result, last_scale)
+  claim every step in result {
+    every scale: Scale {
+      if step.has(scale) { step.sheets == sheets_at(park, design, placement, scale) }
+    }
+  }
+
   var steps = List<Step>()
   for scale in first_scale..=last_scale by scale_step {
-    scaled = SheetDesign { ..design, scale }
-    sheets = grid.lay_out(park, scaled, placement.anchor(park, scaled)).size
+    invariant if scale == first_scale {
+      steps.is_empty()
+    } else {
+      runs_to(steps, scale - scale_step)
+    }
+
+    sheets = sheets_at(park, design, placement, scale)
     if edit steps.last() is some(step) and step.sheets == sheets {
       step.last = scale
     } else {
@@ -22,6 +35,41 @@ pub fn of(park: Park, design: SheetDesign, placement: Placement) -> List<Step> {
   }
 
   steps
+}
+
+fn sheets_at(park: Park, design: SheetDesign, placement: Placement, scale: Scale) -> Int {
+  scaled = SheetDesign { ..design, scale }
+  grid.lay_out(park, scaled, placement.anchor(park, scaled)).size
+}
+
+// Whether the steps go from the first scale to this one with no gap, each at a new height.
+spec fn runs_to(steps: [Step], scale: Int) -> Bool {
+  steps.size > 0
+    and steps[0].first == first_scale
+    and steps[steps.size - 1].last == scale
+    and (every step in steps { step.first <= step.last })
+    and every at in 1..steps.size {
+      steps[at].first == steps[at - 1].last + scale_step
+        and steps[at].sheets != steps[at - 1].sheets
+    }
+}
+
+// Whichever scale the staircase was drawn at, picking a step gives a series with just as many
+// sheets as the step promised.
+pub proof fn keeps_its_promise(park: Park, plan: Plan, drawn_at: Scale, step: Step) {
+  (design, placement) = (plan.design, plan.placement)
+
+  require of(park, SheetDesign { ..design, scale: drawn_at }, placement).has(step)
+  require step.first <= design.scale <= step.last
+
+  claim if Series(park, design, placement.anchor(park, design), plan.terms) returns series {
+    series.sheets.size == step.sheets
+  }
+
+  unscaled = SheetDesign { ..design, scale: drawn_at }
+  prove step.has(design.scale)
+  prove step.sheets == sheets_at(park, unscaled, placement, design.scale)
+  prove identical(SheetDesign { ..unscaled, scale: design.scale }, design)
 }
 
 // The nearest step at a smaller scale that has fewer sheets. It may not be the next one, since a
