@@ -35,7 +35,7 @@ pub fn Rect.intersection(self, other: Rect) -> Rect {
 // What's left of the rectangle once all the holes are cut out, in pieces that don't overlap.
 pub fn Rect.without(self, holes: [Rect]) -> List<Rect> {
   claim every x: Int, y: Int {
-    if @has(x, y) { is_covered(holes, x, y) or is_covered(result, x, y) }
+    is_covered(result, x, y) == (@has(x, y) and not is_covered(holes, x, y))
   }
 
   var pieces: List<Rect> = [self]
@@ -52,7 +52,7 @@ pub spec fn is_covered(rects: [Rect], x: Int, y: Int) -> Bool {
 
 fn cut(pieces: [Rect], hole: Rect) -> List<Rect> {
   claim every x: Int, y: Int {
-    if is_covered(pieces, x, y) { hole.has(x, y) or is_covered(result, x, y) }
+    is_covered(result, x, y) == (is_covered(pieces, x, y) and not hole.has(x, y))
   }
 
   pieces.flat_map(piece => around(piece, hole))
@@ -60,7 +60,7 @@ fn cut(pieces: [Rect], hole: Rect) -> List<Rect> {
 
 fn around(piece: Rect, hole: Rect) -> List<Rect> {
   claim every x: Int, y: Int {
-    if piece.has(x, y) { hole.has(x, y) or is_covered(result, x, y) }
+    is_covered(result, x, y) == (piece.has(x, y) and not hole.has(x, y))
   }
 
   gap = piece.intersection(hole)

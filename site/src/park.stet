@@ -68,6 +68,10 @@ pub fn Park.touches(self, rect: Rect) -> Bool {
     if @has(x, y) and rect.has(x, y) { result }
   }
 
+  claim if result {
+    any x: Int, y: Int { @has(x, y) and rect.has(x, y) }
+  }
+
   inside = rect.intersection(@bounds())
   if inside.is_empty() { return false }
   (left, right) = (inside.left / hectare_side, (inside.right - 1) / hectare_side + 1)
@@ -76,6 +80,20 @@ pub fn Park.touches(self, rect: Rect) -> Bool {
     if @has(x, y) and rect.has(x, y) { @counted(left, top, right, bottom) > 0 }
   } by {
     counts_each_hectare(self, Rect { left, top, right, bottom }, x / hectare_side, y / hectare_side)
+  }
+
+  prove if every x: Int, y: Int { not (@has(x, y) and rect.has(x, y)) } {
+    @counted(left, top, right, bottom) == 0
+  } by {
+    prove every row in top..bottom {
+      every column in left..right { not @has_hectare(column, row) }
+    } by {
+      (x, y) = (max(inside.left, column * hectare_side), max(inside.top, row * hectare_side))
+      prove rect.has(x, y) and x / hectare_side == column and y / hectare_side == row
+      prove not @has(x, y)
+    }
+
+    counts_nothing_else(self, left, top, right, bottom)
   }
 
   @totals[bottom][right] - @totals[bottom][left] > @totals[top][right] - @totals[top][left]
@@ -119,6 +137,22 @@ proof fn block_is_not_negative(park: Park, left: Int, top: Int, right: Int, bott
   claim park.counted(left, top, right, bottom) >= 0
 
   if top < bottom { block_is_not_negative(park, left, top, right, bottom - 1) }
+}
+
+proof fn counts_nothing_else(park: Park, left: Int, top: Int, right: Int, bottom: Int) {
+  require 0 <= left <= right <= park.columns and 0 <= top <= bottom <= park.rows
+  require every row in top..bottom {
+    every column in left..right { not park.has_hectare(column, row) }
+  }
+
+  claim park.counted(left, top, right, bottom) == 0
+  decreases right + bottom
+
+  if top < bottom and left < right {
+    prove not park.has_hectare(right - 1, bottom - 1)
+    counts_nothing_else(park, left, top, right, bottom - 1)
+    counts_nothing_else(park, left, bottom - 1, right - 1, bottom)
+  }
 }
 
 spec fn Park.counted(self, left: Int, top: Int, right: Int, bottom: Int) -> Int {
