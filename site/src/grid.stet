@@ -2,7 +2,7 @@
 // that it shows. The grid's anchor is a point that one of its sheets is centred on.
 import ./ground { Point, Rect, is_covered }
 import ./park { Park }
-import ./sheet_design { SheetDesign }
+import ./sheet_design { Extent, Overlap, SheetDesign }
 
 pub spec fn covers(frames: [Rect], park: Park) -> Bool {
   every x: Int, y: Int {
@@ -10,10 +10,34 @@ pub spec fn covers(frames: [Rect], park: Park) -> Bool {
   }
 }
 
+// Whether some of the park is in this frame and in none of the others.
+pub spec fn is_needed(frame: Rect, frames: [Rect], park: Park) -> Bool {
+  any x: Int, y: Int {
+    park.has(x, y)
+      and frame.has(x, y)
+      and every other in frames { other == frame or not other.has(x, y) }
+  }
+}
+
+// Whether each frame is east of those before it or in a lower row, and shares no more than the
+// overlap.
+pub spec fn is_in_reading_order(frames: [Rect], overlap: Int) -> Bool {
+  every later in 0..frames.size {
+    every earlier in 0..later { precedes(frames[earlier], frames[later], overlap) }
+  }
+}
+
+pub spec fn precedes(first: Rect, second: Rect, overlap: Int) -> Bool {
+  (second.top == first.top and second.left >= first.right - overlap)
+    or second.top >= first.bottom - overlap
+}
+
 // The frames of the sheets to publish, in reading order.
 pub fn lay_out(park: Park, design: SheetDesign, anchor: Point) -> List<Rect> {
   claim covers(result, park)
   claim every frame in result { has_size(frame, design) and park.touches(frame) }
+  claim every frame in result { is_needed(frame, result, park) }
+  claim is_in_reading_order(result, design.overlap)
 
   frames = whole_grid(park.bounds(), design, anchor).filter(frame => park.touches(frame))
   without_spares(park, frames, design.overlap)
@@ -31,13 +55,33 @@ pub fn whole_grid(bounds: Rect, design: SheetDesign, anchor: Point) -> List<Rect
   }
 
   claim every frame in result { has_size(frame, design) }
+  claim is_in_reading_order(result, design.overlap)
 
   (size, pitch) = (design.ground_size(), design.pitch())
   lefts = edges(bounds.left, bounds.right, anchor.x - size.width / 2, pitch.width)
   tops = edges(bounds.top, bounds.bottom, anchor.y - size.height / 2, pitch.height)
-  tops.flat_map(top => {
-    lefts.map(left => Rect { left, top, right: left + size.width, bottom: top + size.height })
-  })
+  var frames = List<Rect>()
+  for row, top in tops {
+    invariant every y in tops[..row] {
+      every x in lefts { frames.has(frame_at(x, y, size)) }
+    }
+
+    for column, left in lefts {
+      invariant every y in tops[..row] {
+        every x in lefts { frames.has(frame_at(x, y, size)) }
+      }
+
+      invariant every x in lefts[..column] { frames.has(frame_at(x, top, size)) }
+
+      frames.push(frame_at(left, top, size))
+    }
+  }
+
+  frames
+}
+
+fn frame_at(left: Int, top: Int, size: Extent) -> Rect {
+  Rect { left, top, right: left + size.width, bottom: top + size.height }
 }
 
 // Where the sheets begin along one axis, if one of them begins at `through`.
@@ -45,6 +89,10 @@ fn edges(from: Int, to: Int, through: Int, pitch: Int) -> List<Int> {
   require pitch > 0
   claim every at in from..to {
     any edge in result { edge <= at < edge + pitch }
+  }
+
+  claim every later in 0..result.size {
+    every earlier in 0..later { result[earlier] + pitch <= result[later] }
   }
 
   var found = List<Int>(), next = from - (from - through).floor_mod(pitch)
@@ -58,15 +106,32 @@ fn edges(from: Int, to: Int, through: Int, pitch: Int) -> List<Int> {
 
 // A sheet is spare if its neighbours show all of its park. That can only be so if it has none
 // outside the overlaps. The emptiest go first, since dropping one may make another necessary.
-fn without_spares(park: Park, frames: [Rect], overlap: Int) -> List<Rect> {
-  proved require covers(frames, park)
+fn without_spares(park: Park, frames: [Rect], overlap: Overlap) -> List<Rect> {
+  proved require covers(frames, park) and is_in_reading_order(frames, overlap)
   claim covers(result, park)
   claim every frame in result { frames.has(frame) }
+  claim every frame in result { is_needed(frame, result, park) }
+  claim is_in_reading_order(result, overlap)
 
   doubtful = frames.filter(frame => not park.touches(frame.inset(overlap, overlap)))
+  emptiest_first = doubtful.sorted_by(frame => park.area_in(frame))
+  prove every frame in frames { is_needed(frame, frames, park) or emptiest_first.has(frame) } by {
+    middle_is_its_own(park, frames, frame, overlap)
+  }
+
   var kept = frames.list()
-  for frame in doubtful.sorted_by(frame => park.area_in(frame)) {
+  for at, frame in emptiest_first {
+    invariant every one in kept { is_needed(one, kept, park) or emptiest_first[at..].has(one) }
+
     others = kept.filter(other => other != frame)
+    prove every one in others {
+      if is_needed(one, kept, park) { is_needed(one, others, park) }
+    }
+
+    prove every one in others {
+      is_needed(one, others, park) or emptiest_first[at + 1..].has(one)
+    }
+
     if is_spare(park, frame, others) { kept = others }
   }
 
@@ -74,9 +139,23 @@ fn without_spares(park: Park, frames: [Rect], overlap: Int) -> List<Rect> {
 }
 
 fn is_spare(park: Park, frame: Rect, others: [Rect]) -> Bool {
-  claim every x: Int, y: Int {
-    if result and park.has(x, y) and frame.has(x, y) { is_covered(others, x, y) }
+  claim result == every x: Int, y: Int {
+    if park.has(x, y) and frame.has(x, y) { is_covered(others, x, y) }
   }
 
   not frame.without(others).any(piece => park.touches(piece))
+}
+
+// Inside a frame's overlaps, no other frame reaches.
+proof fn middle_is_its_own(park: Park, frames: [Rect], frame: Rect, overlap: Overlap) {
+  require frames.has(frame) and is_in_reading_order(frames, overlap)
+  claim every x in frame.left + overlap..frame.right - overlap {
+    every y in frame.top + overlap..frame.bottom - overlap {
+      if park.has(x, y) { is_needed(frame, frames, park) }
+    }
+  }
+
+  prove every other in frames {
+    other == frame or precedes(frame, other, overlap) or precedes(other, frame, overlap)
+  }
 }

@@ -25,6 +25,14 @@ pub fn Series.new(park: Park, design: SheetDesign, anchor: Point, terms: Terms) 
     }
   }
 
+  // The owner never pays for a sheet that the park could do without, or for the same one twice.
+  claim every sheet in result.sheets {
+    any x: Int, y: Int {
+      park.has(x, y)
+        and every other in result.sheets { other.frame.has(x, y) == (other.number == sheet.number) }
+    }
+  }
+
   claim every sheet in result.sheets { grid.has_size(sheet.frame, design) }
   claim result.sheets.map(sheet => sheet.frame) == grid.lay_out(park, design, anchor)
   claim result.budget.terms == terms and result.budget.is_printed_on(design.paper)
@@ -34,6 +42,20 @@ pub fn Series.new(park: Park, design: SheetDesign, anchor: Point, terms: Terms) 
   for at, frame in frames {
     own_area = frame.without(frames.filter(it => it != frame)).sum(piece => park.area_in(piece))
     sheets.push(Sheet { number: at + 1, frame, park_area: park.area_in(frame), own_area })
+  }
+
+  prove every i, a in frames {
+    every j, b in frames { (a == b) == (i == j) }
+  }
+
+  prove sheets.size == frames.size
+  prove every at, sheet in sheets { sheet.number == at + 1 and sheet.frame == frames[at] }
+  prove every sheet in sheets {
+    grid.is_needed(sheet.frame, frames, park) and frames.has(sheet.frame)
+  }
+
+  prove every a in sheets {
+    every b in sheets { (a.frame == b.frame) == (a.number == b.number) }
   }
 
   Series { budget: Budget(sheets.size, design.paper, terms), sheets }
