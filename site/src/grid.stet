@@ -27,7 +27,7 @@ pub spec fn is_in_reading_order(frames: [Rect], overlap: Int) -> Bool {
   }
 }
 
-pub spec fn precedes(first: Rect, second: Rect, overlap: Int) -> Bool {
+spec fn precedes(first: Rect, second: Rect, overlap: Int) -> Bool {
   (second.top == first.top and second.left >= first.right - overlap)
     or second.top >= first.bottom - overlap
 }
@@ -37,6 +37,7 @@ pub fn lay_out(park: Park, design: SheetDesign, anchor: Point) -> List<Rect> {
   claim covers(result, park)
   claim every frame in result { has_size(frame, design) and park.touches(frame) }
   claim every frame in result { is_needed(frame, result, park) }
+  claim every frame in result { is_on_grid(frame, design, anchor) }
   claim is_in_reading_order(result, design.overlap)
 
   frames = whole_grid(park.bounds(), design, anchor).filter(frame => park.touches(frame))
@@ -48,6 +49,18 @@ pub spec fn has_size(frame: Rect, design: SheetDesign) -> Bool {
   frame.right - frame.left == size.width and frame.bottom - frame.top == size.height
 }
 
+// Whether a frame is a whole number of sheets from the one on the anchor, if each shares just the
+// overlap with the next.
+pub spec fn is_on_grid(frame: Rect, design: SheetDesign, anchor: Point) -> Bool {
+  size = design.ground_size()
+  is_in_step(frame.left, anchor.x - size.width / 2, size.width - design.overlap)
+    and is_in_step(frame.top, anchor.y - size.height / 2, size.height - design.overlap)
+}
+
+spec fn is_in_step(edge: Int, through: Int, pitch: Int) -> Bool {
+  pitch > 0 and (edge - through).floor_mod(pitch) == 0
+}
+
 // Enough of the grid to cover `bounds`.
 pub fn whole_grid(bounds: Rect, design: SheetDesign, anchor: Point) -> List<Rect> {
   claim every x: Int, y: Int {
@@ -55,6 +68,7 @@ pub fn whole_grid(bounds: Rect, design: SheetDesign, anchor: Point) -> List<Rect
   }
 
   claim every frame in result { has_size(frame, design) }
+  claim every frame in result { is_on_grid(frame, design, anchor) }
   claim is_in_reading_order(result, design.overlap)
 
   (size, pitch) = (design.ground_size(), design.pitch())
@@ -95,8 +109,12 @@ fn edges(from: Int, to: Int, through: Int, pitch: Int) -> List<Int> {
     every earlier in 0..later { result[earlier] + pitch <= result[later] }
   }
 
+  claim every edge in result { is_in_step(edge, through, pitch) }
+
   var found = List<Int>(), next = from - (from - through).floor_mod(pitch)
   while next < to {
+    invariant is_in_step(next, through, pitch)
+
     found.push(next)
     next += pitch
   }
