@@ -1,8 +1,4 @@
-import ./ground { Rect }
-
-fn is_park(park: Park, x: Int, y: Int) -> Bool {
-  park.touches(Rect { left: x, top: y, right: x + 1, bottom: y + 1 })
-}
+import ./outline { is_park, winding }
 
 test "every metre of the boundary that's drawn is in the park that's covered" {
   park = survey()
@@ -14,29 +10,28 @@ test "every metre of the boundary that's drawn is in the park that's covered" {
   }
 }
 
-// Counts how often the boundary winds round a point, which isn't how the survey does it.
-fn winding(x: Int, y: Int) -> Int {
-  var turns = 0
-  for at, from in boundary {
-    to = boundary[(at + 1) % boundary.size]
-    side = (to.x - from.x) * (y - from.y) - (x - from.x) * (to.y - from.y)
-    if from.y <= y < to.y and side > 0 { turns += 1 }
-    if to.y <= y < from.y and side < 0 { turns -= 1 }
-  }
-
-  turns
-}
-
 test "what's inside the boundary is park, and what's well outside it isn't" {
   park = survey()
   for y in 0..42_000 by 370 {
     for x in 0..56_000 by 370 {
-      if winding(x, y) != 0 {
+      if winding(boundary, x, y) != 0 {
         expect is_park(park, x, y)
       } else if is_park(park, x, y) {
         // The boundary's points are up to 600 metres apart.
         expect boundary.any(point => (point.x - x).abs() < 410 and (point.y - y).abs() < 410)
       }
+    }
+  }
+}
+
+// A hectare that the boundary doesn't pass through is all inside it or all outside. So with the
+// test of the boundary, this leaves no ground untried.
+test "each hectare whose corner is inside the boundary is park" {
+  set_time_limit(120s)
+  park = survey()
+  for y in 0..park.bounds().bottom by 100 {
+    for x in 0..park.bounds().right by 100 {
+      expect is_park(park, x, y) or winding(boundary, x, y) == 0
     }
   }
 }

@@ -15,3 +15,40 @@ test "a bay is left out" {
   expect not park.touches(Rect { left: 300, top: 0, right: 600, bottom: 500 })
   expect park.area_in(park.bounds()) == (81 - 15) * 10_000
 }
+
+pub fn is_park(park: Park, x: Int, y: Int) -> Bool {
+  park.touches(Rect { left: x, top: y, right: x + 1, bottom: y + 1 })
+}
+
+// Counts how often an outline winds round a point, which isn't how the survey does it.
+pub fn winding(outline: [Point], x: Int, y: Int) -> Int {
+  var turns = 0
+  for at, from in outline {
+    to = outline[(at + 1) % outline.size]
+    side = (to.x - from.x) * (y - from.y) - (x - from.x) * (to.y - from.y)
+    if from.y <= y < to.y and side > 0 { turns += 1 }
+    if to.y <= y < from.y and side < 0 { turns -= 1 }
+  }
+
+  turns
+}
+
+type Near = Int where 1 <= it <= 1500
+
+test "whatever the outline, its line and its inside are park" (corners: [(Near, Near)]) {
+  outline = corners.map(((x, y)) => Point { x, y })
+  park = survey(outline)
+  for at, from in outline {
+    to = outline[(at + 1) % outline.size]
+    for n in 0..200 {
+      expect is_park(park, from.x + (to.x - from.x) * n / 200, from.y + (to.y - from.y) * n / 200)
+    }
+  }
+
+  // Where an outline crosses itself, what it goes round twice is outside it.
+  for y in 0..1500 by 50 {
+    for x in 0..1500 by 50 {
+      expect is_park(park, x, y) or winding(outline, x, y) % 2 == 0
+    }
+  }
+}
