@@ -1,7 +1,7 @@
 // Finds where to put the grid so that it needs the fewest sheets. The answer is as good as trying
 // every 100 metres, but most of those positions are ruled out a block at a time.
 import ./grid
-import ./ground { Point, Rect }
+import ./ground { Point, Rect, is_covered }
 import ./park { Park }
 import ./sheet_design { SheetDesign }
 
@@ -46,6 +46,8 @@ fn middle(block: Rect) -> Point {
 }
 
 fn halves(block: Rect) -> List<Rect> {
+  claim every x: Int, y: Int { is_covered(result, x, y) == block.has(x, y) }
+
   Point { x, y } = block.centre()
   if block.width() >= block.height() {
     [Rect { ..block, right: x }, Rect { ..block, left: x }]

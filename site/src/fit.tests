@@ -21,3 +21,21 @@ test "the search does as well as trying every position" {
 
   expect grid.lay_out(park, design, best_anchor(park, design)).size == fewest
 }
+
+type Place = Int where 0 <= it <= 500
+type Side = Int where 1 <= it <= 40
+
+test "a block is never ruled out by more sheets than its corners take" (
+  cases: [(SheetDesign, Place, Place, Side, Side)],
+) {
+  park = carrow.survey()
+  for (design, left, top, width, height) in cases {
+    block = Rect { left, top, right: left + width, bottom: top + height }
+    at_least = sheets_at_least(park, design, block)
+    for y in [top, block.bottom - 1] {
+      for x in [left, block.right - 1] {
+        expect at_least <= grid.lay_out(park, design, Point { x: x * 100, y: y * 100 }).size
+      }
+    }
+  }
+}

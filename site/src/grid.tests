@@ -31,6 +31,14 @@ test "a park that lies wholly in an overlap gets one of the four sheets there" {
   expect corners(park_of([(192, 133, 198, 139)])).size == 1
 }
 
+test "where either of two sheets could go, the emptier does" {
+  // The two northern sheets share the first block. The rest is on the southern ones too.
+  shared: List<(Int, Int, Int, Int)> = [(192, 10, 198, 20), (10, 200, 290, 210)]
+  south: List<(Int, Int)> = [(0, 13_140), (19_000, 13_140)]
+  expect corners(park_of(shared + [(10, 133, 20, 139)])) == [(0, 0)] + south
+  expect corners(park_of(shared + [(270, 133, 280, 139)])) == [(19_000, 0)] + south
+}
+
 test "no park needs no sheets" { expect corners(park_of([])).is_empty() }
 
 test "moving the grid by whole sheets changes nothing" {
