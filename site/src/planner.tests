@@ -1,0 +1,170 @@
+// Works each control in turn, and compares the whole page with a model. The model is written from
+// SPEC.md and README.md, and calls none of the page's own sums.
+import random
+import test_tabs { BrowserTab, css, open_tab }
+import ./helpers { drawn_frames, drawn_outline, pull, text_of }
+
+with test_tabs
+
+table Stock | label: Str | long: Int | short: Int {
+  a2        | "A2"       | 594       | 420
+  b2        | "B2"       | 707       | 500
+  a1        | "A1"       | 841       | 594
+  b1        | "B1"       | 1000      | 707
+  a0        | "A0"       | 1189      | 841
+}
+
+data Model {
+  scale: Int = 25_000,
+  paper: Stock = :a1,
+  is_portrait: Bool = false,
+  margin: Int = 20,
+  overlap: Int = 1000,
+  run: Int = 1500,
+  price: Int = 750,
+  making: Int = 320_000,
+  rate: Int = 300,
+}
+
+type Move =
+  | scale
+  | paper
+  | turn
+  | margin
+  | overlap
+  | run
+  | price
+  | making
+  | rate
+  | drag
+  | fit
+  | step
+  | reload
+  | undercut
+
+fn Model.copy_cost(self) -> Int {
+  60 + (@paper.long * @paper.short * @rate + 999_999) / 1_000_000
+}
+
+// `luck` is a random number, which chooses where the control is set.
+fn Model.make(edit self, tab: BrowserTab, move: Move, luck: Int) {
+  match move {
+    :scale => @scale = slide(tab, "Scale", 20_000 + luck % 81 * 500)
+    :margin => @margin = slide(tab, "Margin", luck % 41)
+    :overlap => @overlap = slide(tab, "Overlap", luck % 31 * 100)
+    :run => @run = slide(tab, "Print run", 100 + luck % 60 * 100)
+    :price => @price = slide(tab, "Price", 50 + luck % 146 * 10)
+    :undercut => @price = slide(tab, "Price", (@copy_cost() - 1) / 10 * 10)
+    :making => @making = slide(tab, "Making a sheet", 20_000 + luck % 99 * 10_000)
+    :rate => @rate = slide(tab, "Paper and ink", 100 + luck % 91 * 10)
+    :paper => {
+      @paper = Stock.all[luck % 5]
+      tab.click(@paper.label)
+    }
+    :turn => {
+      @is_portrait = not @is_portrait
+      tab.click(if @is_portrait { "Portrait" } else { "Landscape" })
+    }
+    :drag => {
+      pull(tab, F64(luck % 300 - 150), F64(luck / 300 % 200 + 10))
+      tab.pointer_up()
+    }
+    :step => {
+      tab.press_in("Steps", if luck % 2 == 0 { "left" } else { "right" })
+      @scale = tab.value("Scale").to_int() else panic("a slider holds a number")
+    }
+    :fit => tab.click("Best fit")
+    :reload => tab.reload()
+  }
+}
+
+fn slide(tab: BrowserTab, slider: Str, to: Int) -> Int {
+  tab.type(slider, "{to}")
+  to
+}
+
+fn Model.expect_cover(self, tab: BrowserTab) {
+  (across, down) = if @is_portrait {
+    (@paper.short, @paper.long)
+  } else {
+    (@paper.long, @paper.short)
+  }
+
+  (width, height) = ((across - 2 * @margin) * @scale / 1000, (down - 2 * @margin) * @scale / 1000)
+  frames = drawn_frames(tab)
+  for frame in frames {
+    expect (frame.width(), frame.height()) == (width, height)
+    expect (frame.left - frames[0].left) % (width - @overlap) == 0
+    expect (frame.top - frames[0].top) % (height - @overlap) == 0
+  }
+
+  expect drawn_outline(tab, ".park").all(at => frames.any(frame => frame.has(at.x, at.y)))
+}
+
+fn expect_count(tab: BrowserTab, sheets: Int, slivers: Int) {
+  numbers = List.filled_by(sheets, at => "{at + 1}")
+  expect tab.texts(css(".sheet-number")) == numbers
+  expect tab.texts(css("#sheet-list tbody tr > :first-child")) == numbers
+  expect tab.count(css(".band")) == sheets
+  count = if sheets == 1 { "1 sheet" } else { "{sheets} sheets" }
+  expect text_of(tab, "#count b:not(.loss)") == count and text_of(tab, ".marker") == count
+  expect tab.name_of(css(".step[aria-selected='true']")).starts_with("{count} ")
+
+  shares = tab.texts(css("#sheet-list tbody tr > :nth-child(3)"))
+  expect shares.count(share => digits(share) < 10) == slivers
+  expect tab.count(css(".band.sliver")) == slivers and tab.count(css(".share")) == slivers
+  expect digits(text_of(tab, "#count .loss")) == slivers
+}
+
+fn Model.expect_sums(self, tab: BrowserTab, sheets: Int, slivers: Int) {
+  (making, printing) = (sheets * @making, sheets * @run * @copy_cost())
+  (outlay, takings) = (making + printing, sheets * @run * @price)
+  expect tab.texts(css("#accounts dd")).map(it => pence(it))
+    == [making, printing, outlay, outlay / sheets * slivers, takings, (takings - outlay).abs()]
+  expect tab.texts(css("#sheet-list tbody tr > :last-child")).sum(it => pence(it)) == outlay
+  expect sheets * pence(text_of(tab, "#break-even .legend")) == outlay
+  expect pence(text_of(tab, ".outlay")) == outlay
+  expect tab.has_text(css("#accounts dl"), if takings < outlay { "Loss" } else { "Profit" })
+
+  copies = "{((outlay + @price - 1) / @price).with_commas()} copies"
+  is_hopeless = @price <= @copy_cost()
+  expect text_of(tab, "#verdict")
+    == if is_hopeless {
+      "The series never breaks even."
+    } else if takings < outlay {
+      "The print run is too short to break even."
+    } else {
+      "The series breaks even at {copies}."
+    }
+
+  expect tab.has_text(css("#explanation"), "never breaks even") == is_hopeless
+  expect text_of(tab, ".crossing") == if takings < outlay { "" } else { copies }
+}
+
+// The number that a text's digits spell, which is 0 if it has none.
+fn digits(text: Str) -> Int {
+  var number = 0
+  for byte in text.bytes {
+    if byte.to_digit(10) is some(digit) { number = 10 * number + digit }
+  }
+
+  number
+}
+
+fn pence(money: Str) -> Int {
+  if money.has('.') { digits(money) } else { 100 * digits(money) }
+}
+
+test "after each control is worked, all of the page agrees with a plain model" {
+  set_time_limit(5m)
+  var rng = random.new(each(1, 2, 3)), model = Model {}, moves = Move.all.list()
+  rng.shuffle(edit moves)
+  tab = open_tab("/")
+  for move in moves {
+    model.make(tab, move, rng.below(1_000_000))
+    (sheets, slivers) = (tab.count(css(".frame")), tab.count(css(".sheet.sliver")))
+    model.expect_cover(tab)
+    expect_count(tab, sheets, slivers)
+    model.expect_sums(tab, sheets, slivers)
+  }
+}
