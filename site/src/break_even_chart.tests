@@ -35,6 +35,7 @@ test "the takings cross the outlay at the copies that are named" {
   expect text_of(tab, ".crossing") == "9,314 copies"
   expect shows_copies(tab, ".crossing circle", "cx", 9314.0)
   expect shows_pounds(tab, ".crossing circle", "cy", 69_850.0)
+  expect shows_copies(tab, ".takings", "x1", 0.0) and shows_pounds(tab, ".takings", "y1", 0.0)
   expect shows_copies(tab, ".takings", "x2", 16_000.0)
   expect shows_pounds(tab, ".takings", "y2", 120_000.0)
 }
@@ -47,6 +48,7 @@ test "below the cost of printing, the lines never meet" {
   expect tab.count(css(".crossing")) == 0
   expect shows_copies(tab, ".takings", "x2", 16_500.0)
   expect shows_pounds(tab, ".takings", "y2", 33_000.0)
+  expect shows_pounds(tab, ".shortfall circle", "cy", 33_000.0)
   expect text_of(tab, ".shortfall") == "Sold out, and £36,850 short"
 }
 
@@ -64,4 +66,19 @@ test "a sliver's band is on top whatever its number" {
   tab = open_tab("/?x=28000&y=15000")
   expect tab.attribute(css(".band.sliver"), "data-sheet") == "3"
   expect shows_pounds(tab, ".band.sliver", "y", 63_500.0)
+}
+
+test "the bands are all as deep, and fill the chart from nothing up to the outlay" {
+  tab = open_tab("/?scale=30000&making=500000")
+  var floor = number_in(tab, "[data-label='£0']", "y1")
+  outlay = number_in(tab, ".outlay line", "y1")
+  depth = (floor - outlay) / 9.0
+  for place in 1..=9 {
+    band = ":nth-child({place} of .band)"
+    floor -= depth
+    expect number_in(tab, band, "y").is_near(floor, 0.01)
+    expect number_in(tab, band, "height").is_near(depth, 0.01)
+  }
+
+  expect number_in(tab, ".outlay line", "y2") == outlay
 }

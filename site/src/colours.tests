@@ -19,6 +19,10 @@ fn is_red(colour: Colour) -> Bool {
 
 fn is_blue(colour: Colour) -> Bool { colour.2 > colour.0 + 10 }
 
+fn is_green(colour: Colour) -> Bool { colour.1 > max(colour.0, colour.2) + 20 }
+
+fn is_ink(colour: Colour) -> Bool { colour.0 + colour.1 + colour.2 < 3 * 170 }
+
 data Picture { name: Text }
 
 // Tests run side by side, so each picture needs a name of its own.
@@ -89,6 +93,10 @@ test "before anything is pointed at, slivers are red wherever they're shown, and
     expect not picture.inside(label).any(is_blue)
   }
 
+  // Sheet 11's scrap of park, at the top of its frame, is solid red.
+  scrap = BoundingBox { x: frames[10].x + 0.4 * frames[10].width, y: frames[10].y + 12.0, width: 8.0, height: 8.0 }
+  expect picture.inside(scrap).all(is_red)
+
   // A sliver is hatched, as the ground beside its number shows.
   beside = numbers.map(number => BoundingBox { ..number, x: number.x + 2.0 * number.width })
   expect beside.map(box => picture.inside(box).any(is_red)) == are_slivers
@@ -102,4 +110,19 @@ test "a band that's pointed at deepens, and is still red only if it's a sliver's
   band = css(".band[data-sheet='{sheet}']")
   tab.hover(band)
   expect Picture(tab, "pointed-{sheet}").fill(tab.bounding_box(band)) == colour
+}
+
+test "the park, the staircase and the takings can all be seen" {
+  browser_only()
+  set_time_limit(120s)
+  tab = open_whole_page(false)
+  picture = Picture(tab, "lines")
+  west_end = BoundingBox { ..tab.bounding_box(css(".park")), width: 3.0 }
+  expect picture.inside(west_end).any(is_green)
+  tread = tab.bounding_box(css("#step-25500 .riser"))
+  expect picture.has_line(tread, tread.y, is_ink)
+
+  // The takings end at the top right of their box, above the bands.
+  line = tab.bounding_box(css(".takings"))
+  expect picture.inside(BoundingBox { ..line, x: line.x + line.width - 5.0, width: 5.0, height: 5.0 }).any(is_ink)
 }

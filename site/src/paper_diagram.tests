@@ -11,6 +11,7 @@ test "a wider margin takes ground off every sheet, but costs the same to print" 
   expect text_of(tab, "#one-sheet h2 + p") == "The margins leave 761 × 514 mm of map."
   expect text_of(tab, "#one-sheet text") == "19.0 × 12.9 km"
   expect (number_in(tab, ".mapped", "x"), number_in(tab, ".mapped", "width")) == (40.0, 761.0)
+  expect (number_in(tab, ".mapped", "y"), number_in(tab, ".mapped", "height")) == (40.0, 514.0)
   expect (drawn_frame(tab, 1).width(), drawn_frame(tab, 1).height()) == (761 * 25, 514 * 25)
   expect text_of(tab, "#accounts small").contains("× £2.10")
 }

@@ -121,3 +121,16 @@ test "the staircase follows a drag before it's let go, and the dotted line stays
   tab.pointer_up()
   expect counted(tab) == dragged
 }
+
+test "each step is picked by a click anywhere above or below its own tread" {
+  tab = open_tab("/")
+  var from = number_in(tab, "#staircase .level [data-label='0']", "x1")
+  for at, tread in treads(tab, ".stairs") {
+    target = ":nth-child({at + 1} of .step) .target"
+    expect number_in(tab, target, "x").is_near(from, 0.01)
+    expect number_in(tab, target, "width").is_near(tread.1 - from, 0.01)
+    top = number_in(tab, target, "y")
+    expect (sheets_at(tab, top), sheets_at(tab, top + number_in(tab, target, "height"))) == (16, 0)
+    from = tread.1
+  }
+}
