@@ -94,7 +94,13 @@ test "before anything is pointed at, slivers are red wherever they're shown, and
   }
 
   // Sheet 11's scrap of park, at the top of its frame, is solid red.
-  scrap = BoundingBox { x: frames[10].x + 0.4 * frames[10].width, y: frames[10].y + 12.0, width: 8.0, height: 8.0 }
+  scrap = BoundingBox {
+    x: frames[10].x + 0.4 * frames[10].width,
+    y: frames[10].y + 12.0,
+    width: 8.0,
+    height: 8.0,
+  }
+
   expect picture.inside(scrap).all(is_red)
 
   // A sliver is hatched, as the ground beside its number shows.
@@ -124,5 +130,10 @@ test "the park, the staircase and the takings can all be seen" {
 
   // The takings end at the top right of their box, above the bands.
   line = tab.bounding_box(css(".takings"))
-  expect picture.inside(BoundingBox { ..line, x: line.x + line.width - 5.0, width: 5.0, height: 5.0 }).any(is_ink)
+  expect picture.inside(BoundingBox {
+    ..line,
+    x: line.x + line.width - 5.0,
+    width: 5.0,
+    height: 5.0,
+  }).any(is_ink)
 }

@@ -75,20 +75,18 @@ pub fn whole_grid(bounds: Rect, design: SheetDesign, anchor: Point) -> List<Rect
   lefts = edges(bounds.left, bounds.right, anchor.x - size.width / 2, pitch.width)
   tops = edges(bounds.top, bounds.bottom, anchor.y - size.height / 2, pitch.height)
   var frames = List<Rect>()
-  for row, top in tops {
-    invariant every y in tops[..row] {
-      every x in lefts { frames.has(frame_at(x, y, size)) }
+  for at, top in tops {
+    invariant every frame in frames {
+      every later in tops[at..] { frame.bottom - design.overlap <= later }
     }
 
-    for column, left in lefts {
-      invariant every y in tops[..row] {
-        every x in lefts { frames.has(frame_at(x, y, size)) }
-      }
-
-      invariant every x in lefts[..column] { frames.has(frame_at(x, top, size)) }
-
-      frames.push(frame_at(left, top, size))
+    invariant every earlier in tops[..at] {
+      every left in lefts { frames.has(frame_at(left, earlier, size)) }
     }
+
+    row = lefts.map(left => frame_at(left, top, size))
+    prove is_in_reading_order(row, design.overlap)
+    frames.extend(row)
   }
 
   frames
