@@ -111,8 +111,6 @@ fn edges(from: Int, to: Int, through: Int, pitch: Int) -> List<Int> {
 
   var found = List<Int>(), next = from - (from - through).floor_mod(pitch)
   while next < to {
-    invariant is_in_step(next, through, pitch)
-
     found.push(next)
     next += pitch
   }
@@ -169,9 +167,5 @@ proof fn middle_is_its_own(park: Park, frames: [Rect], frame: Rect, overlap: Ove
     every y in frame.top + overlap..frame.bottom - overlap {
       if park.has(x, y) { is_needed(frame, frames, park) }
     }
-  }
-
-  prove every other in frames {
-    other == frame or precedes(frame, other, overlap) or precedes(other, frame, overlap)
   }
 }

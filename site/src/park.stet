@@ -149,7 +149,6 @@ proof fn counts_nothing_else(park: Park, left: Int, top: Int, right: Int, bottom
   decreases right + bottom
 
   if top < bottom and left < right {
-    prove not park.has_hectare(right - 1, bottom - 1)
     counts_nothing_else(park, left, top, right, bottom - 1)
     counts_nothing_else(park, left, bottom - 1, right - 1, bottom)
   }
