@@ -1,4 +1,5 @@
 // The number of sheets at every scale.
+import ./budget { Terms }
 import ./grid
 import ./park { Park }
 import ./plan { Placement, Plan }
@@ -14,7 +15,9 @@ pub fn of(park: Park, design: SheetDesign, placement: Placement) -> List<Step> {
   claim runs_to(result, last_scale)
   claim every step in result {
     every scale: Scale {
-      if step.has(scale) { step.sheets == sheets_at(park, design, placement, scale) }
+      if step.has(scale) {
+        step.sheets == sheet_count(park, SheetDesign { ..design, scale }, placement)
+      }
     }
   }
 
@@ -26,7 +29,7 @@ pub fn of(park: Park, design: SheetDesign, placement: Placement) -> List<Step> {
       runs_to(steps, scale - scale_step)
     }
 
-    sheets = sheets_at(park, design, placement, scale)
+    sheets = sheet_count(park, SheetDesign { ..design, scale }, placement)
     if edit steps.last() is some(step) and step.sheets == sheets {
       step.last = scale
     } else {
@@ -37,9 +40,8 @@ pub fn of(park: Park, design: SheetDesign, placement: Placement) -> List<Step> {
   steps
 }
 
-fn sheets_at(park: Park, design: SheetDesign, placement: Placement, scale: Scale) -> Int {
-  scaled = SheetDesign { ..design, scale }
-  grid.lay_out(park, scaled, placement.anchor(park, scaled)).size
+fn sheet_count(park: Park, design: SheetDesign, placement: Placement) -> Int {
+  grid.lay_out(park, design, placement.anchor(park, design)).size
 }
 
 // Whether the steps go from the first scale to this one with no gap, each at a new height.
@@ -66,10 +68,15 @@ pub proof fn keeps_its_promise(park: Park, plan: Plan, drawn_at: Scale, step: St
     series.sheets.size == step.sheets
   }
 
-  unscaled = SheetDesign { ..design, scale: drawn_at }
   prove step.has(design.scale)
-  prove step.sheets == sheets_at(park, unscaled, placement, design.scale)
-  prove identical(SheetDesign { ..unscaled, scale: design.scale }, design)
+  prove step.sheets == sheet_count(park, design, placement)
+  counts_the_series(park, design, placement, plan.terms)
+}
+
+proof fn counts_the_series(park: Park, design: SheetDesign, placement: Placement, terms: Terms) {
+  claim if Series(park, design, placement.anchor(park, design), terms) returns series {
+    series.sheets.size == sheet_count(park, design, placement)
+  }
 }
 
 // The nearest step at a smaller scale that has fewer sheets. It may not be the next one, since a
