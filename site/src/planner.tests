@@ -83,6 +83,13 @@ fn slide(tab: BrowserTab, slider: Str, to: Int) -> Int {
   to
 }
 
+fn Model.expect_page(self, tab: BrowserTab) {
+  (sheets, slivers) = (tab.count(css(".frame")), tab.count(css(".sheet.sliver")))
+  @expect_cover(tab)
+  expect_count(tab, sheets, slivers)
+  @expect_sums(tab, sheets, slivers)
+}
+
 fn Model.expect_cover(self, tab: BrowserTab) {
   (across, down) = if @is_portrait {
     (@paper.short, @paper.long)
@@ -162,9 +169,19 @@ test "after each control is worked, all of the page agrees with a plain model" {
   tab = open_tab("/")
   for move in moves {
     model.make(tab, move, rng.below(1_000_000))
-    (sheets, slivers) = (tab.count(css(".frame")), tab.count(css(".sheet.sliver")))
-    model.expect_cover(tab)
-    expect_count(tab, sheets, slivers)
-    model.expect_sums(tab, sheets, slivers)
+    model.expect_page(tab)
   }
+}
+
+test "the page agrees with the model for dozens of the smallest sheets" {
+  set_time_limit(120s)
+  tab = open_tab("/?scale=20000&paper=a2&margin=40&overlap=3000&run=6000")
+  expect tab.count(css(".frame")) > 40
+  Model { scale: 20_000, paper: :a2, margin: 40, overlap: 3000, run: 6000 }.expect_page(tab)
+}
+
+test "the page agrees with the model for a single sheet" {
+  tab = open_tab("/?scale=60000&paper=a0&margin=0&grid=fitted")
+  expect tab.count(css(".frame")) == 1
+  Model { scale: 60_000, paper: :a0, margin: 0 }.expect_page(tab)
 }
