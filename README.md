@@ -4,10 +4,11 @@ A slightly smaller scale can save a map publisher a whole sheet. This page shows
 
 It's written in Stet, whose pages are experimental. It has no server, and has been tried only in Chromium. You need Node 22.15 or later.
 
-    stet run --watch    # serves it at http://127.0.0.1:8080
-    stet test           # runs the tests, some of them in Chromium
-    stet prove          # proves the claims
-    stet release        # writes the site to site/dist
+    stet run --watch     # serves it at http://127.0.0.1:8080
+    stet test            # runs the tests, some of them in Chromium
+    stet test --scripts  # also checks the colours in screenshots, which needs Python 3
+    stet prove           # proves the claims
+    stet release         # writes the site to site/dist
 
 ## Using it
 
@@ -23,6 +24,8 @@ It's written in Stet, whose pages are experimental. It has no server, and has be
 1. **Every part of the park is on at least one sheet,** not counting the margins.
 2. **The sheets drawn are exactly the sheets counted and costed.**
 3. **If a copy sells for less than it costs to print, the page says that the series never breaks even.**
+4. **Each step of the staircase has the number of sheets that picking it gives.**
+5. **Slivers stand out,** without being pointed at.
 
 SPEC.md leaves the rest open, and it's decided like this.
 
@@ -36,25 +39,33 @@ SPEC.md leaves the rest open, and it's decided like this.
 
 ## What's proved, and what's only tested
 
-These are proved, for every park, setting and position of the grid:
+These are proved, for every park, setting and position of the grid. A proof says nothing about a call that panics, as making a series of an empty park would.
 
-- Each square metre of the park's hectares is on a sheet of the series.
-- Each sheet shows just the ground that fits inside its margins, rounded down to a metre.
-- A series' budget is for as many sheets as it lists, and the outlay is that many times the cost of one.
-- The verdict is "never" exactly when the price is no more than the cost of printing a copy, and "breaks even" exactly when selling every copy would repay the outlay. The copies or the run that it names are the fewest that would do.
+| Proved | Where the proof stops |
+|-|-|
+| Each square metre of the park's hectares is on a sheet of the series. | Turning the boundary into hectares is only tested. |
+| Each sheet has some park that no other shows, so none is spare or listed twice. | Another choice of sheets might still be shorter. |
+| The papers have their ISO sizes. Each sheet shows just the ground that fits inside its margins, rounded down to a metre. | The names on the buttons are only tested. |
+| The sheets are numbered in reading order, on a regular grid whose neighbours share just the overlap. | Where a drag or Best fit puts that grid is only tested. |
+| The staircase has every scale, and at each one its step has as many sheets as the series would. | That the page gives both the same plan is only tested. |
+| A series' budget is for as many sheets as it lists, and the outlay is that many times the cost of one. A copy costs its finishing and the whole of the chosen paper, rounded up to a penny. | The 60p for finishing, and the slivers' share of the outlay, are only tested. |
+| The verdict is "never" exactly when the price is no more than the cost of printing a copy, and "breaks even" exactly when selling every copy would leave no loss. The copies or the run that it names are the fewest that would do. | Its wording is only tested. The run that it names may be one that the slider doesn't offer. |
 
-These are only tested:
+Nothing that's drawn or written on the page is proved, and nor is what the controls do. The tests cover the rest like this:
 
-- That the hectares take in all of the boundary that's drawn.
-- That no sheet is spare, and the areas that decide which are slivers.
-- The paper's sides, and the cost of printing one copy.
-- That Best fit does as well as trying every 100 m, which is compared for four designs. A position between those steps, or sheets off the grid, could do better.
-- The staircase's counts.
-- All that's drawn or written on the page, and all that the controls do. So the page's side of each rule above rests on tests, which read the sheets, lines and figures back.
+- **The whole page** is compared with a plain model as each control is worked, and for a series of one sheet and of dozens. That reads back the frames, each place that counts them, the sums and the verdict.
+- **The staircase** has to agree with the series after every event of every page test, by a `tested claim` in planner.stet. Both of its lines are read back after a drag, and after a change of paper, orientation, margin or overlap.
+- **The park that's drawn** is compared with the surveyed boundary, point for point, and its place on the screen with the sheets'.
+- **The hectares** are tried along all of Carrow Fells' boundary and at each hectare inside it, and on generated outlines.
+- **Slivers' colours** are read from screenshots of the opening plan, in light and dark. A plain `stet test` lists those tests as not run, and site/test/colours.sh runs them.
+- **The areas that decide which sheets are slivers** are compared with a count of hectares. That the emptiest spare sheet goes first rests on an example.
+- **Best fit** is compared with trying every 100 m for four designs, and its short cut is tried on generated ones. A position between those steps, or sheets off the grid, could do better.
+
+None of the five rules is checked while the page runs. Only the settings are: one in a link that the controls don't offer is replaced by the opening plan's.
 
 ## The code
 
-It's all in site/src, with each file's tests and styles beside it.
+It's in site/src, with each file's tests and styles beside it. site/host has the program that reads screenshots for the tests.
 
 | | Files |
 |-|-|
