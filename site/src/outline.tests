@@ -33,6 +33,27 @@ pub fn winding(outline: [Point], x: Int, y: Int) -> Int {
   turns
 }
 
+// Whether any of a rectangle is inside an outline, going by the line and not by hectares.
+pub fn encloses_some(outline: [Point], rect: Rect) -> Bool {
+  for at, from in outline {
+    if passes_through(from, outline[(at + 1) % outline.size], rect) { return true }
+  }
+
+  winding(outline, rect.centre().x, rect.centre().y) != 0
+}
+
+// A line that only runs along the rectangle's edge doesn't count.
+fn passes_through(from: Point, to: Point, rect: Rect) -> Bool {
+  Rect { left, top, right, bottom } = rect
+  if max(from.x, to.x) <= left or min(from.x, to.x) >= right { return false }
+  if max(from.y, to.y) <= top or min(from.y, to.y) >= bottom { return false }
+  sides = [(left, top), (right, top), (left, bottom), (right, bottom)].map(((x, y)) => {
+    (to.x - from.x) * (y - from.y) - (x - from.x) * (to.y - from.y)
+  })
+
+  sides.any(side => side > 0) and sides.any(side => side < 0)
+}
+
 type Near = Int where 1 <= it <= 1500
 
 test "whatever the outline, its line and its inside are park" (corners: [(Near, Near)]) {

@@ -1,6 +1,7 @@
 import test_tabs { css, open_tab }
 import ./carrow
-import ./helpers { drawn_frame, drawn_frames, text_of }
+import ./helpers { drawn_frame, drawn_frames, drawn_outline, text_of }
+import ./outline { encloses_some }
 
 with test_tabs
 
@@ -15,6 +16,15 @@ test "the index draws numbered sheets that cover the boundary" {
   // Sheet 5 is on the anchor, with sheet 6 to its east and sheet 8 to its south.
   expect frames[4].centre() == Point { x: 25_000, y: 18_000 }
   expect frames[4].right - frames[5].left == 1000 and frames[4].bottom - frames[7].top == 1000
+}
+
+test "no sheet is kept for ground that's just outside the boundary" {
+  tab = open_tab("/?x=22300&y=22800")
+  (frames, boundary) = (drawn_frames(tab), drawn_outline(tab, ".park"))
+  for frame in frames {
+    own_ground = frame.without(frames.filter(other => other != frame))
+    expect own_ground.any(piece => encloses_some(boundary, piece))
+  }
 }
 
 test "each sheet's number is in the middle of its frame" {
