@@ -36,6 +36,17 @@ test "each hectare whose corner is inside the boundary is park" {
   }
 }
 
+test "the park that's covered has just the area that's inside the boundary" {
+  var doubled = 0
+  for at, from in boundary {
+    to = boundary[(at + 1) % boundary.size]
+    doubled += from.x * to.y - to.x * from.y
+  }
+
+  park = survey()
+  expect 2 * park.area_in(park.bounds()) == doubled
+}
+
 test "each place is in the park, and is the nearest to itself" {
   park = survey()
   for place in places {

@@ -1,6 +1,7 @@
 import test_tabs { BrowserTab, css, open_tab, wait }
 import ./carrow
 import ./helpers { drawn_frame, drawn_frames, pull, text_of }
+import ./outline { is_all_on }
 
 with test_tabs
 
@@ -86,7 +87,7 @@ test "a drag that ends outside the map leaves the park covered, and every sheet 
   tab.pointer_up()
   wait(1s)
   frames = drawn_frames(tab)
-  expect carrow.boundary.all(point => frames.any(frame => frame.has(point.x, point.y)))
+  expect is_all_on(carrow.boundary, frames)
   map = tab.bounding_box("Sheet grid")
   for sheet in tab.bounding_boxes(css(".frame")) {
     expect sheet.x >= map.x and sheet.x + sheet.width <= map.x + map.width

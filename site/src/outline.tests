@@ -42,6 +42,12 @@ pub fn encloses_some(outline: [Point], rect: Rect) -> Bool {
   winding(outline, rect.centre().x, rect.centre().y) != 0
 }
 
+// Whether none of the ground inside an outline is left off the frames.
+pub fn is_all_on(outline: [Point], frames: [Rect]) -> Bool {
+  everywhere = Rect { left: -100_000, top: -100_000, right: 100_000, bottom: 100_000 }
+  not everywhere.without(frames).any(piece => encloses_some(outline, piece))
+}
+
 // A line that only runs along the rectangle's edge doesn't count.
 fn passes_through(from: Point, to: Point, rect: Rect) -> Bool {
   Rect { left, top, right, bottom } = rect

@@ -3,6 +3,7 @@
 import random
 import test_tabs { BrowserTab, css, open_tab }
 import ./helpers { drawn_frames, drawn_outline, pull, text_of }
+import ./outline { is_all_on }
 
 with test_tabs
 
@@ -105,7 +106,7 @@ fn Model.expect_cover(self, tab: BrowserTab) {
     expect (frame.top - frames[0].top) % (height - @overlap) == 0
   }
 
-  expect drawn_outline(tab, ".park").all(at => frames.any(frame => frame.has(at.x, at.y)))
+  expect is_all_on(drawn_outline(tab, ".park"), frames)
 }
 
 fn expect_count(tab: BrowserTab, sheets: Int, slivers: Int) {

@@ -1,4 +1,5 @@
 import ./carrow
+import ./outline { encloses_some, is_all_on }
 import ./sheet_design { a1_at_25k }
 
 const terms = Terms { run: 1500, price: 750, making_cost: 320_000, print_rate: 300 }
@@ -26,7 +27,13 @@ test "Carrow Fells is covered, with no sheet to spare" (plans: [(SheetDesign, Me
   park = carrow.survey()
   for (design, x, y) in plans {
     sheets = Series(park, design, Point { x, y }, terms).sheets
-    expect carrow.boundary.all(point => sheets.any(sheet => sheet.frame.has(point.x, point.y)))
+    frames = sheets.map(sheet => sheet.frame)
+    expect is_all_on(carrow.boundary, frames)
+    for frame in frames {
+      own_ground = frame.without(frames.filter(other => other != frame))
+      expect own_ground.any(piece => encloses_some(carrow.boundary, piece))
+    }
+
     expect sheets.all(sheet => 0 < sheet.own_area <= sheet.park_area <= sheet.frame.area())
   }
 }

@@ -1,7 +1,7 @@
 import test_tabs { css, open_tab }
 import ./carrow
 import ./helpers { drawn_frame, drawn_frames, drawn_outline, text_of }
-import ./outline { encloses_some }
+import ./outline { encloses_some, is_all_on }
 
 with test_tabs
 
@@ -11,7 +11,7 @@ test "the index draws numbered sheets that cover the boundary" {
   expect tab.texts(css(".sheet-number")) == List.filled_by(11, at => "{at + 1}")
   expect frames.size == 11
   expect frames.all(frame => frame.width() == 20_025 and frame.height() == 13_850)
-  expect carrow.boundary.all(point => frames.any(frame => frame.has(point.x, point.y)))
+  expect is_all_on(carrow.boundary, frames)
 
   // Sheet 5 is on the anchor, with sheet 6 to its east and sheet 8 to its south.
   expect frames[4].centre() == Point { x: 25_000, y: 18_000 }
