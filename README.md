@@ -29,7 +29,7 @@ It's written in Stet, whose pages are experimental. It has no server, and has be
 
 SPEC.md leaves the rest open, and it's decided like this.
 
-- The park is measured in hectares. Any that its boundary encloses or passes within about 10 m of counts as park, so a sheet can be kept for a scrap that's just outside the drawn line.
+- The park is made of whole hectares, and its boundary is drawn along their sides.
 - The sheets are all one size and one way up, on a regular grid. One is left out if its neighbours show all the park that it would, and the emptiest go first.
 - The overlap is measured on the ground, and the margin on the paper.
 - A sliver is a sheet whose map is under 10% park, counting its overlaps.
@@ -56,7 +56,7 @@ Nothing that's drawn or written on the page is proved, and nor is what the contr
 - **The whole page** is compared with a plain model as each control is worked, and for a series of one sheet and of dozens. That reads back the frames, each place that counts them, the sums and the verdict.
 - **The staircase** has to agree with the series after every event of every page test, by a `tested claim` in planner.stet. Both of its lines are read back after a drag, and after a change of paper, orientation, margin or overlap.
 - **The park that's drawn** is compared with the surveyed boundary, point for point, and its place on the screen with the sheets'.
-- **The hectares** are tried along all of Carrow Fells' boundary and at each hectare inside it, and on generated outlines.
+- **The hectares** have to be just what's inside the boundary. That's tried at each hectare in and around Carrow Fells, and on generated outlines. Generated series are checked against the boundary itself.
 - **Slivers' colours** are read from screenshots of the opening plan, in light and dark. A plain `stet test` lists those tests as not run, and site/test/colours.sh runs them.
 - **The areas that decide which sheets are slivers** are compared with a count of hectares. That the emptiest spare sheet goes first rests on an example.
 - **Best fit** is compared with trying every 100 m for four designs, and its short cut is tried on generated ones. A position between those steps, or sheets off the grid, could do better.

@@ -14,7 +14,7 @@ const corners: List<(Int, Int)> = [
   (60, 226), (26, 218), (12, 194), (32, 174), (68, 168), (100, 152), (112, 124), (106, 92),
 ]
 
-pub const boundary: List<Point> = wandering(corners + [corners[0]])
+pub const boundary: List<Point> = outline.along_hectares(wandering(corners + [corners[0]]))
 
 // Each runs from its source to beyond the boundary.
 pub const rivers: List<List<Point>> = [

@@ -1,19 +1,24 @@
 import ./ground { Rect }
 
-test "a square takes each hectare that it reaches into" {
-  corners = [(150, 150), (450, 150), (450, 450), (150, 450)]
-  park = survey(corners.map(((x, y)) => Point { x, y }))
+fn ring(corners: [(Int, Int)]) -> List<Point> { corners.map(((x, y)) => Point { x, y }) }
+
+test "a square takes the hectares inside it, and none that it only borders" {
+  park = survey(ring([(100, 100), (500, 100), (500, 500), (100, 500)]))
   expect park.area_in(park.bounds()) == 160_000
   expect park.area_in(Rect { left: 100, top: 100, right: 500, bottom: 500 }) == 160_000
 }
 
 test "a bay is left out" {
-  corners = [
-    (50, 50), (250, 50), (250, 550), (650, 550), (650, 50), (850, 50), (850, 850), (50, 850),
-  ]
-  park = survey(corners.map(((x, y)) => Point { x, y }))
+  park = survey(ring([
+    (0, 0), (300, 0), (300, 500), (600, 500), (600, 0), (900, 0), (900, 900), (0, 900),
+  ]))
   expect not park.touches(Rect { left: 300, top: 0, right: 600, bottom: 500 })
   expect park.area_in(park.bounds()) == (81 - 15) * 10_000
+}
+
+test "a slope is redrawn as steps, with no whisker at its tip" {
+  expect along_hectares(ring([(10, 0), (190, 40), (0, 220)]))
+    == ring([(0, 0), (100, 0), (100, 100), (0, 100)])
 }
 
 pub fn is_park(park: Park, x: Int, y: Int) -> Bool {
@@ -62,20 +67,27 @@ fn passes_through(from: Point, to: Point, rect: Rect) -> Bool {
 
 type Near = Int where 1 <= it <= 1500
 
-test "whatever the outline, its line and its inside are park" (corners: [(Near, Near)]) {
-  outline = corners.map(((x, y)) => Point { x, y })
+test "whatever the sketch, the park is just what's inside its outline" (corners: [(Near, Near)]) {
+  outline = along_hectares(corners.map(((x, y)) => Point { x, y }))
   park = survey(outline)
-  for at, from in outline {
-    to = outline[(at + 1) % outline.size]
-    for n in 0..200 {
-      expect is_park(park, from.x + (to.x - from.x) * n / 200, from.y + (to.y - from.y) * n / 200)
-    }
-  }
 
   // Where an outline crosses itself, what it goes round twice is outside it.
-  for y in 0..1500 by 50 {
-    for x in 0..1500 by 50 {
-      expect is_park(park, x, y) or winding(outline, x, y) % 2 == 0
+  for y in 25..1600 by 50 {
+    for x in 25..1600 by 50 {
+      expect is_park(park, x, y) == (winding(outline, x, y) % 2 != 0)
+    }
+  }
+}
+
+test "away from its line, a sketch encloses what its outline does" (corners: [(Near, Near)]) {
+  sketch = corners.map(((x, y)) => Point { x, y })
+  outline = along_hectares(sketch)
+  lines = List.filled_by(sketch.size, at => (sketch[at], sketch[(at + 1) % sketch.size]))
+  for y in 50..1600 by 100 {
+    for x in 50..1600 by 100 {
+      near = Rect { left: x, top: y, right: x, bottom: y }.inset(-100, -100)
+      if lines.any(((from, to)) => passes_through(from, to, near)) { continue }
+      expect winding(outline, x, y) == winding(sketch, x, y)
     }
   }
 }

@@ -1,6 +1,6 @@
 g, polygon { pointer-events: none; }
 
-.park { fill: var(--park); stroke: var(--park-edge); stroke-width: 1.25; vector-effect: non-scaling-stroke; }
+.park { fill: var(--park); stroke: var(--park-edge); stroke-width: 1.25; stroke-linejoin: bevel; vector-effect: non-scaling-stroke; }
 .contours { fill: none; stroke: var(--contour); stroke-width: 1.7; stroke-opacity: 0.8; }
 .river { fill: none; stroke: var(--water); stroke-width: 100; }
 .lake { fill: var(--water); }

@@ -50,8 +50,8 @@ fn treads(tab: BrowserTab, line: Str) -> List<(Int, F64)> {
 test "the dotted line is the staircase that the best fit then gives" {
   tab = open_tab("/")
   promised = treads(tab, ".best")
-  expect promised.map(tread => tread.0) == [13, 11, 10, 9, 8, 7, 6, 5, 4, 3]
-  expect treads(tab, ".stairs").map(tread => tread.0) == [13, 12, 11, 10, 9, 7, 6, 5, 4]
+  expect promised.map(tread => tread.0) == [12, 11, 10, 9, 8, 7, 6, 5, 4, 3]
+  expect treads(tab, ".stairs").map(tread => tread.0) == [13, 12, 11, 10, 9, 8, 7, 6, 5, 4]
   tab.click("Best fit")
   expect treads(tab, ".stairs") == promised and tab.count(css(".best")) == 0
   expect promised[6].1 == number_in(tab, "#step-30000 line", "x2")
@@ -66,12 +66,12 @@ test "the saving that's offered is the one that's made" {
   expect text_of(tab, "#saving") == "Pick a step. No smaller scale here saves a sheet."
 }
 
-test "a step that saves two sheets saves the cost of both" {
-  tab = open_tab("/?scale=30000")
-  expect tab.count(css(".frame")) == 9
-  expect text_of(tab, "#saving") == "Pick a step. Going to 1:34,000 saves 2 sheets and £12,700."
-  tab.click("Going to 1:34,000")
-  expect tab.count(css(".frame")) == 7
+test "a step that saves three sheets saves the cost of them all" {
+  tab = open_tab("/?scale=20000&overlap=2000")
+  expect tab.count(css(".frame")) == 16
+  expect text_of(tab, "#saving") == "Pick a step. Going to 1:20,500 saves 3 sheets and £19,050."
+  tab.click("Going to 1:20,500")
+  expect tab.count(css(".frame")) == 13
 }
 
 test "the left arrow climbs the staircase, and stops at the top" {
