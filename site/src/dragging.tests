@@ -69,6 +69,15 @@ test "the best fit follows the scale, and stays put when it's turned off" {
   expect drawn_frames(tab) == fitted and not tab.is_checked("Best fit")
 }
 
+test "turning on the best fit doesn't add a sheet to a grid that was placed by hand" {
+  tab = open_tab("/?scale=60000&overlap=1500&x=38700&y=7800")
+  tab.press_in("Sheet grid", "right")
+  tab.type("Scale", "25500")
+  expect tab.count(css(".frame")) == 8
+  tab.click("Best fit")
+  expect tab.count(css(".frame")) == 8
+}
+
 test "a drag goes on when the sheet that it began on is no longer needed" {
   tab = open_tab("/")
   tab.finger_down("Sheet grid", 300.0, 550.0)
