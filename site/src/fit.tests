@@ -22,6 +22,40 @@ test "the search does as well as trying every position" {
   expect grid.lay_out(park, design, best_anchor(park, design)).size == fewest
 }
 
+type Offset = Int where 0 <= it < 5000
+type Third = Int where 0 <= it < 3
+
+// The hectares that are wholly on any one of the frames, so that they have next to no room to move.
+fn park_filling(frames: [Rect]) -> Park {
+  columns = (frames.map(frame => frame.right).max() else 0) / 100
+  rows = (frames.map(frame => frame.bottom).max() else 0) / 100
+  var is_park = List.filled(rows, List.filled(columns, false))
+  for frame in frames {
+    for row in frame.top.ceil_div(100)..frame.bottom / 100 {
+      is_park[row][frame.left.ceil_div(100)..frame.right / 100].fill(true)
+    }
+  }
+
+  Park(columns, is_park)
+}
+
+test "a park that only just fits on some sheets of a grid is fitted on no more" (
+  drawn: SheetDesign,
+  corner: (Offset, Offset),
+  cells: List<(Third, Third)>,
+) {
+  // Small sheets keep the park quick to build.
+  design = SheetDesign { ..drawn, paper: :a2, scale: 20_000 + drawn.scale % 5000 }
+  (size, pitch) = (design.ground_size(), design.pitch())
+  frames = Set.of(cells + [(0, 0)]).keys().map(((column, row)) => {
+    (left, top) = (corner.0 + column * pitch.width, corner.1 + row * pitch.height)
+    Rect { left, top, right: left + size.width, bottom: top + size.height }
+  })
+
+  park = park_filling(frames)
+  expect grid.lay_out(park, design, best_anchor(park, design)).size <= frames.size
+}
+
 type Place = Int where 0 <= it <= 500
 type Side = Int where 1 <= it <= 40
 
