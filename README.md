@@ -59,7 +59,7 @@ Nothing that's drawn or written on the page is proved, and nor is what the contr
 - **The hectares** have to be just what's inside the boundary. That's tried at each hectare in and around Carrow Fells, and on generated outlines. Generated series are checked against the boundary itself.
 - **Slivers' colours** are read from screenshots of the opening plan, in light and dark. A plain `stet test` lists those tests as not run, and site/test/colours.sh runs them.
 - **The areas that decide which sheets are slivers** are compared with a count of hectares. That the emptiest spare sheet goes first rests on an example.
-- **Best fit** is compared with trying every 100 m for four designs, and its short cut is tried on generated ones. A position between those steps, or sheets off the grid, could do better.
+- **Best fit** has to find the layouts that generated parks were cut to fit, to the metre. It's also compared with trying every 100 m for four designs, and its short cut is tried on generated ones. Sheets off the grid could do better.
 
 None of the five rules is checked while the page runs. Only the settings are: one in a link that the controls don't offer is replaced by the opening plan's.
 

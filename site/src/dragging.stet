@@ -1,9 +1,8 @@
 // Moving the grid, by the pointer or the keys.
 import extra/gestures { Pointers }
 import ./camera { Camera }
-import ./fit { grid_step }
 import ./ground { Point }
-import ./plan { Placement }
+import ./plan { Placement, grid_step }
 import ./planner
 
 // `east` and `south` are the metres that the drag has gone from `start`.

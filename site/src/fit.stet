@@ -1,24 +1,23 @@
 // Finds where to put the grid so that it needs the fewest sheets. The answer is as good as trying
-// every 100 metres, but most of those positions are ruled out a block at a time.
+// every metre, but only some positions can matter, and most of those are ruled out a block at a
+// time.
 import ./grid
 import ./ground { Point, Rect, is_covered }
-import ./park { Park }
+import ./park { Park, hectare_side }
 import ./sheet_design { SheetDesign }
 
-// The grid moves in steps of this many metres.
-pub const grid_step = 100
-
 pub fn best_anchor(park: Park, design: SheetDesign) -> Point {
-  var blocks: List<Rect> = [positions(park, design)]
-  var best = middle(blocks[0]), fewest = Int.max_value()
+  anchors = Anchors(park, design)
+  var blocks: List<Rect> = [anchors.all()]
+  var best = anchors.middle(blocks[0]), fewest = Int.max_value()
 
   // Large blocks go first, so that a position with room to spare beats one that only just works.
   while not blocks.is_empty() {
     var smaller = List<Rect>()
     for block in blocks {
-      if sheets_at_least(park, design, block) >= fewest { continue }
-      count = grid.lay_out(park, design, middle(block)).size
-      if count < fewest { (best, fewest) = (middle(block), count) }
+      if anchors.sheets_at_least(park, design, block) >= fewest { continue }
+      count = grid.lay_out(park, design, anchors.middle(block)).size
+      if count < fewest { (best, fewest) = (anchors.middle(block), count) }
       if block.area() > 1 { smaller.extend(halves(block)) }
     }
 
@@ -28,22 +27,38 @@ pub fn best_anchor(park: Park, design: SheetDesign) -> Point {
   best
 }
 
-// The anchors to try, counted in grid steps. The grid repeats, so one pitch each way has them all.
-fn positions(park: Park, design: SheetDesign) -> Rect {
-  (centre, pitch) = (park.bounds().centre(), design.pitch())
-  left = (centre.x - pitch.width / 2) / grid_step
-  top = (centre.y - pitch.height / 2) / grid_step
-  Rect {
-    left,
-    top,
-    right: left + pitch.width.ceil_div(grid_step),
-    bottom: top + pitch.height.ceil_div(grid_step),
+// The anchors to try are each x with each y. A block of them is a range of places in each list.
+type Anchors { xs: List<Int>, ys: List<Int> }
+
+// Sheets that cover the park can slide east until the west edge of one is on a hectare's side, and
+// still cover it. So they can south, and no other position need be tried.
+fn Anchors.new(park: Park, design: SheetDesign) -> Anchors {
+  (bounds, size, pitch) = (park.bounds(), design.ground_size(), design.pitch())
+  Anchors {
+    xs: stops(bounds.width(), size.width, pitch.width),
+    ys: stops(bounds.height(), size.height, pitch.height),
   }
 }
 
-fn middle(block: Rect) -> Point {
-  Point { x: block.centre().x * grid_step, y: block.centre().y * grid_step }
+// Along one axis, the anchors that begin a sheet on a hectare's side. The grid repeats, so one
+// pitch about the park's centre has them all.
+fn stops(span: Int, size: Int, pitch: Int) -> List<Int> {
+  lowest = span / 2 - pitch / 2
+  var found = Set<Int>()
+
+  // Going on to a whole pitch lets a sheet that's larger than the park be centred on it.
+  for side in 0..max(span, pitch) by hectare_side {
+    found.add(lowest + (side + size / 2 - lowest).floor_mod(pitch))
+  }
+
+  found.keys().sorted()
 }
+
+fn Anchors.all(self) -> Rect { Rect { left: 0, top: 0, right: @xs.size, bottom: @ys.size } }
+
+fn Anchors.at(self, column: Int, row: Int) -> Point { Point { x: @xs[column], y: @ys[row] } }
+
+fn Anchors.middle(self, block: Rect) -> Point { @at(block.centre().x, block.centre().y) }
 
 fn halves(block: Rect) -> List<Rect> {
   claim every x: Int, y: Int { is_covered(result, x, y) == block.has(x, y) }
@@ -57,9 +72,11 @@ fn halves(block: Rect) -> List<Rect> {
 }
 
 // Counts the sheets that have some park to themselves, wherever in the block the anchor is.
-fn sheets_at_least(park: Park, design: SheetDesign, block: Rect) -> Int {
-  across = design.overlap + block.width() / 2 * grid_step
-  down = design.overlap + block.height() / 2 * grid_step
-  frames = grid.whole_grid(park.bounds(), design, middle(block))
+fn Anchors.sheets_at_least(self, park: Park, design: SheetDesign, block: Rect) -> Int {
+  (first, last) = (@at(block.left, block.top), @at(block.right - 1, block.bottom - 1))
+  middle = @middle(block)
+  across = design.overlap + max(middle.x - first.x, last.x - middle.x)
+  down = design.overlap + max(middle.y - first.y, last.y - middle.y)
+  frames = grid.whole_grid(park.bounds(), design, middle)
   frames.count(frame => park.touches(frame.inset(across, down)))
 }

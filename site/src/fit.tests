@@ -5,17 +5,13 @@ const trials: List<(Scale, Paper, Overlap)> = [
   (25_000, :a1, 1000), (27_500, :a1, 0), (40_000, :a2, 3000), (33_000, :b2, 500),
 ]
 
-test "the search does as well as trying every position" {
+test "the search does as well as trying every 100 metres" {
   (scale, paper, overlap) = trials[each(0..trials.size)]
   (park, design) = (carrow.survey(), SheetDesign { ..a1_at_25k, scale, paper, overlap })
-  tried = positions(park, design)
-  expect tried.width() * 100 >= design.pitch().width
-  expect tried.height() * 100 >= design.pitch().height
-
   var fewest = 1000
-  for y in tried.top..tried.bottom {
-    for x in tried.left..tried.right {
-      fewest = min(fewest, grid.lay_out(park, design, Point { x: x * 100, y: y * 100 }).size)
+  for y in 0..design.pitch().height by 100 {
+    for x in 0..design.pitch().width by 100 {
+      fewest = min(fewest, grid.lay_out(park, design, Point { x, y }).size)
     }
   }
 
@@ -63,13 +59,22 @@ test "a block is never ruled out by more sheets than its corners take" (
   cases: [(SheetDesign, Place, Place, Side, Side)],
 ) {
   park = carrow.survey()
-  for (design, left, top, width, height) in cases {
-    block = Rect { left, top, right: left + width, bottom: top + height }
-    at_least = sheets_at_least(park, design, block)
+  for (design, column, row, width, height) in cases {
+    anchors = Anchors(park, design)
+    (left, top) = (column % anchors.xs.size, row % anchors.ys.size)
+    block =
+      Rect { left, top, right: left + width, bottom: top + height }.intersection(anchors.all())
+    at_least = anchors.sheets_at_least(park, design, block)
     for y in [top, block.bottom - 1] {
       for x in [left, block.right - 1] {
-        expect at_least <= grid.lay_out(park, design, Point { x: x * 100, y: y * 100 }).size
+        expect at_least <= grid.lay_out(park, design, anchors.at(x, y)).size
       }
     }
   }
+}
+
+test "a sheet that's larger than the park is centred on it" {
+  (park, design) = (carrow.survey(), SheetDesign { ..a1_at_25k, scale: 60_000, paper: :a0 })
+  (anchor, centre) = (best_anchor(park, design), park.bounds().centre())
+  expect (anchor.x - centre.x).abs() <= 100 and (anchor.y - centre.y).abs() <= 100
 }

@@ -39,7 +39,7 @@ pub view PaperDiagram() {
     <p>
       "The sheets sit on a regular grid, and between them they cover all of the park. "
       "One is left out if its neighbours already show all the park that it would. "
-      "Best fit moves the grid, in steps of 100 metres, to where it takes the fewest."
+      "Best fit moves the grid to where it takes the fewest."
     </p>
   </section>
 }

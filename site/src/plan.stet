@@ -1,9 +1,12 @@
 // Everything that the owner chooses. All that the page shows is worked out from one of these.
 import ./budget { Terms }
-import ./fit { grid_step }
+import ./fit
 import ./ground { Point }
 import ./park { Park }
 import ./sheet_design { SheetDesign }
+
+// By hand, the grid moves in steps of this many metres.
+pub const grid_step = 100
 
 // The grid either stays anchored where the owner left it, or is fitted afresh after each change.
 pub type Placement = by_hand(anchor: Point) | fitted
