@@ -111,3 +111,10 @@ test "a grid that's moved a long way is anchored again near the park's centre" {
   // That's 37,500 less one pitch of 19,025, to the nearest 100 metres.
   expect tab.address().ends_with("&x=18500&y=18000")
 }
+
+test "an arrow and then its opposite leave the series as it was" {
+  tab = open_tab("/?x=21600&y=13800")
+  before = drawn_frames(tab)
+  for key in ["up", "down"] { tab.press_in("Sheet grid", key) }
+  expect tab.count(css(".frame")) == 10 and drawn_frames(tab) == before
+}
