@@ -36,6 +36,12 @@ pub const opening = Plan {
 // The same grid, to the nearest step, anchored on its sheet that's nearest to `centre`. A change of
 // scale spreads the sheets out from the anchor, so a distant one would sweep them across the park.
 pub fn recentre(anchor: Point, centre: Point, design: SheetDesign) -> Point {
+  // The anchor moves by whole sheets, so no sheet moves at all.
+  spec across = design.ground_size().width - design.overlap
+  spec down = design.ground_size().height - design.overlap
+  claim (result.x - anchor.x).floor_mod(across) == 0 and (result.y - anchor.y).floor_mod(down) == 0
+  claim 2 * (result.x - centre.x).abs() <= across and 2 * (result.y - centre.y).abs() <= down
+
   pitch = design.pitch()
   Point {
     x: nearest(anchor.x, centre.x, pitch.width),
