@@ -2,8 +2,11 @@
 import extra/gestures { Pointers }
 import ./camera { Camera }
 import ./ground { Point }
-import ./plan { Placement, grid_step }
+import ./plan { Placement }
 import ./planner
+
+// The grid moves by whole steps of this many metres, so the keys reach wherever a drag does.
+const grid_step = 100
 
 // `east` and `south` are the metres that the drag has gone from `start`.
 data Drag { before: Placement, start: Point, shot: Camera, east: F64 = 0.0, south: F64 = 0.0 }
@@ -27,9 +30,11 @@ pub fn move(event: PointerEvent) {
   metres_per_pixel = F64(moved.shot.unit * camera.width) / event.width
   moved.east += motion.dx * metres_per_pixel
   moved.south += motion.dy * metres_per_pixel
-  shift(moved.start, moved.east.to_int_clamped(), moved.south.to_int_clamped())
+  shift(moved.start, in_steps(moved.east), in_steps(moved.south))
   @drag = moved
 }
+
+fn in_steps(metres: F64) -> Int { (metres / F64(grid_step)).round().to_int_clamped() }
 
 pub fn lift(event: PointerEvent) {
   @pointers.lift(event)
@@ -47,8 +52,8 @@ pub fn press_key(event: KeyEvent) {
   if @is_held or event.ctrl or event.alt or event.meta { return }
   (east, south) = direction(event.key) else return
   event.prevent_default()
-  metres = if event.shift { grid_step } else { 5 * grid_step }
-  shift(planner.anchor, east * metres, south * metres)
+  steps = if event.shift { 1 } else { 5 }
+  shift(planner.anchor, east * steps, south * steps)
 }
 
 table direction(key: Str) -> (Int, Int)? {
@@ -59,6 +64,9 @@ table direction(key: Str) -> (Int, Int)? {
   else         => none
 }
 
-fn shift(from: Point, east: Int, south: Int) {
-  planner.move_grid(Point { x: from.x + east, y: from.y + south })
+fn shift(from: Point, steps_east: Int, steps_south: Int) {
+  planner.move_grid(Point {
+    x: from.x + steps_east * grid_step,
+    y: from.y + steps_south * grid_step,
+  })
 }

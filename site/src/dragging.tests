@@ -108,8 +108,8 @@ test "a grid that's moved a long way is anchored again near the park's centre" {
   tab = open_tab("/?x=36000&y=18000")
   for _ in 0..3 { tab.press_in("Sheet grid", "right") }
 
-  // That's 37,500 less one pitch of 19,025, to the nearest 100 metres.
-  expect tab.address().ends_with("&x=18500&y=18000")
+  // That's 37,500 less one pitch of 19,025.
+  expect tab.address().ends_with("&x=18475&y=18000")
 }
 
 test "an arrow and then its opposite leave the series as it was" {

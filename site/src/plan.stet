@@ -5,9 +5,6 @@ import ./ground { Point }
 import ./park { Park }
 import ./sheet_design { SheetDesign }
 
-// By hand, the grid moves in steps of this many metres.
-pub const grid_step = 100
-
 // The grid either stays anchored where the owner left it, or is fitted afresh after each change.
 pub type Placement = by_hand(anchor: Point) | fitted
 
@@ -33,7 +30,7 @@ pub const opening = Plan {
   placement: :by_hand(Point { x: 25_000, y: 18_000 }),
 }
 
-// The same grid, to the nearest step, anchored on its sheet that's nearest to `centre`. A change of
+// The same grid, anchored on its sheet that's nearest to `centre`. A change of
 // scale spreads the sheets out from the anchor, so a distant one would sweep them across the park.
 pub fn recentre(anchor: Point, centre: Point, design: SheetDesign) -> Point {
   // The anchor moves by whole sheets, so no sheet moves at all.
@@ -51,11 +48,9 @@ pub fn recentre(anchor: Point, centre: Point, design: SheetDesign) -> Point {
 
 fn nearest(position: Int, centre: Int, pitch: Int) -> Int {
   lowest = centre - pitch / 2
-  exact = lowest + (position - lowest).floor_mod(pitch)
-  (exact + grid_step / 2).floor_div(grid_step) * grid_step
+  lowest + (position - lowest).floor_mod(pitch)
 }
 
-expect nearest(25_049, 27_000, 19_025) == 25_000
-expect nearest(25_050, 27_000, 19_025) == 25_100
+expect nearest(25_049, 27_000, 19_025) == 25_049
 expect nearest(25_000 + 4 * 19_025, 27_000, 19_025) == 25_000
 expect nearest(25_000 - 4 * 19_025, 27_000, 19_025) == 25_000
