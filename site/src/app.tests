@@ -19,6 +19,22 @@ test "a plan outlasts a reload, and its link opens the same plan for someone els
   expect (drawn_frames(friend), text_of(friend, ".headline")) == shown
 }
 
+test "a plan outlasts a reload when the address has a doubled slash" {
+  tab = open_tab("/.//")
+  tab.type("Price", "900")
+  tab.reload()
+  expect tab.value("Price") == "900"
+}
+
+test "after going back from a fragment, the link that's copied is to the plan that's shown" {
+  tab = open_tab("/?price=800")
+  tab.visit("{tab.address()}#accounts")
+  tab.type("Price", "900")
+  tab.back()
+  tab.click("Copy link")
+  expect tab.value("Price") == "900" and (tab.copied() else "").contains("&price=900&")
+}
+
 test "starting over can be undone" {
   tab = open_tab("/?scale=40000&grid=fitted")
   expect tab.count(css(".frame")) == 4
