@@ -39,6 +39,9 @@ tested claim any step in @steps {
   step.has(@design.scale) and step.sheets == @series.sheets.size
 }
 
+// A reload, or a link that's copied, gives the plan that's on the page.
+tested claim link.read_plan(router.url) == @current
+
 task keep_in_address {
   restart on @current
 
