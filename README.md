@@ -56,6 +56,7 @@ Nothing that's drawn or written on the page is proved, and nor is what the contr
 
 - **The whole page** is compared with a plain model as each control is worked, and for a series of one sheet and of dozens. That reads back the frames, each place that counts them, the sums and the verdict.
 - **The staircase** has to agree with the series after every event of every page test, by a `tested claim` in planner.stet. Both of its lines are read back after a drag, and after a change of paper, orientation, margin or overlap.
+- **The address** has to hold the plan after every event, by another `tested claim` there.
 - **The park that's drawn** is compared with the surveyed boundary, point for point, and its place on the screen with the sheets'.
 - **The hectares** have to be just what's inside the boundary. That's tried at each hectare in and around Carrow Fells, and on generated outlines. Generated series are checked against the boundary itself.
 - **Slivers' colours** are read from screenshots of the opening plan, in light and dark. A plain `stet test` lists those tests as not run, and site/test/colours.sh runs them.

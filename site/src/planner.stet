@@ -43,11 +43,14 @@ tested claim any step in @steps {
 tested claim link.read_plan(router.url) == @current
 
 task keep_in_address {
-  restart on @current
+  restart on @current, router.url
 
-  (path, _) = Window.address().cut('#').0.cut('?')
+  // A path that began with two slashes would be read as another site's name.
+  var path: Text = Window.address().cut('#').0.cut('?').0
+  while path.starts_with("//") { path = path.replace("//", "/") }
+
   query = if @is_changed { link.to_plan(@current) } else { "" }
-  if Href.on_this_site("{path}{query}") is some(address) { router.replace(address) }
+  router.replace(Href.on_this_site("{path}{query}") else panic("the path begins with one slash"))
 }
 
 pub action start_over() {
