@@ -44,6 +44,17 @@ test "a touch that's interrupted puts the grid back" {
   expect drawn_frames(tab) == before
 }
 
+test "the grid doesn't stick to the pointer after the browser's menu opens in a drag" {
+  tab = open_tab("/")
+  pull(tab, 60.0, 40.0)
+
+  // The menu takes the button's release, so the page never hears it.
+  tab.fire_event("Sheet grid", "contextmenu")
+  before = drawn_frames(tab)
+  tab.point_at("Sheet grid", 100.0, 100.0)
+  expect drawn_frames(tab) == before
+}
+
 test "a click on the map isn't a drag" {
   tab = open_tab("/")
   tab.click("Best fit")
