@@ -55,6 +55,23 @@ test "the grid doesn't stick to the pointer after the browser's menu opens in a 
   expect drawn_frames(tab) == before
 }
 
+test "however a press is interrupted, the grid is put back, and answers to the keys again" {
+  set_time_limit(120s)
+  tab = open_tab("/")
+  for interruption in ["pointercancel", "contextmenu"] {
+    for distance in [0.0, 60.0] {
+      before = drawn_frames(tab)
+      pull(tab, distance, distance)
+      tab.fire_event("Sheet grid", interruption)
+      tab.point_at("Sheet grid", 100.0, 100.0)
+      expect drawn_frames(tab) == before
+      tab.press_in("Sheet grid", "left")
+      expect drawn_frames(tab) != before
+      tab.pointer_up()
+    }
+  }
+}
+
 test "a click on the map isn't a drag" {
   tab = open_tab("/")
   tab.click("Best fit")
