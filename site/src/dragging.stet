@@ -47,6 +47,12 @@ pub fn cancel() {
   @pointers = Pointers()
 }
 
+// The browser's menu takes the button's release. A finger that rests before it drags sends this
+// event too, and has to keep its hold.
+pub fn open_menu(event: PointerEvent) {
+  if not event.touch { cancel() }
+}
+
 pub fn press_key(event: KeyEvent) {
   if event.key == "Escape" { cancel() }
   if @is_held or event.ctrl or event.alt or event.meta { return }

@@ -34,6 +34,7 @@ pub view SheetIndex() {
       on.pointermove={dragging.move(event)}
       on.pointerup={dragging.lift(event)}
       on.pointercancel={dragging.cancel()}
+      on.contextmenu={dragging.open_menu(event)}
       on.keydown={dragging.press_key(event)}
     >
       <defs>
