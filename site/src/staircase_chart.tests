@@ -82,6 +82,12 @@ test "the left arrow climbs the staircase, and stops at the top" {
   }
 }
 
+test "Alt and the left arrow, which is Back, doesn't change the scale" {
+  tab = open_tab("/")
+  tab.press_in("Steps", "alt+left")
+  expect tab.value("Scale") == "25000"
+}
+
 // The sheets that a line plots above three of the axis's labels.
 fn plotted(tab: BrowserTab, line: Str) -> List<Int> {
   found = treads(tab, line)
