@@ -45,6 +45,21 @@ test "starting over can be undone" {
   expect tab.count(css(".frame")) == 4 and tab.is_checked("Best fit")
 }
 
+test "neither chart changes the plan for an arrow that's part of a shortcut" {
+  set_time_limit(120s)
+  tab = open_tab("/")
+  chart = each("Sheet grid", "Steps")
+  for held in ["alt", "ctrl", "meta"] {
+    for arrow in ["left", "right", "up", "down"] {
+      tab.press_in(chart, "{held}+{arrow}")
+      expect tab.address() == "/"
+    }
+  }
+
+  tab.press_in(chart, "left")
+  expect tab.address() != "/"
+}
+
 test "the page fits its window, and the map stays put as the headline changes" {
   set_time_limit(120s)
   tab = open_tab("/?scale=20000&paper=a2&overlap=3000&margin=40&run=6000")
