@@ -27,8 +27,8 @@ pub view StaircaseChart() {
       aria-label="Steps"
       aria-orientation="horizontal"
       aria-activedescendant="step-{planner.steps.first_where(step => step.has(planner.design.scale))?.first else 0}"
-      on.keydown.left.prevent={walk(-1)}
-      on.keydown.right.prevent={walk(1)}
+      on.keydown.left={walk(event, -1)}
+      on.keydown.right={walk(event, 1)}
     >
       <g aria-hidden="true">
         for count in @axis.ticks() { <Level y={@axis.y(count)} label="{count}"/> }
@@ -43,7 +43,9 @@ pub view StaircaseChart() {
   </figure>
 }
 
-fn walk(offset: Int) {
+fn walk(event: KeyEvent, offset: Int) {
+  if event.ctrl or event.alt or event.meta { return }
+  event.prevent_default()
   step = staircase.neighbour(planner.steps, planner.design.scale, offset) else return
   planner.set_scale(step.first)
 }
