@@ -82,3 +82,10 @@ test "the bands are all as deep, and fill the chart from nothing up to the outla
 
   expect number_in(tab, ".outlay line", "y2") == outlay
 }
+
+test "on a phone, an axis that reaches millions keeps its pound signs" {
+  tab = open_tab("/?scale=20000&paper=a2&overlap=3000&run=6000&making=1000000&rate=1000")
+  tab.resize(360, 800)
+  chart = tab.bounding_box(css("#break-even > svg"))
+  expect tab.bounding_boxes(css("#break-even .level text")).all(label => label.x >= chart.x)
+}

@@ -140,3 +140,8 @@ test "each step is picked by a click anywhere above or below its own tread" {
     from = tread.1
   }
 }
+
+test "the count isn't cut off when it's at the top of the axis" {
+  tab = open_tab("/?scale=20000&paper=a0&x=22300&y=22800")
+  expect tab.bounding_box(css(".marker text")).y >= tab.bounding_box("Steps").y
+}
