@@ -72,6 +72,27 @@ test "the page fits its window, and the map stays put as the headline changes" {
   expect tab.bounding_box("Sheet grid").y == top
 }
 
+const extremes: List<Text> = [
+  "/?scale=20000&paper=a2&margin=40&overlap=3000&run=6000&making=1000000&rate=1000&price=1500",
+  "/?scale=20000&paper=a0&x=22300&y=22800&price=50",
+  "/?scale=60000&paper=a0&margin=0&grid=fitted&run=100&making=20000&rate=100&price=360",
+]
+
+test "at the ends of their ranges, all of the line charts' lettering is inside them" {
+  set_time_limit(120s)
+  tab = open_tab(extremes[each(0..extremes.size)])
+  for width in [360, 1280] {
+    tab.resize(width, 800)
+    for chart in ["#staircase > svg", "#break-even > svg"] {
+      edge = tab.bounding_box(css(chart))
+      for text in tab.bounding_boxes(css("{chart} text")) {
+        expect text.x >= edge.x and text.x + text.width <= edge.x + edge.width
+        expect text.y >= edge.y and text.y + text.height <= edge.y + edge.height
+      }
+    }
+  }
+}
+
 test "whatever is pressed, the sheets drawn are the sheets counted and costed" {
   set_time_limit(120s)
   tab = open_tab("/")
