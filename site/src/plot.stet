@@ -6,7 +6,7 @@ pub const height = 244
 // The edges of the area inside the axes.
 pub const left = 48.0
 pub const right = 492.0
-pub const top = 16.0
+pub const top = 23.0
 pub const bottom = 220.0
 
 // An axis that starts at zero, and has a tick at every multiple of `tick`.

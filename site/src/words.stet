@@ -19,7 +19,9 @@ pub fn money(pence: Size) -> Text {
 
 // For the round amounts on an axis.
 pub fn short_money(pence: Size) -> Text {
-  if pence < 100_000 { money(pence) } else { "£{F64(pence) / 100_000.0}k".replace(".0k", "k") }
+  if pence < 100_000 { return money(pence) }
+  if pence < 100_000_000 { return "£{F64(pence) / 100_000.0}k".replace(".0k", "k") }
+  "£{F64(pence) / 100_000_000.0}m".replace(".0m", "m")
 }
 
 // The number of kilometres, to the nearest tenth.
@@ -41,3 +43,4 @@ expect [money(0), money(205), money(635_000)] == ["£0", "£2.05", "£6,350"]
 expect [area(99_999), area(12_350_000)] == ["<0.1 km²", "12.4 km²"]
 expect [km(0), km(13_850), km(20_025)] == ["0.0", "13.9", "20.0"]
 expect [50_000, 150_000, 2_000_000].map(it => short_money(it)) == ["£500", "£1.5k", "£20k"]
+expect [100_000_000, 120_000_000].map(it => short_money(it)) == ["£1m", "£1.2m"]
