@@ -48,7 +48,7 @@ These are proved, for every park, setting and position of the grid. A proof says
 | The papers have their ISO sizes. Each sheet shows just the ground that fits inside its margins, rounded down to a metre. | The names on the buttons are only tested. |
 | The sheets are numbered in reading order, on a regular grid whose neighbours share just the overlap. | Where a drag or Best fit puts that grid is only tested. |
 | Anchoring a moved grid on the sheet nearest the park's centre shifts none of its sheets. | How far a drag or a key moves it is only tested. |
-| The staircase has every scale, and at each one its step has as many sheets as the series would. | That the page gives both the same plan is only tested. |
+| The staircase has every scale, and at each one its step has as many sheets as the series would. The saving that's offered is the nearest step at a smaller scale with fewer sheets. | That the page gives them all the same plan is only tested, and so is the money saved. |
 | A series' budget is for as many sheets as it lists, and the outlay is that many times the cost of one. A copy costs its finishing and the whole of the chosen paper, rounded up to a penny. | The 60p for finishing, and the slivers' share of the outlay, are only tested. |
 | The verdict is "never" exactly when the price is no more than the cost of printing a copy, and "breaks even" exactly when selling every copy would leave no loss. The copies or the run that it names are the fewest that would do. | Its wording is only tested. The run that it names may be one that the slider doesn't offer. |
 

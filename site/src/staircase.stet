@@ -86,6 +86,13 @@ pub fn next_saving(steps: [Step], scale: Scale, sheets: Int) -> Step? {
     steps.has(step) and step.first > scale and step.sheets < sheets
   }
 
+  // The owner isn't asked to give up more detail than a saving takes.
+  claim every at, step in steps {
+    if step.first > scale and step.sheets < sheets {
+      any nearest in steps[..at + 1] { result == nearest }
+    }
+  }
+
   claim if result is none {
     every step in steps { step.first <= scale or step.sheets >= sheets }
   }
