@@ -71,12 +71,22 @@ fn halves(block: Rect) -> List<Rect> {
   }
 }
 
-// Counts the sheets that have some park to themselves, wherever in the block the anchor is.
+// Counts the sheets that have some park to themselves wherever in the block the anchor is, and one
+// more if there's park that they never reach.
 fn Anchors.sheets_at_least(self, park: Park, design: SheetDesign, block: Rect) -> Int {
   (first, last) = (@at(block.left, block.top), @at(block.right - 1, block.bottom - 1))
   middle = @middle(block)
-  across = design.overlap + max(middle.x - first.x, last.x - middle.x)
-  down = design.overlap + max(middle.y - first.y, last.y - middle.y)
-  frames = grid.whole_grid(park.bounds(), design, middle)
-  frames.count(frame => park.touches(frame.inset(across, down)))
+  across = max(middle.x - first.x, last.x - middle.x)
+  down = max(middle.y - first.y, last.y - middle.y)
+  var reaches = List<Rect>(), others = List<Rect>()
+  for frame in grid.whole_grid(park.bounds(), design, middle) {
+    if park.touches(frame.inset(design.overlap + across, design.overlap + down)) {
+      reaches.push(frame.inset(-across, -down))
+    } else if park.touches(frame) {
+      others.push(frame)
+    }
+  }
+
+  needs_another = others.any(frame => frame.without(reaches).any(piece => park.touches(piece)))
+  if needs_another { reaches.size + 1 } else { reaches.size }
 }
