@@ -10,15 +10,6 @@ It's written in Stet, whose pages are experimental. It has no server, and has be
     stet prove           # proves the claims
     stet release         # writes the site to site/dist
 
-## Questions for the owner
-
-SPEC.md doesn't settle these.
-
-1. **Should a sliver be judged by the park that only it shows?** It's now a sheet whose map is under 10% park, counting its overlaps. With a wide overlap, a sheet that adds under 0.1 km² may not be red (`/?scale=20000&paper=b2&margin=27&overlap=2600&x=29400&y=19920`). On large sheets, one with over a fifth of the park may be (`/?scale=53500&paper=a0&margin=4&overlap=1600&x=16400&y=4400`).
-2. **Should the page name only print runs that it offers?** It now names the shortest that would do, such as 593, or 32,000 at a price of £2.20. The slider goes by hundreds to 6,000. It could round up, and past 6,000 ask for a higher price.
-3. **Should Back return to earlier plans?** The page now keeps just one. Best fit forgets a grid that was placed by hand. Start over can be undone for ten seconds, and that drops any change made since.
-4. **May sheets leave the grid?** They're now all one way up, in straight rows and columns. Sliding a row or turning one sheet could take fewer.
-
 ## Using it
 
 - **Set the scale, paper, overlap, print run and price** along the top. The margin and the costs are further down.
@@ -34,16 +25,21 @@ SPEC.md doesn't settle these.
 2. **The sheets drawn are exactly the sheets counted and costed.**
 3. **If a copy sells for less than it costs to print, the page says that the series never breaks even.**
 4. **Each step of the staircase has the number of sheets that picking it gives.**
-5. **Slivers stand out,** without being pointed at.
+5. **Slivers stand out,** without being pointed at. A sheet is red, in every place that shows it, exactly when it adds less than a tenth of an even share.
+6. **Any run or price that the page advises is one that the sliders offer,** and choosing what it advises makes the series break even.
 
 SPEC.md leaves the rest open, and it's decided like this.
 
 - The park is made of whole hectares, and its boundary is drawn along their sides.
-- The sheets are all one size and one way up, on a regular grid. One is left out if its neighbours show all the park that it would, and the emptiest go first.
+- The sheets are all one size and one way up, on a regular grid, even where leaving it could take fewer. One is left out if its neighbours show all the park that it would, and the emptiest go first.
+- What a sheet *adds* is the park that no other sheet shows. An *even share* is the park's area divided by the number of sheets. A sliver is judged before any rounding, so exactly a tenth isn't one, and how full its map is doesn't matter.
+- The index's legend gives the plan's own limit for a sliver. A sliver's frame is hatched, the park that it adds is filled red, and its label says how much that is. Where there's no room for that, it has just its red number. Its red figure in the table is "On no other".
 - The overlap is measured on the ground, and the margin on the paper.
 - Every sheet is made, and its whole run printed, before any copy is sold. The price is what the press gets, and the copies to break even are counted across the series.
-- A price that only equals the cost of printing never breaks even either, since nothing pays for the making. At a higher price the run may still be too short, and the page then names the run that would do.
+- A price that only equals the cost of printing never breaks even either, since nothing pays for the making.
+- At a higher price the run may still be too short, and the page then names the shortest offered run that would do. If none would, it says that the price is too low. It then names the lowest offered price at which some offered run breaks even, and the shortest such run.
 - A grid that's placed by hand grows and shrinks about one sheet near the park's centre. So its staircase can go up a step as well as down.
+- The page keeps just one plan, so Back doesn't return to earlier ones, and Best fit forgets a grid that was placed by hand. Start over can be undone for ten seconds, and that drops any change made since.
 
 ## What's proved, and what's only tested
 
@@ -71,7 +67,7 @@ Nothing that's drawn or written on the page is proved, and nor is what the contr
 - **The areas that decide which sheets are slivers** are compared with a count of hectares. That the emptiest spare sheet goes first rests on an example.
 - **Best fit** has to find the layouts that generated parks were cut to fit, to the metre. It's also compared with trying every 100 m for four designs, and its short cut is tried on generated ones. Sheets off the grid could do better.
 
-None of the five rules is checked while the page runs. A link is: a setting that the controls don't offer, or a grid anchored over 100 km away, is replaced by the opening plan's.
+None of the six rules is checked while the page runs. A link is: a setting that the controls don't offer, or a grid anchored over 100 km away, is replaced by the opening plan's.
 
 ## The code
 
