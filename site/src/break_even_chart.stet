@@ -32,7 +32,7 @@ pub view BreakEvenChart() {
       for copies in @copies_axis.ticks() {
         <Tick x={@copies_axis.x(copies)} label={copies.with_commas()}/>
       }
-      for below, sheet in planner.series.sheets.sorted_by(sheet => sheet.is_sliver()) {
+      for below, sheet in planner.series.sheets.sorted_by(sheet => sheet.is_sliver) {
         <Band sheet={sheet} below={below}/>
       }
       <Outlay/>
@@ -75,7 +75,7 @@ view Band(sheet: Sheet, below: Int) {
 
   <rect
     class="band"
-    class.sliver={sheet.is_sliver()}
+    class.sliver={sheet.is_sliver}
     class.pointed={planner.pointed_sheet == sheet.number}
     on.pointerover={planner.point_at(sheet.number)}
     data-sheet={sheet.number}

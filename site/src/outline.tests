@@ -53,6 +53,36 @@ pub fn is_all_on(outline: [Point], frames: [Rect]) -> Bool {
   not everywhere.without(frames).any(piece => encloses_some(outline, piece))
 }
 
+// The area inside a clockwise outline that's along hectares, once it's squashed into a rectangle.
+fn area_enclosed(outline: [Point], rect: Rect) -> Int {
+  var area = 0
+  for at, from in outline {
+    to = outline[(at + 1) % outline.size]
+    south = to.y.clamp(rect.top, rect.bottom) - from.y.clamp(rect.top, rect.bottom)
+    area += from.x.clamp(rect.left, rect.right) * south
+  }
+
+  area
+}
+
+// The area inside an outline that each frame alone shows. It cuts the ground along every frame's
+// edges, and calls none of the code that a series is measured by.
+pub fn areas_added(outline: [Point], frames: [Rect]) -> List<Int> {
+  xs = frames.flat_map(frame => [frame.left, frame.right]).sorted()
+  ys = frames.flat_map(frame => [frame.top, frame.bottom]).sorted()
+  var areas = List.filled(frames.size, 0)
+  for row in 1..ys.size {
+    for column in 1..xs.size {
+      cell = Rect { left: xs[column - 1], top: ys[row - 1], right: xs[column], bottom: ys[row] }
+      if cell.is_empty() or frames.count(frame => frame.has(cell.left, cell.top)) > 1 { continue }
+      owner = frames.find_where(frame => frame.has(cell.left, cell.top)) else continue
+      areas[owner] += area_enclosed(outline, cell)
+    }
+  }
+
+  areas
+}
+
 // A line that only runs along the rectangle's edge doesn't count.
 fn passes_through(from: Point, to: Point, rect: Rect) -> Bool {
   Rect { left, top, right, bottom } = rect

@@ -2,8 +2,9 @@
 // SPEC.md and README.md, and calls none of the page's own sums.
 import random
 import test_tabs { BrowserTab, css, open_tab }
+import ./ground { Rect }
 import ./helpers { drawn_frames, drawn_outline, pull, text_of }
-import ./outline { is_all_on }
+import ./outline { areas_added, is_all_on }
 
 with test_tabs
 
@@ -85,13 +86,17 @@ fn slide(tab: BrowserTab, slider: Str, to: Int) -> Int {
 }
 
 fn Model.expect_page(self, tab: BrowserTab) {
-  (sheets, slivers) = (tab.count(css(".frame")), tab.count(css(".sheet.sliver")))
-  @expect_cover(tab)
-  expect_count(tab, sheets, slivers)
-  @expect_sums(tab, sheets, slivers)
+  frames = drawn_frames(tab)
+  added = areas_added(drawn_outline(tab, ".park"), frames)
+  limit = 992_890_000.0 / F64(frames.size) / 10.0
+  slivers = List.filled_by(frames.size, at => at + 1).filter(sheet => F64(added[sheet - 1]) < limit)
+  @expect_cover(tab, frames)
+  expect_count(tab, frames.size)
+  expect_slivers(tab, slivers, (limit / 1_000_000.0).to_fixed(1))
+  @expect_sums(tab, frames.size, slivers.size)
 }
 
-fn Model.expect_cover(self, tab: BrowserTab) {
+fn Model.expect_cover(self, tab: BrowserTab, frames: [Rect]) {
   (across, down) = if @is_portrait {
     (@paper.short, @paper.long)
   } else {
@@ -99,7 +104,6 @@ fn Model.expect_cover(self, tab: BrowserTab) {
   }
 
   (width, height) = ((across - 2 * @margin) * @scale / 1000, (down - 2 * @margin) * @scale / 1000)
-  frames = drawn_frames(tab)
   for frame in frames {
     expect (frame.width(), frame.height()) == (width, height)
     expect (frame.left - frames[0].left) % (width - @overlap) == 0
@@ -109,7 +113,7 @@ fn Model.expect_cover(self, tab: BrowserTab) {
   expect is_all_on(drawn_outline(tab, ".park"), frames)
 }
 
-fn expect_count(tab: BrowserTab, sheets: Int, slivers: Int) {
+fn expect_count(tab: BrowserTab, sheets: Int) {
   numbers = List.filled_by(sheets, at => "{at + 1}")
   expect tab.texts(css(".sheet-number")) == numbers
   expect tab.texts(css("#sheet-list tbody tr > :first-child")) == numbers
@@ -117,11 +121,20 @@ fn expect_count(tab: BrowserTab, sheets: Int, slivers: Int) {
   count = if sheets == 1 { "1 sheet" } else { "{sheets} sheets" }
   expect text_of(tab, "#count b:not(.loss)") == count and text_of(tab, ".marker") == count
   expect tab.name_of(css(".step[aria-selected='true']")).starts_with("{count} ")
+}
 
-  shares = tab.texts(css("#sheet-list tbody tr > :nth-child(3)"))
-  expect shares.count(share => digits(share) < 10) == slivers
-  expect tab.count(css(".band.sliver")) == slivers and tab.count(css(".share")) == slivers
-  expect digits(text_of(tab, "#count .loss")) == slivers
+// Each place that marks slivers has to mark these sheets, and no others. The limit is in km².
+fn expect_slivers(tab: BrowserTab, slivers: [Int], limit: Str) {
+  numbers = slivers.map(sheet => "{sheet}")
+  expect tab.texts(css(".sliver .sheet-number")) == numbers
+  expect tab.texts(css("#sheet-list tr:has(em.loss) > :first-child")) == numbers
+  for marked in [".sheet.sliver .frame", ".band.sliver"] {
+    expect tab.count(css(marked)) == slivers.size
+    expect slivers.all(sheet => tab.count(css("{marked}[data-sheet='{sheet}']")) == 1)
+  }
+
+  expect digits(text_of(tab, "#count .loss")) == slivers.size
+  expect tab.is_visible("Sliver: adds under {limit} km²")
 }
 
 fn Model.expect_sums(self, tab: BrowserTab, sheets: Int, slivers: Int) {
@@ -185,4 +198,47 @@ test "the page agrees with the model for a single sheet" {
   tab = open_tab("/?scale=60000&paper=a0&margin=0&grid=fitted")
   expect tab.count(css(".frame")) == 1
   Model { scale: 60_000, paper: :a0, margin: 0 }.expect_page(tab)
+}
+
+data Case { address: Text, sheets: Int, slivers: List<Int>, limit: Text, cost: Text }
+
+const cases: List<Case> = [
+  Case { address: "/", sheets: 11, slivers: [10, 11], limit: "9.0", cost: "£12,700" },
+  Case {
+    address: "/?scale=20000&paper=b2&margin=27&overlap=2600&x=29400&y=19920",
+    sheets: 27,
+    slivers: [1, 2, 11, 12, 24, 27],
+    limit: "3.7",
+    cost: "£34,230",
+  },
+  Case {
+    address: "/?scale=53500&paper=a0&margin=4&overlap=1600&x=16400&y=4400",
+    sheets: 3,
+    slivers: [3],
+    limit: "33.1",
+    cost: "£8,600",
+  },
+  Case {
+    address: "/?scale=60000&paper=a0&grid=fitted",
+    sheets: 1,
+    slivers: [],
+    limit: "99.3",
+    cost: "£0",
+  },
+  Case {
+    address: "/?scale=20000&paper=a2&margin=40&overlap=3000",
+    sheets: 47,
+    slivers: [1, 2, 3, 4, 7, 8, 12, 13, 25, 26, 32, 33, 39, 45],
+    limit: "2.1",
+    cost: "£73,150",
+  },
+]
+
+test "a sliver is judged by what it adds, however full its map is" {
+  set_time_limit(120s)
+  plan = cases[each(0..cases.size)]
+  tab = open_tab(plan.address)
+  expect_count(tab, plan.sheets)
+  expect_slivers(tab, plan.slivers, plan.limit)
+  expect tab.texts(css("#accounts dd"))[3] == plan.cost
 }

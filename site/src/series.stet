@@ -5,17 +5,19 @@ import ./ground { Point, Rect }
 import ./park { Park }
 import ./sheet_design { SheetDesign }
 
-// A sheet is a sliver if the park fills less than this much of its map.
-pub const sliver_percent = 10
+// A sheet is a sliver if this many like it would add less than an even share of the park.
+const slivers_to_a_share = 10
 
-// The areas are in square metres. `own_area` is the park that no other sheet shows.
-pub data Sheet { key number: Int, frame: Rect, park_area: Int, own_area: Int }
+// The areas are in square metres. `own_area` is what it adds: the park that no other sheet shows.
+pub data Sheet { key number: Int, frame: Rect, park_area: Int, own_area: Int, is_sliver: Bool }
 
-pub fn Sheet.is_sliver(self) -> Bool { @park_area * 100 < @frame.area() * sliver_percent }
-
-pub type Series { pub readonly sheets: List<Sheet>, pub readonly budget: Budget }
+pub type Series { pub readonly sheets: List<Sheet>, pub readonly budget: Budget, whole_area: Int }
   claim @budget.sheets == @sheets.size
   claim every at, sheet in @sheets { sheet.number == at + 1 }
+  // A sliver adds less than a tenth of an even share of the park, with nothing rounded.
+  claim every sheet in @sheets {
+    sheet.is_sliver == (sheet.own_area * 10 * @sheets.size < @whole_area)
+  }
 
 pub fn Series.new(park: Park, design: SheetDesign, anchor: Point, terms: Terms) -> Series {
   // No walker can stand in the park and be off every map.
@@ -36,12 +38,21 @@ pub fn Series.new(park: Park, design: SheetDesign, anchor: Point, terms: Terms) 
   claim every sheet in result.sheets { grid.has_size(sheet.frame, design) }
   claim result.sheets.map(sheet => sheet.frame) == grid.lay_out(park, design, anchor)
   claim result.budget.terms == terms and result.budget.is_printed_on(design.paper)
+  claim result.whole_area == park.area_in(park.bounds())
 
   frames = grid.lay_out(park, design, anchor)
+  whole_area = park.area_in(park.bounds())
   var sheets = List<Sheet>()
   for at, frame in frames {
     own_area = frame.without(frames.filter(it => it != frame)).sum(piece => park.area_in(piece))
-    sheets.push(Sheet { number: at + 1, frame, park_area: park.area_in(frame), own_area })
+    is_sliver = own_area * slivers_to_a_share * frames.size < whole_area
+    sheets.push(Sheet {
+      number: at + 1,
+      frame,
+      park_area: park.area_in(frame),
+      own_area,
+      is_sliver,
+    })
   }
 
   prove every i, a in frames {
@@ -58,7 +69,14 @@ pub fn Series.new(park: Park, design: SheetDesign, anchor: Point, terms: Terms) 
     every b in sheets { (a.frame == b.frame) == (a.number == b.number) }
   }
 
-  Series { budget: Budget(sheets.size, design.paper, terms), sheets }
+  Series { budget: Budget(sheets.size, design.paper, terms), sheets, whole_area }
 }
 
-pub fn Series.slivers(self) -> List<Sheet> { @sheets.filter(sheet => sheet.is_sliver()) }
+pub fn Series.slivers(self) -> List<Sheet> { @sheets.filter(sheet => sheet.is_sliver) }
+
+// What a sliver adds less than. It's rounded down to a square metre, so it's only for showing.
+pub fn Series.sliver_limit(self) -> Int {
+  claim result * 10 * @sheets.size <= @whole_area < (result + 1) * 10 * @sheets.size
+
+  @whole_area.floor_div(slivers_to_a_share * @sheets.size)
+}

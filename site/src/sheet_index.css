@@ -21,7 +21,7 @@ svg.held { cursor: grabbing; }
 .sheet-label text { fill: var(--blue); font-size: 13px; font-weight: 600; }
 .sheet-label.sliver circle { fill: var(--red); stroke: var(--paper); }
 .sheet-label.sliver .sheet-number { fill: var(--paper); }
-.sheet-label.sliver .share { fill: var(--red); }
+.sheet-label.sliver .adds { fill: var(--red); }
 
 .legend .scale-bar {
   justify-content: center;

@@ -4,7 +4,7 @@ import ./dragging
 import ./ground { Point, Rect }
 import ./park_map { ParkMap, PlaceNames }
 import ./planner
-import ./series { Sheet, sliver_percent }
+import ./series { Sheet }
 import ./words
 
 pub view SheetIndex() {
@@ -71,11 +71,11 @@ pub view SheetIndex() {
 view SheetFrame(sheet: Sheet) {
   <g
     class="sheet"
-    class.sliver={sheet.is_sliver()}
+    class.sliver={sheet.is_sliver}
     class.pointed={planner.pointed_sheet == sheet.number}
     on.pointerover={planner.point_at(sheet.number)}
   >
-    if sheet.is_sliver() {
+    if sheet.is_sliver {
       <Box rect={sheet.frame} fill="url(#hatch)"/>
       <Box rect={sheet.frame} class="scrap" clip-path="url(#park-clip)"/>
     }
@@ -92,16 +92,14 @@ view SheetLabel(sheet: Sheet) {
 
   <g
     class="sheet-label"
-    class.sliver={sheet.is_sliver()}
+    class.sliver={sheet.is_sliver}
     transform="translate({x} {y}) scale({dragging.shot.unit})"
   >
     <g class="lettering">
       <circle r="12"/>
       <text class="sheet-number" y="4.5">"{sheet.number}"</text>
-      if sheet.is_sliver() {
-        <text class="share halo" y="28">
-          "{words.percent(sheet.park_area, sheet.frame.area())} park"
-        </text>
+      if sheet.is_sliver {
+        <text class="adds halo" y="28">"adds {words.area(sheet.own_area)}"</text>
       }
     </g>
   </g>
@@ -110,7 +108,9 @@ view SheetLabel(sheet: Sheet) {
 view Legend() {
   <ul class="legend">
     <li><i class="swatch"></i>"A sheet, without its margins"</li>
-    <li><i class="swatch sliver"></i>"Sliver: under {sliver_percent}% park"</li>
+    <li>
+      <i class="swatch sliver"></i>"Sliver: adds under {words.area(planner.series.sliver_limit())}"
+    </li>
     <li
       class="scale-bar"
       style.width="{100.0 * 10_000.0 / F64(dragging.shot.unit * camera.width)}%"

@@ -36,11 +36,12 @@ test "each sheet's number is in the middle of its frame" {
   }
 }
 
-test "slivers stand out, and say how little they hold" {
+test "slivers stand out, and say how little they add" {
   tab = open_tab("/")
   expect text_of(tab, ".sliver .sheet-number") == "10 | 11"
-  expect text_of(tab, ".share") == "1% park | 4% park"
+  expect text_of(tab, ".adds") == "adds 0.4 km² | adds 7.4 km²"
   expect tab.count(css(".sheet.sliver")) == 2
+  expect tab.is_visible("Sliver: adds under 9.0 km²")
 }
 
 test "the scale bar is to the map's scale" {

@@ -54,7 +54,7 @@ view Cell(entry: Entry, field: Text) {
     "sheet.number" => "{sheet.number}"
     "near" => {
       {entry.near}
-      if sheet.is_sliver() { <em class="loss">" sliver"</em> }
+      if sheet.is_sliver { <em class="loss">" sliver"</em> }
     }
     "sheet.park_area" => <Share sheet={sheet}/>
     "sheet.own_area" => { {words.area(sheet.own_area)} }
@@ -63,7 +63,7 @@ view Cell(entry: Entry, field: Text) {
 }
 
 view Share(sheet: Sheet) {
-  <span class.loss={sheet.is_sliver()}>
+  <span class.loss={sheet.is_sliver}>
     {words.percent(sheet.park_area, sheet.frame.area())}
     <span class="gauge"><i style.width="{sheet.park_area * 100 / sheet.frame.area()}%"></i></span>
   </span>

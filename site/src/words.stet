@@ -6,7 +6,7 @@ pub fn sheets(count: Int) -> Text { count.with_noun("sheet", "sheets") }
 
 pub fn copies(count: Int) -> Text { "{count.with_commas()} copies" }
 
-// This rounds down, so that a sliver never reads as 10%, nor a sheet with a gap as 100%.
+// This rounds down, so that a sheet with a gap never reads as 100%.
 pub fn percent(part: Int, whole: Int) -> Text {
   rounded = part * 100 / whole
   if rounded == 0 and part > 0 { "<1%" } else { "{rounded}%" }
