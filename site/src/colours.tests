@@ -76,11 +76,13 @@ test "before anything is pointed at, slivers are red wherever they're shown, and
   frames = tab.bounding_boxes(css(".frame"))
   numbers = tab.bounding_boxes(css(".sheet-label circle"))
   bands = tab.bounding_boxes(css(".band"))
-  gauges = tab.bounding_boxes(css(".gauge"))
+  park_on_it = tab.bounding_boxes(css("#sheet-list td:nth-child(3)"))
+  on_no_other = tab.bounding_boxes(css("#sheet-list td:nth-child(4)"))
   are_slivers = List.filled(9, false) + [true, true]
   expect numbers.map(number => is_red(picture.fill(number))) == are_slivers
   expect bands.map(band => is_red(picture.fill(band))) == are_slivers
-  expect gauges.map(gauge => picture.inside(gauge).any(is_red)) == are_slivers
+  expect on_no_other.map(cell => picture.inside(cell).any(is_red)) == are_slivers
+  expect not park_on_it.any(cell => picture.inside(cell).any(is_red))
   expect picture.inside(tab.bounding_box(css("#count b", text: "2 slivers"))).any(is_red)
 
   // The slivers are to the south and east, so these edges are clear of the other kind of sheet.

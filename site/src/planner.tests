@@ -127,7 +127,10 @@ fn expect_count(tab: BrowserTab, sheets: Int) {
 fn expect_slivers(tab: BrowserTab, slivers: [Int], limit: Str) {
   numbers = slivers.map(sheet => "{sheet}")
   expect tab.texts(css(".sliver .sheet-number")) == numbers
-  expect tab.texts(css("#sheet-list tr:has(em.loss) > :first-child")) == numbers
+  for mark in ["em.loss", "td:nth-child(4) .loss"] {
+    expect tab.texts(css("#sheet-list tr:has({mark}) > :first-child")) == numbers
+  }
+
   for marked in [".sheet.sliver .frame", ".band.sliver"] {
     expect tab.count(css(marked)) == slivers.size
     expect slivers.all(sheet => tab.count(css("{marked}[data-sheet='{sheet}']")) == 1)

@@ -57,13 +57,13 @@ view Cell(entry: Entry, field: Text) {
       if sheet.is_sliver { <em class="loss">" sliver"</em> }
     }
     "sheet.park_area" => <Share sheet={sheet}/>
-    "sheet.own_area" => { {words.area(sheet.own_area)} }
+    "sheet.own_area" => <span class.loss={sheet.is_sliver}>{words.area(sheet.own_area)}</span>
     else => { {words.money(planner.series.budget.sheet_cost())} }
   }
 }
 
 view Share(sheet: Sheet) {
-  <span class.loss={sheet.is_sliver}>
+  <span>
     {words.percent(sheet.park_area, sheet.frame.area())}
     <span class="gauge"><i style.width="{sheet.park_area * 100 / sheet.frame.area()}%"></i></span>
   </span>

@@ -14,6 +14,19 @@ test "each sheet has a row, and the slivers cost as much as the rest" {
     and rows[10].starts_with("11 Kelder sliver 4% ")
 }
 
+test "a sliver's red figure is what it adds, on a phone too" {
+  tab = open_tab("/")
+  tab.resize(each(360, 1280), 800)
+  expect text_of(tab, "#sheet-list .loss") == "sliver | 0.4 km² | sliver | 7.4 km²"
+  expect tab.is_visible("On no other") and not tab.overflows_horizontally(css("html, .sheets"))
+}
+
+test "a large sheet that's mostly blank isn't a sliver if it adds plenty" {
+  tab = open_tab("/?scale=53500&paper=a0&margin=4&overlap=1600&x=16400&y=4400")
+  row = tab.texts(css("#sheet-list tbody tr"))[1]
+  expect row.ends_with(" 189.8 km² £8,600") and not row.contains("sliver")
+}
+
 test "the emptiest sheets can be brought to the top" {
   tab = open_tab("/")
   tab.click("Park on it")
