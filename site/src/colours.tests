@@ -95,7 +95,7 @@ test "before anything is pointed at, slivers are red wherever they're shown, and
     expect not picture.inside(label).any(is_blue)
   }
 
-  // Sheet 11's scrap of park, at the top of its frame, is solid red.
+  // The park that sheet 11 adds, near the top of its frame, is solid red.
   scrap = BoundingBox {
     x: frames[10].x + 0.4 * frames[10].width,
     y: frames[10].y + 12.0,
@@ -104,6 +104,10 @@ test "before anything is pointed at, slivers are red wherever they're shown, and
   }
 
   expect picture.inside(scrap).all(is_red)
+
+  // The park above that is on sheet 8 too, so it's only hatched.
+  shared = picture.inside(BoundingBox { ..scrap, y: frames[10].y + 3.0, height: 4.0 })
+  expect shared.count(is_red) < shared.size / 2
 
   // A sliver is hatched, as the ground beside its number shows.
   beside = numbers.map(number => BoundingBox { ..number, x: number.x + 2.0 * number.width })

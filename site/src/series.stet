@@ -8,8 +8,16 @@ import ./sheet_design { SheetDesign }
 // A sheet is a sliver if this many like it would add less than an even share of the park.
 const slivers_to_a_share = 10
 
-// The areas are in square metres. `own_area` is what it adds: the park that no other sheet shows.
-pub data Sheet { key number: Int, frame: Rect, park_area: Int, own_area: Int, is_sliver: Bool }
+// `own_ground` is what no other sheet shows, and `own_area` is the park there, which is what the
+// sheet adds. The areas are in square metres.
+pub data Sheet {
+  key number: Int,
+  frame: Rect,
+  own_ground: List<Rect>,
+  park_area: Int,
+  own_area: Int,
+  is_sliver: Bool,
+}
 
 pub type Series { pub readonly sheets: List<Sheet>, pub readonly budget: Budget, whole_area: Int }
   claim @budget.sheets == @sheets.size
@@ -44,11 +52,13 @@ pub fn Series.new(park: Park, design: SheetDesign, anchor: Point, terms: Terms) 
   whole_area = park.area_in(park.bounds())
   var sheets = List<Sheet>()
   for at, frame in frames {
-    own_area = frame.without(frames.filter(it => it != frame)).sum(piece => park.area_in(piece))
+    own_ground = frame.without(frames.filter(it => it != frame))
+    own_area = own_ground.sum(piece => park.area_in(piece))
     is_sliver = own_area * slivers_to_a_share * frames.size < whole_area
     sheets.push(Sheet {
       number: at + 1,
       frame,
+      own_ground,
       park_area: park.area_in(frame),
       own_area,
       is_sliver,

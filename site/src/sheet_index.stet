@@ -77,10 +77,15 @@ view SheetFrame(sheet: Sheet) {
   >
     if sheet.is_sliver {
       <Box rect={sheet.frame} fill="url(#hatch)"/>
-      <Box rect={sheet.frame} class="scrap" clip-path="url(#park-clip)"/>
+      <path d={path(sheet.own_ground)} class="scrap" clip-path="url(#park-clip)"/>
     }
     <Box rect={sheet.frame} class="frame" data-sheet={sheet.number}/>
   </g>
+}
+
+// As one shape, the pieces have no seams between them.
+fn path(pieces: [Rect]) -> Text {
+  pieces.map(it => "M{it.left},{it.top}H{it.right}V{it.bottom}H{it.left}z").join(" ")
 }
 
 view Box(rect: Rect, ...rect) {

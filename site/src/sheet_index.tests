@@ -1,4 +1,4 @@
-import test_tabs { css, open_tab }
+import test_tabs { BrowserTab, css, open_tab }
 import ./carrow
 import ./helpers { drawn_frame, drawn_frames, drawn_outline, text_of }
 import ./outline { encloses_some, is_all_on }
@@ -42,6 +42,34 @@ test "slivers stand out, and say how little they add" {
   expect text_of(tab, ".adds") == "adds 0.4 km² | adds 7.4 km²"
   expect tab.count(css(".sheet.sliver")) == 2
   expect tab.is_visible("Sliver: adds under 9.0 km²")
+}
+
+// The rectangles that a sliver's red fill is drawn from, before it's clipped to the park.
+fn drawn_scrap(tab: BrowserTab, sheet: Int) -> List<Rect> {
+  var shape = tab.attribute(css(".sheet:has([data-sheet='{sheet}']) .scrap"), "d") else ""
+  for mark in ["M", "H", "V", "z"] { shape = shape.replace(mark, ",") }
+  shape.words().list().map(piece => {
+    [left, top, right, bottom, back] =
+      piece.split(',').list().filter_map(part => part.to_int()) else panic("it isn't a rectangle")
+    expect back == left
+    Rect { left, top, right, bottom }
+  })
+}
+
+test "a sliver is filled red just where no other sheet reaches" {
+  set_time_limit(120s)
+  tab = open_tab("/?scale=20000&paper=b2&margin=27&overlap=2600&x=29400&y=19920")
+  frames = drawn_frames(tab)
+  expect tab.count(css(".scrap[clip-path='url(#park-clip)']")) == 6
+  for sheet in [1, 2, 11, 12, 24, 27] {
+    (frame, scrap) = (frames[sheet - 1], drawn_scrap(tab, sheet))
+    for y in frame.top - 100..frame.bottom + 100 by 100 {
+      for x in frame.left - 100..frame.right + 100 by 100 {
+        is_its_own = frame.has(x, y) and frames.count(other => other.has(x, y)) == 1
+        expect scrap.any(piece => piece.has(x, y)) == is_its_own
+      }
+    }
+  }
 }
 
 test "the scale bar is to the map's scale" {
