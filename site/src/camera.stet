@@ -27,6 +27,11 @@ pub fn Camera.new(park_centre: Point, frames: [Rect]) -> Camera {
   Camera { centre: Point { x, y }, unit }
 }
 
+pub fn Camera.shows(self, rect: Rect) -> Bool {
+  drawing = Rect { left: -width / 2, top: -height / 2, right: width / 2, bottom: height / 2 }
+  rect.intersection(drawing.placed(@centre, @unit)) == rect
+}
+
 fn enclosing(frames: [Rect]) -> Rect {
   var all = frames[0]
   for frame in frames {

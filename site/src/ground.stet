@@ -32,6 +32,18 @@ pub fn Rect.intersection(self, other: Rect) -> Rect {
   }
 }
 
+pub fn Rect.meets(self, other: Rect) -> Bool { not @intersection(other).is_empty() }
+
+// The ground under a box that's drawn about `origin`, in units of this many metres.
+pub fn Rect.placed(self, origin: Point, unit: Int) -> Rect {
+  Rect {
+    left: origin.x + @left * unit,
+    top: origin.y + @top * unit,
+    right: origin.x + @right * unit,
+    bottom: origin.y + @bottom * unit,
+  }
+}
+
 // What's left of the rectangle once all the holes are cut out, in pieces that don't overlap.
 pub fn Rect.without(self, holes: [Rect]) -> List<Rect> {
   claim every x: Int, y: Int {

@@ -1,7 +1,10 @@
 // The park, as it's drawn under the sheets. Units are metres.
 import ./carrow
-import ./ground { Point }
+import ./ground { Point, Rect }
 import ./scenery
+
+// A place's mark and the longest name, in the drawing's units.
+const name_box = Rect { left: -34, top: -18, right: 34, bottom: 3 }
 
 pub view ParkMap() {
   boundary = points(carrow.boundary)
@@ -15,10 +18,11 @@ pub view ParkMap() {
   </g>
 }
 
-// `unit` is the camera's. A name is left out if it's under one of the sheets' `numbers`, and they
-// all are from so far away that they'd run together.
-pub view PlaceNames(unit: Int, numbers: List<Point>) {
+// `unit` is the camera's. A name is left out if it's under one of the sheets' `numbers` or
+// `captions`, and they all are from so far away that they'd run together.
+pub view PlaceNames(unit: Int, numbers: List<Point>, captions: List<Rect>) {
   for place in carrow.places if unit < 150 and is_clear(place.at, numbers, unit) {
+    if captions.any(caption => caption.meets(name_box.placed(place.at, unit))) { continue }
     <g
       class="place {place.kind.name}"
       transform="translate({place.at.x} {place.at.y}) scale({unit})"

@@ -30,6 +30,12 @@ svg.held { cursor: grabbing; }
   white-space: nowrap;
 }
 
+@media (width >= 40rem) {
+  .adds:not(.wide-screen) { display: none; }
+}
+
+/* labels.stet has this scale too, to find which captions have room. */
 @media (width < 40rem) {
   .lettering { scale: 1.6; }
+  .adds:not(.phone-screen) { display: none; }
 }

@@ -2,12 +2,17 @@
 import ./camera { Camera }
 import ./dragging
 import ./ground { Point, Rect }
+import ./labels { Labels }
 import ./park_map { ParkMap, PlaceNames }
 import ./planner
 import ./series { Sheet }
 import ./words
 
 pub view SheetIndex() {
+  sheets = planner.series.sheets
+  wide = Labels { sheets, shot: dragging.shot, screen: :wide }
+  phone = Labels { ..wide, screen: :phone }
+
   <figure class="chart index">
     <figcaption>
       <h2>"Sheet index"</h2>
@@ -55,12 +60,19 @@ pub view SheetIndex() {
           style.transform="scale({1.0 / F64(unit)}) translate({-centre.x}px, {-centre.y}px)"
         >
           <ParkMap/>
-          for sheet in planner.series.sheets { <SheetFrame sheet={sheet}/> }
+          for sheet in sheets { <SheetFrame sheet={sheet}/> }
           <PlaceNames
             unit={unit}
-            numbers={planner.series.sheets.map(sheet => sheet.frame.centre())}
+            numbers={sheets.map(sheet => sheet.frame.centre())}
+            captions={sheets.filter(it => wide.has_caption(it)).map(it => wide.caption(it))}
           />
-          for sheet in planner.series.sheets { <SheetLabel sheet={sheet}/> }
+          for sheet in sheets {
+            <SheetLabel
+              sheet={sheet}
+              has_wide_caption={wide.has_caption(sheet)}
+              has_phone_caption={phone.has_caption(sheet)}
+            />
+          }
         </g>
       </g>
     </svg>
@@ -92,7 +104,7 @@ view Box(rect: Rect, ...rect) {
   <rect x={rect.left} y={rect.top} width={rect.width()} height={rect.height()} .../>
 }
 
-view SheetLabel(sheet: Sheet) {
+view SheetLabel(sheet: Sheet, has_wide_caption: Bool, has_phone_caption: Bool) {
   Point { x, y } = sheet.frame.centre()
 
   <g
@@ -103,8 +115,15 @@ view SheetLabel(sheet: Sheet) {
     <g class="lettering">
       <circle r="12"/>
       <text class="sheet-number" y="4.5">"{sheet.number}"</text>
-      if sheet.is_sliver {
-        <text class="adds halo" y="28">"adds {words.area(sheet.own_area)}"</text>
+      if has_wide_caption or has_phone_caption {
+        <text
+          class="adds halo"
+          class.wide-screen={has_wide_caption}
+          class.phone-screen={has_phone_caption}
+          y="28"
+        >
+          "adds {words.area(sheet.own_area)}"
+        </text>
       }
     </g>
   </g>

@@ -38,10 +38,41 @@ test "each sheet's number is in the middle of its frame" {
 
 test "slivers stand out, and say how little they add" {
   tab = open_tab("/")
+  tab.resize(each(360, 1280), 800)
   expect text_of(tab, ".sliver .sheet-number") == "10 | 11"
   expect text_of(tab, ".adds") == "adds 0.4 km² | adds 7.4 km²"
   expect tab.count(css(".sheet.sliver")) == 2
   expect tab.is_visible("Sliver: adds under 9.0 km²")
+}
+
+test "a caption that has room only on a wide screen leaves just its number on a phone" {
+  tab = open_tab("/?scale=20000&paper=b2&margin=27&overlap=2600&x=29400&y=19920")
+  expect tab.texts(css(".adds")).size == 6 and tab.texts(css(".adds"))[0] == "adds <0.1 km²"
+  tab.resize(360, 800)
+  expect not tab.is_visible("adds <0.1 km²")
+  expect text_of(tab, ".sliver .sheet-number") == "1 | 2 | 11 | 12 | 24 | 27"
+}
+
+const crowded: List<Text> = [
+  "/?scale=20000&paper=a2&margin=40&overlap=3000",
+  "/?scale=20000&paper=a2&margin=40&overlap=3000&orientation=portrait",
+  "/?scale=20000&paper=b2&margin=27&overlap=2600&x=29400&y=19920",
+  "/?orientation=portrait&x=20000&y=18000",
+]
+
+test "no sheet's label runs into another's, or off the index" {
+  set_time_limit(120s)
+  tab = open_tab(crowded[each(0..crowded.size)])
+  for width in [360, 639, 640, 1280] {
+    tab.resize(width, 800)
+    edge = tab.bounding_box("Sheet grid")
+    boxes = tab.bounding_boxes(css(".sheet-label circle, .adds"))
+    for box in boxes {
+      expect boxes.count(other => other.overlaps(box)) == 1
+      expect box.x >= edge.x and box.x + box.width <= edge.x + edge.width
+      expect box.y >= edge.y and box.y + box.height <= edge.y + edge.height
+    }
+  }
 }
 
 // The rectangles that a sliver's red fill is drawn from, before it's clipped to the park.
@@ -84,4 +115,12 @@ test "a place's name makes way for a sheet's number" {
     and not tab.is_visible(css(".place", text: "Ness End"))
   for _ in 0..8 { tab.press_in("Sheet grid", "up") }
   expect tab.is_visible(css(".place", text: "Ness End"))
+}
+
+test "a place's name makes way for a sliver's caption" {
+  tab = open_tab("/?paper=a2&overlap=3000&x=18000&y=12000")
+  names = tab.bounding_boxes(css(".place"))
+  for caption in tab.bounding_boxes(css(".adds")) {
+    expect not names.any(name => name.overlaps(caption))
+  }
 }

@@ -1,0 +1,47 @@
+import ./carrow
+import ./ground { Point }
+import ./plan { opening }
+import ./series { Series }
+import ./sheet_design { SheetDesign }
+
+// A unit of the drawing is 100 m here, so the index reaches 38 km to each side.
+const close_up = Camera { centre: Point { x: 0, y: 0 }, unit: 100 }
+
+fn sheet_at(number: Int, x: Int, y: Int, is_sliver: Bool = true) -> Sheet {
+  frame = Rect { left: x, top: y, right: x, bottom: y }.inset(-4000, -4000)
+  Sheet { number, frame, own_ground: [frame], park_area: 1, own_area: 1, is_sliver }
+}
+
+fn captioned(screen: Screen, sheets: [Sheet]) -> List<Int> {
+  labels = Labels { sheets, shot: close_up, screen }
+  sheets.filter(sheet => labels.has_caption(sheet)).map(sheet => sheet.number)
+}
+
+test "a caption makes way for the number below it" {
+  sheets = [sheet_at(1, 0, 0), sheet_at(2, 0, 5000, is_sliver: false)]
+  expect captioned(:wide, sheets) == [1] and captioned(:phone, sheets).is_empty()
+}
+
+test "a caption may pass under its neighbour's number, but not into its caption" {
+  expect captioned(:wide, [sheet_at(1, 0, 0), sheet_at(2, 5000, 0, is_sliver: false)]) == [1]
+  expect captioned(:wide, [sheet_at(1, 0, 0), sheet_at(2, 5000, 0)]).is_empty()
+}
+
+test "a caption isn't shown if the index's edge would cut it off" {
+  sheets = [sheet_at(1, each(-33_000, 33_000), 0)]
+  expect captioned(:wide, sheets) == [1] and captioned(:phone, sheets).is_empty()
+}
+
+type Metres = Int where -100_000 <= it <= 100_000
+
+test "no two labels meet, on either screen" (design: SheetDesign, x: Metres, y: Metres) {
+  park = carrow.survey()
+  sheets = Series(park, design, Point { x, y }, opening.terms).sheets
+  shot = Camera(park.bounds().centre(), sheets.map(sheet => sheet.frame))
+  for screen in Screen.all {
+    labels = Labels { sheets, shot, screen }
+    boxes = sheets.map(sheet => labels.number(sheet))
+      + sheets.filter(sheet => labels.has_caption(sheet)).map(sheet => labels.caption(sheet))
+    expect boxes.all(box => boxes.count(other => other.meets(box)) == 1)
+  }
+}
