@@ -1,4 +1,5 @@
 // The third chart. Each sheet's cost is a band, and the takings climb through them as copies sell.
+import ./budget { longest_run }
 import ./grid_lines { Level, Tick }
 import ./planner
 import ./plot { Axis }
@@ -61,6 +62,10 @@ fn explanation() -> Text {
     }
     :run_too_short(run) => {
       "Selling all {printed} isn't enough. This price needs a run of {run.with_commas()} a sheet."
+    }
+    :price_too_low(price, run) => {
+      "No run up to {longest_run.with_commas()} pays at this price. "
+        + "It takes {words.money(price)}, with a run of {run.with_commas()} a sheet."
     }
     :never_at_this_price => {
       (price, cost) = (words.money(@budget.terms.price), words.money(@budget.copy_cost))

@@ -56,10 +56,28 @@ test "a run that's too short says how long it has to be" {
   tab = open_tab("/")
   tab.type("Print run", "500")
   expect text_of(tab, "#explanation")
-    == "Selling all 5,500 isn't enough. This price needs a run of 593 a sheet."
+    == "Selling all 5,500 isn't enough. This price needs a run of 600 a sheet."
   expect text_of(tab, ".shortfall") == "Sold out, and £5,500 short"
   tab.type("Print run", "600")
   expect text_of(tab, ".crossing") == "6,542 copies"
+}
+
+test "a price that no run would pay for says what it takes, and that breaks even" {
+  tab = open_tab("/?price=220")
+  expect text_of(tab, "#verdict") == "The price is too low to break even."
+  expect text_of(tab, "#explanation")
+    == "No run up to 6,000 pays at this price. It takes £2.70, with a run of 5,400 a sheet."
+  tab.type("Price", "270")
+  tab.type("Print run", "5400")
+  expect text_of(tab, "#verdict") == "The series breaks even at 59,238 copies."
+}
+
+test "the longest run is named if it just pays, and a higher price if it just doesn't" {
+  tab = open_tab("/?price=260&making=300000")
+  expect text_of(tab, "#verdict") == "The print run is too short to break even."
+  expect text_of(tab, "#explanation").ends_with("This price needs a run of 6,000 a sheet.")
+  tab.type("Making a sheet", "310000")
+  expect text_of(tab, "#explanation").ends_with("It takes £2.70, with a run of 5,200 a sheet.")
 }
 
 test "a sliver's band is on top whatever its number" {

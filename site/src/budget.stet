@@ -5,11 +5,19 @@ import ./sheet_design { Paper }
 // Folding a copy and giving it a cover costs the same whatever its size.
 pub const finishing_cost = 60
 
+pub const shortest_run = 100
+pub const longest_run = 6000
+pub const run_step = 100
+
 // The copies that are printed of each sheet.
-pub type PrintRun = Int where 100 <= it <= 6000 and it % 100 == 0
+pub type PrintRun = Int where shortest_run <= it <= longest_run and it % run_step == 0
+
+pub const lowest_price = 50
+pub const highest_price = 1500
+pub const price_step = 10
 
 // What the press gets for a copy.
-pub type Price = Int where 50 <= it <= 1500 and it % 10 == 0
+pub type Price = Int where lowest_price <= it <= highest_price and it % price_step == 0
 
 // The survey, cartography and plates for one sheet, however little park it holds.
 pub type MakingCost = Int where 20_000 <= it <= 1_000_000 and it % 10_000 == 0
@@ -19,9 +27,20 @@ pub type PrintRate = Int where 100 <= it <= 1000 and it % 10 == 0
 
 pub data Terms { run: PrintRun, price: Price, making_cost: MakingCost, print_rate: PrintRate }
 
-pub type BreakEven = after(copies: Int) | run_too_short(run_needed: Int) | never_at_this_price
+pub type BreakEven =
+  | after(copies: Int)
+  | run_too_short(run_needed: PrintRun)
+  | price_too_low(price_needed: Price, run_needed: PrintRun)
+  | never_at_this_price
 
-pub data Budget { sheets: Size, copy_cost: Int, terms: Terms } where sheets > 0 and copy_cost > 0
+pub type Budget {
+  pub readonly sheets: Size,
+  pub readonly copy_cost: Int,
+  pub readonly terms: Terms,
+}
+  claim @sheets > 0 and @copy_cost > finishing_cost
+  // However dear the series is, there's a price and a run on offer that would pay for it.
+  claim longest_run * (highest_price - @copy_cost) >= @terms.making_cost
 
 pub fn Budget.new(sheets: Size, paper: Paper, terms: Terms) -> Budget {
   require sheets > 0
@@ -72,7 +91,9 @@ pub fn Budget.break_even(self) -> BreakEven {
   claim (result == :never_at_this_price) == (price <= @copy_cost)
   claim match result {
     :after(copies) => is_fewest(copies, price, spent) and copies <= @sheets * @terms.run
-    :run_too_short(run) => is_fewest(run, price - @copy_cost, @terms.making_cost)
+    :run_too_short(run) => @is_shortest_paying(run, price)
+    :price_too_low(needed, run) =>
+      needed > price and @is_lowest_paying(needed) and @is_shortest_paying(run, needed)
     :never_at_this_price => true
   }
 
@@ -82,11 +103,54 @@ pub fn Budget.break_even(self) -> BreakEven {
   // They aren't sent to a run that's no longer than the one that has just fallen short.
   claim if result is :run_too_short(run) { run > @terms.run }
 
-  surplus = @terms.price - @copy_cost
-  if surplus <= 0 { return :never_at_this_price }
+  if @terms.price <= @copy_cost { return :never_at_this_price }
   copies = @outlay().ceil_div(@terms.price)
   if copies <= @copies_printed() { return :after(copies) }
-  :run_too_short(@terms.making_cost.ceil_div(surplus))
+  needed = @price_needed()
+  if @terms.price < needed { return :price_too_low(needed, @run_needed(needed)) }
+  :run_too_short(@run_needed(@terms.price))
+}
+
+// The lowest offered price at which the longest run pays.
+fn Budget.price_needed(self) -> Price {
+  claim never panics
+
+  round_up(@copy_cost + @terms.making_cost.ceil_div(longest_run), price_step)
+}
+
+// The shortest offered run that pays at this price.
+fn Budget.run_needed(self, price: Price) -> PrintRun {
+  proved require @pays(price, longest_run)
+  claim never panics
+
+  round_up(@terms.making_cost.ceil_div(price - @copy_cost), run_step)
+}
+
+fn round_up(amount: Int, step: Int) -> Int { amount.ceil_div(step) * step }
+
+// An owner who does as they're advised is then told that the series breaks even.
+pub proof fn advice_works(before: Budget, after: Budget) {
+  require after.sheets == before.sheets and after.copy_cost == before.copy_cost
+  require match before.break_even() {
+    :run_too_short(run) => after.terms == Terms { ..before.terms, run }
+    :price_too_low(price, run) => after.terms == Terms { ..before.terms, price, run }
+    else => false
+  }
+
+  claim after.break_even() is :after(_)
+}
+
+// Whether selling all of a sheet's run would pay for making and printing it.
+spec fn Budget.pays(self, price: Int, run: Int) -> Bool {
+  run * price >= @terms.making_cost + run * @copy_cost
+}
+
+spec fn Budget.is_shortest_paying(self, run: PrintRun, price: Price) -> Bool {
+  @pays(price, run) and every other: PrintRun { other >= run or not @pays(price, other) }
+}
+
+spec fn Budget.is_lowest_paying(self, price: Price) -> Bool {
+  every other: Price, run: PrintRun { other >= price or not @pays(other, run) }
 }
 
 // Whether this many payments of `each` reach the goal, and one fewer wouldn't.

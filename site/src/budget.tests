@@ -17,8 +17,22 @@ test "a copy that earns nothing over its printing never pays for the making" {
 }
 
 test "a short run can sell out and still lose money" {
-  // Each copy leaves £5.40, and 593 of those are the first to reach £3,200.
-  expect Budget(10, :a1, Terms { ..terms, run: 500 }).break_even() == :run_too_short(593)
+  // Each copy leaves £5.40, and 593 of those are the first to reach £3,200. Runs go by hundreds.
+  expect Budget(10, :a1, Terms { ..terms, run: 500 }).break_even() == :run_too_short(600)
+}
+
+test "a higher price is advised only once the longest run falls short" {
+  // Each copy leaves 50p, so 6,000 of them just pay £3,000.
+  cheap = Terms { ..terms, price: 260, making_cost: 300_000 }
+  expect Budget(10, :a1, cheap).break_even() == :run_too_short(6000)
+  expect Budget(10, :a1, Terms { ..cheap, making_cost: 310_000 }).break_even()
+    == :price_too_low(270, 5200)
+}
+
+test "the dearest series of all pays at a price that's offered" {
+  // A copy costs £10.60, and 5,883 times £1.70 is the first to reach £10,000.
+  dearest = Terms { run: 100, price: 1070, making_cost: 1_000_000, print_rate: 1000 }
+  expect Budget(10, :a0, dearest).break_even() == :price_too_low(1230, 5900)
 }
 
 test "a series can break even with its very last copy" {

@@ -1,6 +1,8 @@
 // The bar of controls above the charts.
 import icons { Icon }
-import ./budget { Terms }
+import ./budget {
+  Terms, highest_price, longest_run, lowest_price, price_step, run_step, shortest_run,
+}
 import ./planner
 import ./sheet_design { Orientation, Paper, SheetDesign, first_scale, last_scale, scale_step }
 import ./slider { Slider }
@@ -32,9 +34,9 @@ pub view Controls() {
       reading={planner.terms.run.with_commas()}
       unit="a sheet"
       amount={planner.terms.run}
-      min="100"
-      max="6000"
-      step="100"
+      min={shortest_run}
+      max={longest_run}
+      step={run_step}
       on.slide={planner.set_terms(Terms { ..planner.terms, run: value })}
     />
     <Slider
@@ -42,9 +44,9 @@ pub view Controls() {
       reading={words.money(planner.terms.price)}
       unit="a copy"
       amount={planner.terms.price}
-      min="50"
-      max="1500"
-      step="10"
+      min={lowest_price}
+      max={highest_price}
+      step={price_step}
       on.slide={planner.set_terms(Terms { ..planner.terms, price: value })}
     />
   </section>

@@ -57,7 +57,7 @@ test "the page says so if the series never breaks even" {
   tab.type("Price", each("50", "200", "210"))
   expect text_of(tab, "#verdict") == "The series never breaks even."
   tab.type("Price", "220")
-  expect text_of(tab, "#verdict") == "The print run is too short to break even."
+  expect text_of(tab, "#verdict") == "The price is too low to break even."
 }
 
 test "larger paper can make a copy cost more than it sells for" {

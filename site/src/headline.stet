@@ -28,6 +28,9 @@ view Verdict(budget: Budget) {
     :run_too_short(_) => {
       "The print run is " <b class="loss">"too short to break even"</b> "."
     }
+    :price_too_low(_, _) => {
+      "The price is " <b class="loss">"too low to break even"</b> "."
+    }
     :never_at_this_price => { "The series " <b class="loss">"never breaks even"</b> "." }
   }
 }

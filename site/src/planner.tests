@@ -43,6 +43,7 @@ type Move =
   | step
   | reload
   | undercut
+  | shave
 
 fn Model.copy_cost(self) -> Int {
   60 + (@paper.long * @paper.short * @rate + 999_999) / 1_000_000
@@ -57,6 +58,7 @@ fn Model.make(edit self, tab: BrowserTab, move: Move, luck: Int) {
     :run => @run = slide(tab, "Print run", 100 + luck % 60 * 100)
     :price => @price = slide(tab, "Price", 50 + luck % 146 * 10)
     :undercut => @price = slide(tab, "Price", (@copy_cost() - 1) / 10 * 10)
+    :shave => @price = slide(tab, "Price", @copy_cost() / 10 * 10 + 10)
     :making => @making = slide(tab, "Making a sheet", 20_000 + luck % 99 * 10_000)
     :rate => @rate = slide(tab, "Paper and ink", 100 + luck % 91 * 10)
     :paper => {
@@ -152,9 +154,12 @@ fn Model.expect_sums(self, tab: BrowserTab, sheets: Int, slivers: Int) {
 
   copies = "{((outlay + @price - 1) / @price).with_commas()} copies"
   is_hopeless = @price <= @copy_cost()
+  (price, run) = @first_paying()
   expect text_of(tab, "#verdict")
     == if is_hopeless {
       "The series never breaks even."
+    } else if price > @price {
+      "The price is too low to break even."
     } else if takings < outlay {
       "The print run is too short to break even."
     } else {
@@ -163,6 +168,23 @@ fn Model.expect_sums(self, tab: BrowserTab, sheets: Int, slivers: Int) {
 
   expect tab.has_text(css("#explanation"), "never breaks even") == is_hopeless
   expect text_of(tab, ".crossing") == if takings < outlay { "" } else { copies }
+  if takings < outlay and not is_hopeless {
+    advice = text_of(tab, "#explanation")
+    expect advice.ends_with("a run of {run.with_commas()} a sheet.")
+    expect pence((advice.cut_text("£").1 else "").cut(' ').0)
+      == if price > @price { price } else { 0 }
+  }
+}
+
+// Tries each run on the slider at this price, and then at each higher price, until one pays.
+fn Model.first_paying(self) -> (Int, Int) {
+  for price in @price..=1500 by 10 {
+    for run in 100..=6000 by 100 {
+      if run * price >= @making + run * @copy_cost() { return (price, run) }
+    }
+  }
+
+  panic("no price pays")
 }
 
 // The number that a text's digits spell, which is 0 if it has none.
