@@ -21,6 +21,9 @@ pub live shot: Camera = @drag?.shot
   else Camera(planner.park.bounds().centre(), planner.series.sheets.map(sheet => sheet.frame))
 
 pub fn press(event: PointerEvent) {
+  // The main button takes hold of the grid, as a finger does, and no other button can.
+  claim (Pointers.press called) == (event.button == 0)
+
   if event.button == 0 { @pointers.press(event) }
 }
 
@@ -50,6 +53,8 @@ pub fn cancel() {
 // The browser's menu takes the button's release. A finger that rests before it drags sends this
 // event too, and has to keep its hold.
 pub fn open_menu(event: PointerEvent) {
+  claim (cancel never called) == event.touch
+
   if not event.touch { cancel() }
 }
 
