@@ -91,14 +91,19 @@ pub fn Budget.break_even(self) -> BreakEven {
   claim (result == :never_at_this_price) == (price <= @copy_cost)
   claim match result {
     :after(copies) => is_fewest(copies, price, spent) and copies <= @sheets * @terms.run
-    :run_too_short(run) => @is_shortest_paying(run, price)
+    :run_too_short(run) => @no_shorter_run_pays(price, run)
     :price_too_low(needed, run) =>
-      needed > price and @is_lowest_paying(needed) and @is_shortest_paying(run, needed)
+      needed > price and @no_lower_price_pays(needed) and @no_shorter_run_pays(needed, run)
     :never_at_this_price => true
   }
 
   // The owner is told that the series breaks even just when selling every copy would pay for it.
   claim (result is :after(_)) == (@sheets * @terms.run * price >= spent)
+
+  // What they're advised to choose passes the very test that the verdict goes by.
+  claim (result is :after(_)) == @pays(price, @terms.run)
+  claim if result is :run_too_short(run) { @pays(price, run) }
+  claim if result is :price_too_low(needed, run) { @pays(needed, run) }
 
   // They aren't sent to a run that's no longer than the one that has just fallen short.
   claim if result is :run_too_short(run) { run > @terms.run }
@@ -111,16 +116,16 @@ pub fn Budget.break_even(self) -> BreakEven {
   :run_too_short(@run_needed(@terms.price))
 }
 
-// The lowest offered price at which the longest run pays.
 fn Budget.price_needed(self) -> Price {
+  claim @pays(result, longest_run) and @no_lower_price_pays(result)
   claim never panics
 
   round_up(@copy_cost + @terms.making_cost.ceil_div(longest_run), price_step)
 }
 
-// The shortest offered run that pays at this price.
 fn Budget.run_needed(self, price: Price) -> PrintRun {
   proved require @pays(price, longest_run)
+  claim @pays(price, result) and @no_shorter_run_pays(price, result)
   claim never panics
 
   round_up(@terms.making_cost.ceil_div(price - @copy_cost), run_step)
@@ -128,28 +133,16 @@ fn Budget.run_needed(self, price: Price) -> PrintRun {
 
 fn round_up(amount: Int, step: Int) -> Int { amount.ceil_div(step) * step }
 
-// An owner who does as they're advised is then told that the series breaks even.
-pub proof fn advice_works(before: Budget, after: Budget) {
-  require after.sheets == before.sheets and after.copy_cost == before.copy_cost
-  require match before.break_even() {
-    :run_too_short(run) => after.terms == Terms { ..before.terms, run }
-    :price_too_low(price, run) => after.terms == Terms { ..before.terms, price, run }
-    else => false
-  }
-
-  claim after.break_even() is :after(_)
-}
-
 // Whether selling all of a sheet's run would pay for making and printing it.
 spec fn Budget.pays(self, price: Int, run: Int) -> Bool {
   run * price >= @terms.making_cost + run * @copy_cost
 }
 
-spec fn Budget.is_shortest_paying(self, run: PrintRun, price: Price) -> Bool {
-  @pays(price, run) and every other: PrintRun { other >= run or not @pays(price, other) }
+spec fn Budget.no_shorter_run_pays(self, price: Price, run: PrintRun) -> Bool {
+  every other: PrintRun { other >= run or not @pays(price, other) }
 }
 
-spec fn Budget.is_lowest_paying(self, price: Price) -> Bool {
+spec fn Budget.no_lower_price_pays(self, price: Price) -> Bool {
   every other: Price, run: PrintRun { other >= price or not @pays(other, run) }
 }
 

@@ -1,7 +1,7 @@
 // A series is the one list of sheets that the page draws, counts and costs.
 import ./budget { Budget, Terms }
 import ./grid
-import ./ground { Point, Rect }
+import ./ground { Point, Rect, is_covered }
 import ./park { Park }
 import ./sheet_design { SheetDesign }
 
@@ -46,13 +46,20 @@ pub fn Series.new(park: Park, design: SheetDesign, anchor: Point, terms: Terms) 
   claim every sheet in result.sheets { grid.has_size(sheet.frame, design) }
   claim result.sheets.map(sheet => sheet.frame) == grid.lay_out(park, design, anchor)
   claim result.budget.terms == terms and result.budget.is_printed_on(design.paper)
+
+  // What a sheet adds is measured over just the ground that no other sheet shows.
+  claim every sheet in result.sheets {
+    sheet.own_ground == on_no_other(sheet.frame, grid.lay_out(park, design, anchor))
+      and sheet.own_area == sheet.own_ground.sum(piece => park.area_in(piece))
+  }
+
   claim result.whole_area == park.area_in(park.bounds())
 
   frames = grid.lay_out(park, design, anchor)
   whole_area = park.area_in(park.bounds())
   var sheets = List<Sheet>()
   for at, frame in frames {
-    own_ground = frame.without(frames.filter(it => it != frame))
+    own_ground = on_no_other(frame, frames)
     own_area = own_ground.sum(piece => park.area_in(piece))
     is_sliver = own_area * slivers_to_a_share * frames.size < whole_area
     sheets.push(Sheet {
@@ -82,7 +89,23 @@ pub fn Series.new(park: Park, design: SheetDesign, anchor: Point, terms: Terms) 
   Series { budget: Budget(sheets.size, design.paper, terms), sheets, whole_area }
 }
 
-pub fn Series.slivers(self) -> List<Sheet> { @sheets.filter(sheet => sheet.is_sliver) }
+fn on_no_other(frame: Rect, frames: [Rect]) -> List<Rect> {
+  claim every x: Int, y: Int {
+    is_covered(result, x, y)
+      == (frame.has(x, y) and every other in frames { other == frame or not other.has(x, y) })
+  }
+
+  frame.without(frames.filter(other => other != frame))
+}
+
+pub fn Series.slivers(self) -> List<Sheet> {
+  // The owner is never warned of one sheet while another that adds no more goes unmarked.
+  claim every sliver in result {
+    every sheet in @sheets { sheet.own_area > sliver.own_area or result.has(sheet) }
+  }
+
+  @sheets.filter(sheet => sheet.is_sliver)
+}
 
 // What a sliver adds less than. It's rounded down to a square metre, so it's only for showing.
 pub fn Series.sliver_limit(self) -> Int {
