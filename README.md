@@ -6,14 +6,14 @@ It's written in Stet, whose pages are experimental. It has no server, and has be
 
     stet run --watch     # serves it at http://127.0.0.1:8080
     stet test            # runs the tests, some of them in Chromium
-    stet test --scripts  # also checks the colours in screenshots, which needs Python 3
+    stet test --scripts  # also checks colours, other buttons and a long touch, with Python 3.10
     stet prove           # proves the claims
     stet release         # writes the site to site/dist
 
 ## Using it
 
 - **Set the scale, paper, overlap, print run and price** along the top. The margin and the costs are further down.
-- **Drag the grid** across the sheet index. The arrow keys move it by 500 m, or by 100 m with Shift, and Escape calls off a drag. **Best fit** keeps it wherever it takes the fewest sheets, until you move it again.
+- **Drag the grid** across the sheet index, by the mouse's main button or a finger, which may rest first. The arrow keys move it by 500 m, or by 100 m with Shift, and Escape calls off a drag. **Best fit** keeps it wherever it takes the fewest sheets, until you move it again.
 - **Pick a step** on the staircase, by a click or the arrow keys, to get the most detailed scale on that step. The dotted line shows what Best fit would give.
 - **Read the break-even** where the takings climb past the outlay. Each band there is one sheet.
 - Slivers are red. Point at a sheet, a band or a row to pick it out in all three.
@@ -33,7 +33,8 @@ SPEC.md leaves the rest open, and it's decided like this.
 - The park is made of whole hectares, and its boundary is drawn along their sides.
 - The sheets are all one size and one way up, on a regular grid, even where leaving it could take fewer. One is left out if its neighbours show all the park that it would, and the emptiest go first.
 - What a sheet *adds* is the park that no other sheet shows. An *even share* is the park's area divided by the number of sheets. A sliver is judged before any rounding, so exactly a tenth isn't one, and how full its map is doesn't matter.
-- The index's legend gives the plan's own limit for a sliver. A sliver's frame is hatched, the park that it adds is filled red, and its label says how much that is. Where there's no room for that, it has just its red number. Its red figure in the table is "On no other".
+- The index's legend gives the plan's own limit for a sliver. A sliver's frame is hatched, the park that it adds is filled red, and its label says how much that is. Where those words would meet another sheet's label or the index's edge, it has just its red number. A place's name makes way for them.
+- A sliver's red figure in the table is "On no other". A phone shows that column, and leaves out "Park on it".
 - The overlap is measured on the ground, and the margin on the paper.
 - Every sheet is made, and its whole run printed, before any copy is sold. The price is what the press gets, and the copies to break even are counted across the series.
 - A price that only equals the cost of printing never breaks even either, since nothing pays for the making.
@@ -53,18 +54,23 @@ These are proved, for every park, setting and position of the grid. A proof says
 | The sheets are numbered in reading order, on a regular grid whose neighbours share just the overlap. | Where a drag or Best fit puts that grid is only tested. |
 | Anchoring a moved grid on the sheet nearest the park's centre shifts none of its sheets. | How far a drag or a key moves it is only tested. |
 | The staircase has every scale, and at each one its step has as many sheets as the series would. The saving that's offered is the nearest step at a smaller scale with fewer sheets. | That the page gives them all the same plan is only tested, and so is the money saved. |
+| A sheet is a sliver exactly when what it adds is under a tenth of an even share, with nothing rounded. That's measured over just the ground that no other sheet shows. The legend's limit is that tenth, rounded down to a square metre. | Measuring the park, on that ground and in all, is only tested. So is making slivers red. |
 | A series' budget is for as many sheets as it lists, and the outlay is that many times the cost of one. A copy costs its finishing and the whole of the chosen paper, rounded up to a penny. | The 60p for finishing, and the slivers' share of the outlay, are only tested. |
-| The verdict is "never" exactly when the price is no more than the cost of printing a copy, and "breaks even" exactly when selling every copy would leave no loss. The copies or the run that it names are the fewest that would do. | Its wording is only tested. The run that it names may be one that the slider doesn't offer. |
+| The verdict is "never" exactly when the price is no more than the cost of printing a copy, and "breaks even" exactly when selling every copy would leave no loss. The copies that it names are the fewest that would do. | Its wording is only tested. |
+| Any other verdict advises an offered run that breaks even, and no shorter one would. It advises a higher price only where no offered run pays, and then the lowest offered that would do. There's always such a price. | The sliders take their ranges from the same constants, but that they reach what's advised is only tested. |
+| A press takes hold of the grid exactly when it's the main button's. The browser's menu calls off a drag exactly when it isn't for a touch. | That the index's events reach those two handlers is only tested. |
 
-Nothing that's drawn or written on the page is proved, and nor is what the controls do. The tests cover the rest like this:
+Nothing that's drawn or written on the page is proved, and nor is anything else that the controls do. The tests cover the rest like this:
 
-- **The whole page** is compared with a plain model as each control is worked, and for a series of one sheet and of dozens. That reads back the frames, each place that counts them, the sums and the verdict.
+- **The whole page** is compared with a plain model as each control is worked, and for a series of one sheet and of dozens. That reads back the frames, each place that counts them or marks a sliver, the sums, the verdict and its advice.
 - **The staircase** has to agree with the series after every event of every page test, by a `tested claim` in planner.stet. Both of its lines are read back after a drag, and after a change of paper, orientation, margin or overlap.
 - **The address** has to hold the plan after every event, by another `tested claim` there.
 - **The park that's drawn** is compared with the surveyed boundary, point for point, and its place on the screen with the sheets'.
 - **The hectares** have to be just what's inside the boundary. That's tried at each hectare in and around Carrow Fells, and on generated outlines. Generated series are checked against the boundary itself.
 - **Slivers' colours** are read from screenshots of the opening plan, in light and dark. A plain `stet test` lists those tests as not run, and site/test/colours.sh runs them.
-- **The areas that decide which sheets are slivers** are compared with a count of hectares. That the emptiest spare sheet goes first rests on an example.
+- **The areas that decide which sheets are slivers** are compared with a count of hectares, and for generated series, with what the boundary encloses. That the emptiest spare sheet goes first rests on an example.
+- **The sheets' labels** are measured in Chromium, for four crowded plans at four widths. The room that's allowed for them is tried on generated plans.
+- **The mouse's other buttons and a resting finger** are tried on the built site, by site/test/pointers.py. It sends a long touch's menu event itself, so that hasn't been tried on a real phone.
 - **Best fit** has to find the layouts that generated parks were cut to fit, to the metre. It's also compared with trying every 100 m for four designs, and its short cut is tried on generated ones. Sheets off the grid could do better.
 
 None of the six rules is checked while the page runs. A link is: a setting that the controls don't offer, or a grid anchored over 100 km away, is replaced by the opening plan's.
@@ -78,7 +84,7 @@ It's in site/src, with each file's tests and styles beside it. site/host has the
 | The rules | `ground`, `park`, `outline`, `sheet_design`, `grid`, `budget`, `series`, `fit`, `staircase`, `plan`, `link` |
 | The invented park | `carrow`, `scenery` |
 | The state | `planner`, `dragging` |
-| The charts | `sheet_index`, `staircase_chart` and `break_even_chart`, with `park_map`, `camera`, `plot` and `grid_lines` |
+| The charts | `sheet_index`, `staircase_chart` and `break_even_chart`, with `park_map`, `labels`, `camera`, `plot` and `grid_lines` |
 | The rest of the page | `app`, `headline`, `controls`, `slider`, `sheet_list`, `paper_diagram`, `accounts`, `words` |
 
 It uses Stet's look, data table, gestures, tooltips, toasts and icons. It leaves out extra/zoomable, since a drag here moves the grid and not the picture, and widgets/shortcuts, since its only keys belong to the chart that has the focus. Stet has no part for charts, so they're plain SVG.
