@@ -77,7 +77,7 @@ class Drags(unittest.TestCase):
         self.addCleanup(profile.cleanup)
         self.tab = Tab(profile.name)
         self.addCleanup(self.tab.close)
-        self.tab.call("Page.navigate", url=os.environ["URL"])
+        self.tab.call("Page.navigate", url=f"http://127.0.0.1:{server.server_port}/")
         while not self.tab.frames():
             time.sleep(0.1)
         self.before = self.tab.frames()
@@ -124,6 +124,6 @@ class Drags(unittest.TestCase):
 
 signal.alarm(300)  # A page that never answers ends the script.
 files = functools.partial(http.server.SimpleHTTPRequestHandler, directory=os.environ["SITE"])
-server = http.server.ThreadingHTTPServer(("127.0.0.1", int(os.environ["PORT"])), files)
+server = http.server.ThreadingHTTPServer(("127.0.0.1", 0), files)
 threading.Thread(target=server.serve_forever, daemon=True).start()
 unittest.main()
