@@ -14,6 +14,8 @@ It's written in Stet, whose pages are experimental. It has no server, and has be
 
 - **Set the scale, paper, overlap, print run and price** along the top. The margin and the costs are further down.
 - **Drag the grid** across the sheet index, by the mouse's main button or a finger, which may rest first. The arrow keys move it by 500 m, or by 100 m with Shift, and Escape calls off a drag. **Best fit** keeps it wherever it takes the fewest sheets, until you move it again.
+- **Select a sheet** by its number, on the index or in the table. On the index, Enter selects the next sheet, and Shift and Enter the one before. Done ends the selection, as does Escape outside a drag.
+- **Place it** by the arrow keys, or by a drag that begins inside it. Other drags still move the grid. **Turn** swaps it between landscape and portrait, and **Release** removes a placed sheet.
 - **Pick a step** on the staircase, by a click or the arrow keys, to get the most detailed scale on that step. The dotted line shows what Best fit would give.
 - **Read the break-even** where the takings climb past the outlay. Each band there is one sheet.
 - Slivers are red. Point at a sheet, a band or a row to pick it out in all three.
@@ -27,11 +29,19 @@ It's written in Stet, whose pages are experimental. It has no server, and has be
 4. **Each step of the staircase has the number of sheets that picking it gives.**
 5. **Slivers stand out,** without being pointed at. A sheet is red, in every place that shows it, exactly when it adds less than a tenth of an even share.
 6. **Any run or price that the page advises is one that the sliders offer,** and choosing what it advises makes the series break even.
+7. **A placed sheet stays just where it was put,** the way up that it was left, and is drawn, counted and costed once, until it's released.
+8. **No grid sheet is spare,** wherever sheets are placed.
 
 SPEC.md leaves the rest open, and it's decided like this.
 
 - The park is made of whole hectares, and its boundary is drawn along their sides.
-- The sheets are all one size and one way up, on a regular grid, even where leaving it could take fewer. One is left out if its neighbours show all the park that it would, and the emptiest go first.
+- A sheet is *placed* once it's moved or turned. It keeps its centre and its own way up, and its size follows the scale, paper and margin. The overlap spaces only the grid.
+- A regular grid fills in the rest. One of its sheets is left out if the others, placed or not, show all the park that it would, and the emptiest go first. A placed sheet is never left out, even if it "adds nothing".
+- Sheets are numbered by the grid's rows, which go on beyond the park. A placed sheet is in the row whose middle is nearest its centre, the northern on a tie. A row goes by centres, west to east and then north to south. On one centre, placed sheets come first, in the order first placed.
+- At most 20 sheets can be placed, with each coordinate of a centre from −100,000 to 100,000 m. A move or turn beyond that changes nothing, and the page says why. So a sheet that's dragged too far goes back to where the drag began.
+- The staircase's solid line and its saving count the placed sheets at every scale. Best fit, and the dotted line, mean the regular grid alone. Turning it on releases every placed sheet, and placing one turns it off.
+- The selection follows its sheet, and ends if that sheet goes. When Best fit moves the grid, a selected grid sheet goes to the nearest place on it. Start over and Undo end the selection. Selecting takes the focus to the index, so that the arrow keys work.
+- Where two sheets' numbers would meet, one stands aside, with a line to its sheet's centre.
 - What a sheet *adds* is the park that no other sheet shows. An *even share* is the park's area divided by the number of sheets. A sliver is judged before any rounding, so exactly a tenth isn't one, and how full its map is doesn't matter.
 - The index's legend gives the plan's own limit for a sliver. A sliver's frame is hatched, the park that it adds is filled red, and its label says how much that is. Where those words would meet another sheet's label or the index's edge, it has just its red number. A place's name makes way for them.
 - A sliver's red figure in the table is "On no other". A phone shows that column, and leaves out "Park on it".
@@ -40,7 +50,8 @@ SPEC.md leaves the rest open, and it's decided like this.
 - A price that only equals the cost of printing never breaks even either, since nothing pays for the making.
 - At a higher price the run may still be too short, and the page then names the shortest offered run that would do. If none would, it says that the price is too low. It then names the lowest offered price at which some offered run breaks even, and the shortest such run.
 - A grid that's placed by hand grows and shrinks about one sheet near the park's centre. So its staircase can go up a step as well as down.
-- The page keeps just one plan, so Back doesn't return to earlier ones, and Best fit forgets a grid that was placed by hand. Start over can be undone for ten seconds, and that drops any change made since.
+- The page keeps just one plan, so Back doesn't return to earlier ones. Start over, and turning Best fit on, can be undone for ten seconds, and that drops any change made since.
+- The address has `sheet=44525,30850,landscape` for each placed sheet, in the order first placed. A link's bad entries are skipped, and its first 20 good ones kept. With `grid=fitted`, all are ignored.
 
 ## What's proved, and what's only tested
 
