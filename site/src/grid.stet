@@ -1,20 +1,22 @@
 // Lays a grid of sheets over a park, and keeps those that are needed. A sheet's frame is the ground
-// that it shows. The grid's anchor is a point that one of its sheets is centred on.
+// that it shows. The grid's anchor is a point that one of its sheets is centred on. `placed` has
+// the frames of the sheets that aren't the grid's, which it only has to fill in around.
 import ./ground { Point, Rect, is_covered }
 import ./park { Park }
 import ./sheet_design { Extent, Overlap, SheetDesign }
 
-pub spec fn covers(frames: [Rect], park: Park) -> Bool {
+pub spec fn covers(frames: [Rect], placed: [Rect], park: Park) -> Bool {
   every x: Int, y: Int {
-    if park.has(x, y) { is_covered(frames, x, y) }
+    if park.has(x, y) { is_covered(frames, x, y) or is_covered(placed, x, y) }
   }
 }
 
-// Whether some of the park is in this frame and in none of the others.
-pub spec fn is_needed(frame: Rect, frames: [Rect], park: Park) -> Bool {
+// Whether some of the park is in this frame and in none of the others, placed or not.
+pub spec fn is_needed(frame: Rect, frames: [Rect], placed: [Rect], park: Park) -> Bool {
   any x: Int, y: Int {
     park.has(x, y)
       and frame.has(x, y)
+      and not is_covered(placed, x, y)
       and every other in frames { other == frame or not other.has(x, y) }
   }
 }
@@ -32,16 +34,16 @@ spec fn precedes(first: Rect, second: Rect, overlap: Int) -> Bool {
     or second.top >= first.bottom - overlap
 }
 
-// The frames of the sheets to publish, in reading order.
-pub fn lay_out(park: Park, design: SheetDesign, anchor: Point) -> List<Rect> {
-  claim covers(result, park)
+// The frames of the grid's sheets to publish, in reading order.
+pub fn lay_out(park: Park, design: SheetDesign, anchor: Point, placed: [Rect] = []) -> List<Rect> {
+  claim covers(result, placed, park)
   claim every frame in result { has_size(frame, design) and park.touches(frame) }
-  claim every frame in result { is_needed(frame, result, park) }
+  claim every frame in result { is_needed(frame, result, placed, park) }
   claim every frame in result { is_on_grid(frame, design, anchor) }
   claim is_in_reading_order(result, design.overlap)
 
   frames = whole_grid(park.bounds(), design, anchor).filter(frame => park.touches(frame))
-  without_spares(park, frames, design.overlap)
+  without_spares(park, frames, placed, design.overlap)
 }
 
 pub spec fn has_size(frame: Rect, design: SheetDesign) -> Bool {
@@ -118,35 +120,40 @@ fn edges(from: Int, to: Int, through: Int, pitch: Int) -> List<Int> {
   found
 }
 
-// A sheet is spare if its neighbours show all of its park. That can only be so if it has none
-// outside the overlaps. The emptiest go first, since dropping one may make another necessary.
-fn without_spares(park: Park, frames: [Rect], overlap: Overlap) -> List<Rect> {
-  proved require covers(frames, park) and is_in_reading_order(frames, overlap)
-  claim covers(result, park)
+// A sheet is spare if the others show all of its park. That can only be so if the placed ones show
+// all that it has outside the overlaps. The emptiest go first, since dropping one may make another
+// necessary.
+fn without_spares(park: Park, frames: [Rect], placed: [Rect], overlap: Overlap) -> List<Rect> {
+  proved require covers(frames, placed, park) and is_in_reading_order(frames, overlap)
+  claim covers(result, placed, park)
   claim every frame in result { frames.has(frame) }
-  claim every frame in result { is_needed(frame, result, park) }
+  claim every frame in result { is_needed(frame, result, placed, park) }
   claim is_in_reading_order(result, overlap)
 
-  doubtful = frames.filter(frame => not park.touches(frame.inset(overlap, overlap)))
+  doubtful = frames.filter(frame => is_spare(park, frame.inset(overlap, overlap), placed))
   emptiest_first = doubtful.sorted_by(frame => park.area_in(frame))
-  prove every frame in frames { is_needed(frame, frames, park) or emptiest_first.has(frame) } by {
-    middle_is_its_own(park, frames, frame, overlap)
+  prove every frame in frames {
+    is_needed(frame, frames, placed, park) or emptiest_first.has(frame)
+  } by {
+    middle_is_its_own(park, frames, placed, frame, overlap)
   }
 
   var kept = frames.list()
   for at, frame in emptiest_first {
-    invariant every one in kept { is_needed(one, kept, park) or emptiest_first[at..].has(one) }
+    invariant every one in kept {
+      is_needed(one, kept, placed, park) or emptiest_first[at..].has(one)
+    }
 
     others = kept.filter(other => other != frame)
     prove every one in others {
-      if is_needed(one, kept, park) { is_needed(one, others, park) }
+      if is_needed(one, kept, placed, park) { is_needed(one, others, placed, park) }
     }
 
     prove every one in others {
-      is_needed(one, others, park) or emptiest_first[at + 1..].has(one)
+      is_needed(one, others, placed, park) or emptiest_first[at + 1..].has(one)
     }
 
-    if is_spare(park, frame, others) { kept = others }
+    if is_spare(park, frame, placed + others) { kept = others }
   }
 
   kept
@@ -160,12 +167,18 @@ fn is_spare(park: Park, frame: Rect, others: [Rect]) -> Bool {
   not frame.without(others).any(piece => park.touches(piece))
 }
 
-// Inside a frame's overlaps, no other frame reaches.
-proof fn middle_is_its_own(park: Park, frames: [Rect], frame: Rect, overlap: Overlap) {
+// Inside a frame's overlaps, no other frame of the grid reaches.
+proof fn middle_is_its_own(
+  park: Park,
+  frames: [Rect],
+  placed: [Rect],
+  frame: Rect,
+  overlap: Overlap,
+) {
   require frames.has(frame) and is_in_reading_order(frames, overlap)
   claim every x in frame.left + overlap..frame.right - overlap {
     every y in frame.top + overlap..frame.bottom - overlap {
-      if park.has(x, y) { is_needed(frame, frames, park) }
+      if park.has(x, y) and not is_covered(placed, x, y) { is_needed(frame, frames, placed, park) }
     }
   }
 }

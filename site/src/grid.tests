@@ -14,8 +14,9 @@ fn park_of(blocks: [(Int, Int, Int, Int)]) -> Park {
 }
 
 // The north-west corners of the sheets, when the first is in the survey's corner.
-fn corners(park: Park) -> List<(Int, Int)> {
-  lay_out(park, design, Point { x: 10_000, y: 7070 }).map(frame => (frame.left, frame.top))
+fn corners(park: Park, placed: [Rect] = []) -> List<(Int, Int)> {
+  lay_out(park, design, Point { x: 10_000, y: 7070 }, placed: placed)
+    .map(frame => (frame.left, frame.top))
 }
 
 test "a park that just fills a sheet needs no other, and one hectare more does" {
@@ -37,6 +38,23 @@ test "where either of two sheets could go, the emptier does" {
   south: List<(Int, Int)> = [(0, 13_140), (19_000, 13_140)]
   expect corners(park_of(shared + [(10, 133, 20, 139)])) == [(0, 0)] + south
   expect corners(park_of(shared + [(270, 133, 280, 139)])) == [(19_000, 0)] + south
+}
+
+test "a placed sheet stands in for the grid's, until it leaves a metre of park uncovered" {
+  park = park_of([(0, 0, 250, 50)])
+  sheet = Rect { left: 0, top: 0, right: 20_000, bottom: 14_140 }
+  expect corners(park, placed: [sheet]) == [(19_000, 0)]
+  expect corners(park, placed: [Rect { ..sheet, left: 1, right: 20_001 }]) == [(0, 0), (19_000, 0)]
+}
+
+test "where a placed sheet lets either of two sheets go, the emptier does" {
+  // The placed sheet shows all but the park in the overlap.
+  placed = [Rect { left: 5000, top: 5000, right: 25_000, bottom: 19_140 }]
+  shared: List<(Int, Int, Int, Int)> = [(192, 10, 198, 20)]
+  west = park_of(shared + [(100, 60, 120, 70), (220, 60, 230, 70)])
+  east = park_of(shared + [(100, 60, 110, 70), (220, 60, 240, 70)])
+  expect corners(west, placed: placed) == [(0, 0)]
+    and corners(east, placed: placed) == [(19_000, 0)]
 }
 
 test "no park needs no sheets" { expect corners(park_of([])).is_empty() }

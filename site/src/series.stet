@@ -79,7 +79,7 @@ pub fn Series.new(park: Park, design: SheetDesign, anchor: Point, terms: Terms) 
   prove sheets.size == frames.size
   prove every at, sheet in sheets { sheet.number == at + 1 and sheet.frame == frames[at] }
   prove every sheet in sheets {
-    grid.is_needed(sheet.frame, frames, park) and frames.has(sheet.frame)
+    grid.is_needed(sheet.frame, frames, [], park) and frames.has(sheet.frame)
   }
 
   prove every a in sheets {
