@@ -9,7 +9,15 @@ const close_up = Camera { centre: Point { x: 0, y: 0 }, unit: 100 }
 
 fn sheet_at(number: Int, x: Int, y: Int, is_sliver: Bool = true) -> Sheet {
   frame = Rect { left: x, top: y, right: x, bottom: y }.inset(-4000, -4000)
-  Sheet { number, frame, own_ground: [frame], park_area: 1, own_area: 1, is_sliver }
+  Sheet {
+    number,
+    id: :on_grid(Point { x, y }),
+    frame,
+    own_ground: [frame],
+    park_area: 1,
+    own_area: 1,
+    is_sliver,
+  }
 }
 
 fn captioned(screen: Screen, sheets: [Sheet]) -> List<Int> {

@@ -2,7 +2,9 @@
 import ./budget { Budget, Terms }
 import ./grid
 import ./ground { Point, Rect, is_covered }
+import ./numbering { SheetId }
 import ./park { Park }
+import ./placing { PlacedSheets }
 import ./sheet_design { SheetDesign }
 
 // A sheet is a sliver if this many like it would add less than an even share of the park.
@@ -12,12 +14,15 @@ const slivers_to_a_share = 10
 // sheet adds. The areas are in square metres.
 pub data Sheet {
   key number: Int,
+  id: SheetId,
   frame: Rect,
   own_ground: List<Rect>,
   park_area: Int,
   own_area: Int,
   is_sliver: Bool,
 }
+
+pub fn Sheet.is_placed(self) -> Bool { @id is :placed(_) }
 
 pub type Series { pub readonly sheets: List<Sheet>, pub readonly budget: Budget, whole_area: Int }
   claim @budget.sheets == @sheets.size
@@ -27,7 +32,15 @@ pub type Series { pub readonly sheets: List<Sheet>, pub readonly budget: Budget,
     sheet.is_sliver == (sheet.own_area * 10 * @sheets.size < @whole_area)
   }
 
-pub fn Series.new(park: Park, design: SheetDesign, anchor: Point, terms: Terms) -> Series {
+pub fn Series.new(
+  park: Park,
+  design: SheetDesign,
+  anchor: Point,
+  terms: Terms,
+  placed: PlacedSheets = [],
+) -> Series {
+  spec filling = grid.lay_out(park, design, anchor, placed: placing.frames(placed, design))
+
   // No walker can stand in the park and be off every map.
   claim every x: Int, y: Int {
     if park.has(x, y) {
@@ -35,35 +48,53 @@ pub fn Series.new(park: Park, design: SheetDesign, anchor: Point, terms: Terms) 
     }
   }
 
-  // The owner never pays for a sheet that the park could do without, or for the same one twice.
+  // The owner never pays for a grid sheet that the park could do without, or for the same one
+  // twice.
   claim every sheet in result.sheets {
-    any x: Int, y: Int {
+    sheet.is_placed() or any x: Int, y: Int {
       park.has(x, y)
         and every other in result.sheets { other.frame.has(x, y) == (other.number == sheet.number) }
     }
   }
 
-  claim every sheet in result.sheets { grid.has_size(sheet.frame, design) }
-  claim result.sheets.map(sheet => sheet.frame) == grid.lay_out(park, design, anchor)
+  // Each placed sheet is there just once, as it was left, and the rest are the grid's.
+  claim every at, wanted in placed {
+    any sheet in result.sheets {
+      sheet.id == :placed(at) and wanted.is_shown_by(sheet.frame, design)
+    }
+  }
+
+  claim every sheet in result.sheets {
+    match sheet.id {
+      :placed(at) => 0 <= at < placed.size
+      :on_grid(_) => filling.has(sheet.frame) and grid.has_size(sheet.frame, design)
+    }
+  }
+
+  claim result.sheets.size == placed.size + filling.size
   claim result.budget.terms == terms and result.budget.is_printed_on(design.paper)
 
   // What a sheet adds is measured over just the ground that no other sheet shows.
-  claim every sheet in result.sheets {
-    sheet.own_ground == on_no_other(sheet.frame, grid.lay_out(park, design, anchor))
+  claim every at, sheet in result.sheets {
+    sheet.own_ground == on_no_other(at, result.sheets.map(each_one => each_one.frame))
       and sheet.own_area == sheet.own_ground.sum(piece => park.area_in(piece))
   }
 
   claim result.whole_area == park.area_in(park.bounds())
 
-  frames = grid.lay_out(park, design, anchor)
+  singles = placing.frames(placed, design)
+  slots =
+    numbering.in_order(singles, grid.lay_out(park, design, anchor, placed: singles), design, anchor)
+  frames = slots.map(slot => slot.frame)
   whole_area = park.area_in(park.bounds())
   var sheets = List<Sheet>()
   for at, frame in frames {
-    own_ground = on_no_other(frame, frames)
+    own_ground = on_no_other(at, frames)
     own_area = own_ground.sum(piece => park.area_in(piece))
     is_sliver = own_area * slivers_to_a_share * frames.size < whole_area
     sheets.push(Sheet {
       number: at + 1,
+      id: slots[at].id,
       frame,
       own_ground,
       park_area: park.area_in(frame),
@@ -72,30 +103,17 @@ pub fn Series.new(park: Park, design: SheetDesign, anchor: Point, terms: Terms) 
     })
   }
 
-  prove every i, a in frames {
-    every j, b in frames { (a == b) == (i == j) }
-  }
-
-  prove sheets.size == frames.size
-  prove every at, sheet in sheets { sheet.number == at + 1 and sheet.frame == frames[at] }
-  prove every sheet in sheets {
-    grid.is_needed(sheet.frame, frames, [], park) and frames.has(sheet.frame)
-  }
-
-  prove every a in sheets {
-    every b in sheets { (a.frame == b.frame) == (a.number == b.number) }
-  }
-
   Series { budget: Budget(sheets.size, design.paper, terms), sheets, whole_area }
 }
 
-fn on_no_other(frame: Rect, frames: [Rect]) -> List<Rect> {
+// This goes by a frame's place in the list, since two placed sheets can have the same one.
+fn on_no_other(at: Int, frames: [Rect]) -> List<Rect> {
+  require 0 <= at < frames.size
   claim every x: Int, y: Int {
-    is_covered(result, x, y)
-      == (frame.has(x, y) and every other in frames { other == frame or not other.has(x, y) })
+    is_covered(result, x, y) == every place, frame in frames { frame.has(x, y) == (place == at) }
   }
 
-  frame.without(frames.filter(other => other != frame))
+  frames[at].without(frames[..at] + frames[at + 1..])
 }
 
 pub fn Series.slivers(self) -> List<Sheet> {

@@ -1,5 +1,6 @@
 import ./carrow
 import ./outline { areas_added, encloses_some, is_all_on }
+import ./placing { Placed }
 import ./sheet_design { a1_at_25k }
 
 const terms = Terms { run: 1500, price: 750, making_cost: 320_000, print_rate: 300 }
@@ -59,4 +60,79 @@ test "each sheet adds what the boundary says that it does" (
   added = areas_added(carrow.boundary, sheets.map(sheet => sheet.frame))
   expect sheets.map(sheet => sheet.own_area) == added
   expect sheets.map(sheet => sheet.is_sliver) == added.map(area => area * sheets.size < 99_289_000)
+}
+
+// The opening plan, with landscape sheets placed on these centres.
+fn opening_with(centres: [(Int, Int)]) -> List<Sheet> {
+  placed = centres.map(((x, y)) => Placed { x, y, orientation: :landscape })
+  Series(carrow.survey(), a1_at_25k, Point { x: 25_000, y: 18_000 }, terms, placed: placed).sheets
+}
+
+// The placed sheets' numbers, in the order that they were placed.
+fn numbers(centres: [(Int, Int)]) -> List<Int> {
+  sheets = opening_with(centres)
+  List.filled_by(
+    centres.size,
+    at => sheets.first_where(sheet => sheet.id == :placed(at))?.number else 0,
+  )
+}
+
+test "a sheet that's midway between two rows is in the northern" {
+  expect numbers([(10_000, 24_425)]) == [5] and numbers([(10_000, 24_426)]) == [8]
+}
+
+test "a row goes from west to east, then from north to south, then in the order of placing" {
+  expect numbers([(-50_000, 19_000), (-50_000, 17_000), (-60_000, 20_000), (-50_000, 17_000)])
+    == [7, 5, 4, 6]
+}
+
+test "rows go on beyond the park" {
+  expect numbers([(-90_000, -80_000), (90_000, -100_000), (-90_000, 90_000), (90_000, 70_000)])
+    == [2, 1, 15, 14]
+}
+
+test "two sheets in one place are both kept and costed, and neither adds anything" {
+  sheets = opening_with([(44_525, 30_850), (44_525, 30_850)])
+  expect sheets.size == 11
+  expect sheets.filter(sheet => sheet.is_placed()).map(it => (it.number, it.own_area, it.is_sliver))
+    == [(9, 0, true), (10, 0, true)]
+}
+
+// Sheets that are placed about here are on the park, and make the grid give way.
+type Near = Int where -5000 <= it <= 55_000
+type Scattered = List<(Near, Near, Bool)> where it.size <= 20
+
+// The ticket's rule for the grid's sheets, with no short cut.
+fn plain_filling(park: Park, design: SheetDesign, anchor: Point, placed: [Rect]) -> List<Rect> {
+  var kept = grid.whole_grid(park.bounds(), design, anchor)
+  for frame in kept.sorted_by(it => park.area_in(it)) {
+    others = kept.filter(other => other != frame)
+    if frame.without(others + placed).sum(piece => park.area_in(piece)) == 0 { kept = others }
+  }
+
+  kept
+}
+
+test "wherever sheets are placed, they're all kept, and the grid fills in just the rest" (
+  design: SheetDesign,
+  at: (Metres, Metres),
+  scattered: Scattered,
+) {
+  (park, anchor) = (carrow.survey(), Point { x: at.0, y: at.1 })
+  placed = scattered.map(((x, y, is_tall)) => Placed {
+    x,
+    y,
+    orientation: if is_tall { :portrait } else { :landscape },
+  })
+
+  sheets = Series(park, design, anchor, terms, placed: placed).sheets
+  frames = sheets.map(sheet => sheet.frame)
+  singles = sheets.filter(sheet => sheet.is_placed()).map(sheet => sheet.frame)
+  expect singles.map(it => (it.centre().x, it.centre().y, it.height() > it.width())).sorted()
+    == scattered.map(((x, y, is_tall)) => (Int(x), Int(y), is_tall)).sorted()
+  expect sheets.filter(sheet => not sheet.is_placed()).map(sheet => sheet.frame)
+    == plain_filling(park, design, anchor, singles)
+  expect is_all_on(carrow.boundary, frames)
+  expect sheets.map(sheet => sheet.own_area) == areas_added(carrow.boundary, frames)
+  expect sheets.all(sheet => sheet.is_placed() or sheet.own_area > 0)
 }
