@@ -2,31 +2,30 @@
 import web
 import ./budget { MakingCost, Price, PrintRate, PrintRun, Terms }
 import ./ground { Point }
-import ./plan { Placement, Plan, opening }
+import ./placing { Placed, PlacedSheets, Position, most_placed }
+import ./plan { Placement, Plan, opening, opening_anchor }
 import ./sheet_design { Margin, Orientation, Overlap, Paper, Scale, SheetDesign }
-
-// The page keeps the anchor within half a sheet of the park's centre, which is well inside this.
-type Position = Int where -100_000 <= it <= 100_000
 
 pub fn to_plan(plan: Plan) -> Text {
   Plan { design, terms, placement } = plan
   grid = match placement {
-    :by_hand(anchor) => "x={anchor.x}&y={anchor.y}"
+    :by_hand(anchor, _) => "x={anchor.x}&y={anchor.y}"
     :fitted => "grid=fitted"
   }
 
   "?scale={design.scale}&paper={design.paper.name}&orientation={design.orientation.name}"
     + "&margin={design.margin}&overlap={design.overlap}&run={terms.run}&price={terms.price}"
     + "&making={terms.making_cost}&rate={terms.print_rate}&{grid}"
+    + placement.placed().map(it => "&sheet={it.x},{it.y},{it.orientation.name}").join("")
 }
 
 // Whatever is missing, or is something that the controls don't offer, is as in the opening plan.
 pub fn read_plan(address: Str) -> Plan {
-  query = Query { values: Map.of(web.query_pairs(address), pair => pair) }
+  query = Query { pairs: web.query_pairs(address) }
   Plan { design: query.design(), terms: query.terms(), placement: query.placement() }
 }
 
-type Query { values: Map<Text, Text> }
+type Query { pairs: List<(Text, Text)> }
 
 fn Query.design(self) -> SheetDesign {
   usual = opening.design
@@ -51,12 +50,30 @@ fn Query.terms(self) -> Terms {
 
 fn Query.placement(self) -> Placement {
   if @text("grid") == "fitted" { return :fitted }
-  x = Position.of(@number("x")) else return opening.placement
-  y = Position.of(@number("y")) else return opening.placement
-  :by_hand(Point { x, y })
+  :by_hand(@anchor() else opening_anchor, @placed())
 }
 
-fn Query.text(self, name: Str) -> Text { @values.get(name) else "" }
+// The page keeps the anchor within half a sheet of the park's centre, which is well in range.
+fn Query.anchor(self) -> Point? {
+  Point { x: try Position.of(@number("x")), y: try Position.of(@number("y")) }
+}
+
+fn Query.placed(self) -> PlacedSheets {
+  var good = @pairs.filter(pair => pair.0 == "sheet").filter_map(pair => read_sheet(pair.1))
+  good.truncate(most_placed)
+  good
+}
+
+fn read_sheet(entry: Str) -> Placed? {
+  [x, y, way_up] = entry.split(',').list() else return none
+  Placed {
+    x: try Position.of(try x.to_int()),
+    y: try Position.of(try y.to_int()),
+    orientation: try Orientation.from_name(way_up),
+  }
+}
+
+fn Query.text(self, name: Str) -> Text { @pairs.last_where(pair => pair.0 == name)?.1 else "" }
 
 // What isn't a number is given as one that's outside every range.
 fn Query.number(self, name: Str) -> Int { @text(name).to_int() else Int.min_value() }

@@ -22,7 +22,7 @@ pub live terms = @current.terms
 pub live placement = @current.placement
 
 pub live anchor = @placement.anchor(@park, @design)
-pub live series = Series(@park, @design, @anchor, @terms)
+pub live series = Series(@park, @design, @anchor, @terms, placed: @placement.placed())
 
 // A staircase has every scale, so leaving the chosen one out saves searching again when it changes.
 live unscaled = SheetDesign { ..@design, scale: first_scale }
@@ -71,10 +71,10 @@ pub fn set_terms(terms: Terms) { @current.terms = terms }
 pub fn set_placement(placement: Placement) { @current.placement = placement }
 
 pub fn move_grid(to: Point) {
-  set_placement(:by_hand(plan.recentre(to, @park.bounds().centre(), @design)))
+  set_placement(:by_hand(plan.recentre(to, @park.bounds().centre(), @design), @placement.placed()))
 }
 
 // Turning the fit off leaves the grid where it is.
 pub fn set_fitted(is_fitted: Bool) {
-  set_placement(if is_fitted { :fitted } else { :by_hand(@anchor) })
+  set_placement(if is_fitted { :fitted } else { :by_hand(@anchor, @placement.placed()) })
 }

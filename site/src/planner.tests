@@ -257,6 +257,20 @@ const cases: List<Case> = [
     limit: "2.1",
     cost: "£73,150",
   },
+  Case {
+    address: "/?sheet=44525,30850,landscape",
+    sheets: 10,
+    slivers: [10],
+    limit: "9.9",
+    cost: "£6,350",
+  },
+  Case {
+    address: "/?sheet=25000,18000,portrait",
+    sheets: 12,
+    slivers: [5, 11, 12],
+    limit: "8.3",
+    cost: "£19,050",
+  },
 ]
 
 test "a sliver is judged by what it adds, however full its map is" {

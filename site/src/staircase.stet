@@ -2,6 +2,7 @@
 import ./budget { Terms }
 import ./grid
 import ./park { Park }
+import ./placing
 import ./plan { Placement, Plan }
 import ./series { Series }
 import ./sheet_design { Scale, SheetDesign, first_scale, last_scale, scale_step }
@@ -41,7 +42,8 @@ pub fn of(park: Park, design: SheetDesign, placement: Placement) -> List<Step> {
 }
 
 fn sheet_count(park: Park, design: SheetDesign, placement: Placement) -> Int {
-  grid.lay_out(park, design, placement.anchor(park, design)).size
+  placed = placing.frames(placement.placed(), design)
+  placed.size + grid.lay_out(park, design, placement.anchor(park, design), placed: placed).size
 }
 
 // Whether the steps go from the first scale to this one with no gap, each at a new height.
@@ -64,7 +66,13 @@ pub proof fn keeps_its_promise(park: Park, plan: Plan, drawn_at: Scale, step: St
   require of(park, SheetDesign { ..design, scale: drawn_at }, placement).has(step)
   require step.first <= design.scale <= step.last
 
-  claim if Series(park, design, placement.anchor(park, design), plan.terms) returns series {
+  claim if Series(
+    park,
+    design,
+    placement.anchor(park, design),
+    plan.terms,
+    placed: placement.placed(),
+  ) returns series {
     series.sheets.size == step.sheets
   }
 
@@ -74,7 +82,13 @@ pub proof fn keeps_its_promise(park: Park, plan: Plan, drawn_at: Scale, step: St
 }
 
 proof fn counts_the_series(park: Park, design: SheetDesign, placement: Placement, terms: Terms) {
-  claim if Series(park, design, placement.anchor(park, design), terms) returns series {
+  claim if Series(
+    park,
+    design,
+    placement.anchor(park, design),
+    terms,
+    placed: placement.placed(),
+  ) returns series {
     series.sheets.size == sheet_count(park, design, placement)
   }
 }

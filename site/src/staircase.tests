@@ -1,3 +1,5 @@
+import ./ground { Point }
+import ./placing { Placed }
 import ./sheet_design { a1_at_25k }
 
 test "a strip 45 km long, worked by hand" {
@@ -8,6 +10,19 @@ test "a strip 45 km long, worked by hand" {
     Step { first: 20_000, last: 28_500, sheets: 3 },
     Step { first: 29_000, last: 56_000, sheets: 2 },
     Step { first: 56_500, last: 60_000, sheets: 1 },
+  ]
+}
+
+test "placed sheets are counted at every scale, and grow with it" {
+  // The portrait sheet's 554 mm span the 20 km strip from 1:36,102. The other is nowhere near.
+  strip = Park(200, List.filled(10, List.filled(200, true)))
+  placed: List<Placed> = [
+    Placed { x: 10_000, y: 0, orientation: :portrait },
+    Placed { x: 0, y: 100_000, orientation: :landscape },
+  ]
+  expect of(strip, a1_at_25k, :by_hand(Point { x: 0, y: 0 }, placed)) == [
+    Step { first: 20_000, last: 36_000, sheets: 4 },
+    Step { first: 36_500, last: 60_000, sheets: 2 },
   ]
 }
 
