@@ -36,3 +36,28 @@ pub fn drawn_outline(tab: BrowserTab, selector: Str) -> List<Point> {
     Point { x, y }
   })
 }
+
+// Seven sheets, placed singly, that cover the park.
+pub const seven = "/?sheet=32600,9900,portrait&sheet=20800,33700,landscape&sheet=45800,31600,landscape"
+  + "&sheet=10400,22100,landscape&sheet=18600,9500,landscape&sheet=25600,22200,landscape"
+  + "&sheet=41300,19600,portrait"
+
+// The numbers of the sheets that are shown as placed, which the index and the table must agree on.
+pub fn placed_numbers(tab: BrowserTab) -> Text {
+  numbers = text_of(tab, ".sheet-label:has(rect.badge) .sheet-number")
+  expect text_of(tab, "#sheet-list tr:has(.placed) > :first-child") == numbers
+  expect tab.count(css(".sheet.placed")) == tab.count(css("rect.badge"))
+  numbers
+}
+
+pub fn sliver_numbers(tab: BrowserTab) -> Text { text_of(tab, ".sliver .sheet-number") }
+
+// What the table says that a sheet adds.
+pub fn added_by(tab: BrowserTab, sheet: Int) -> Text {
+  tab.texts(css("#sheet-list td:nth-child(4)"))[sheet - 1]
+}
+
+// The number of sheets that are drawn, and the outlay.
+pub fn totals(tab: BrowserTab) -> (Int, Text) {
+  (tab.count(css(".frame")), tab.texts(css("#accounts dd"))[2])
+}

@@ -37,9 +37,9 @@ pub view PaperDiagram() {
       on.slide={planner.set_design(SheetDesign { ..planner.design, margin: value })}
     />
     <p>
-      "The sheets sit on a regular grid, and between them they cover all of the park. "
-      "One is left out if its neighbours already show all the park that it would. "
-      "Best fit moves the grid to where it takes the fewest."
+      "Sheets that you place stay where you put them, and a regular grid covers the rest of the park. "
+      "A grid sheet is left out if the others already show all the park that it would. "
+      "Best fit releases any placed sheets, and moves the grid to where it takes the fewest."
     </p>
   </section>
 }

@@ -10,7 +10,7 @@ pub type Scale = Int where first_scale <= it <= last_scale and it % scale_step =
 // The blank paper on each of the four sides, in millimetres.
 pub type Margin = Int where 0 <= it <= 40
 
-// The ground that two neighbouring sheets both show, in metres.
+// The ground that two neighbours on the grid both show, in metres.
 pub type Overlap = Int where 0 <= it <= 3000 and it % 100 == 0
 
 // The sides are in millimetres.

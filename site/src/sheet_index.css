@@ -12,16 +12,19 @@ svg.held { cursor: grabbing; }
 
 .frame { fill: var(--blue); fill-opacity: 0.055; stroke: var(--blue); stroke-width: 0.75; }
 .sliver .frame { fill: var(--red); fill-opacity: 0.04; stroke: var(--red); stroke-width: 1; }
+.placed .frame { stroke-width: 1.5; stroke-dasharray: 7 4; }
 .pointed .frame { fill-opacity: 0.13; stroke-width: 1.75; }
 .hatch { fill: var(--red); opacity: 0.4; }
 .scrap { fill: var(--red); opacity: 0.7; }
 
 .sheet-label { text-anchor: middle; pointer-events: none; }
-.sheet-label circle { fill: var(--paper); stroke: var(--blue); stroke-width: 0.75; }
+.badge { fill: var(--paper); stroke: var(--blue); stroke-width: 0.75; }
 .sheet-label text { fill: var(--blue); font-size: 13px; font-weight: 600; }
-.sheet-label.sliver circle { fill: var(--red); stroke: var(--paper); }
+.sliver .badge { fill: var(--red); stroke: var(--paper); }
 .sheet-label.sliver .sheet-number { fill: var(--paper); }
 .sheet-label.sliver .adds { fill: var(--red); }
+
+.swatch.placed { border: 1.5px dashed; }
 
 .legend .scale-bar {
   justify-content: center;

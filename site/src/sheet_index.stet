@@ -83,6 +83,7 @@ pub view SheetIndex() {
 view SheetFrame(sheet: Sheet) {
   <g
     class="sheet"
+    class.placed={sheet.is_placed()}
     class.sliver={sheet.is_sliver}
     class.pointed={planner.pointed_sheet == sheet.number}
     on.pointerover={planner.point_at(sheet.number)}
@@ -113,7 +114,11 @@ view SheetLabel(sheet: Sheet, has_wide_caption: Bool, has_phone_caption: Bool) {
     transform="translate({x} {y}) scale({dragging.shot.unit})"
   >
     <g class="lettering">
-      <circle r="12"/>
+      if sheet.is_placed() {
+        <rect class="badge" x="-11" y="-11" width="22" height="22"/>
+      } else {
+        <circle class="badge" r="12"/>
+      }
       <text class="sheet-number" y="4.5">"{sheet.number}"</text>
       if has_wide_caption or has_phone_caption {
         <text
@@ -131,7 +136,8 @@ view SheetLabel(sheet: Sheet, has_wide_caption: Bool, has_phone_caption: Bool) {
 
 view Legend() {
   <ul class="legend">
-    <li><i class="swatch"></i>"A sheet, without its margins"</li>
+    <li><i class="swatch"></i>"A grid sheet, without its margins"</li>
+    <li><i class="swatch placed"></i>"Placed singly"</li>
     <li>
       <i class="swatch sliver"></i>"Sliver: adds under {words.area(planner.series.sliver_limit())}"
     </li>

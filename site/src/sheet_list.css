@@ -12,9 +12,12 @@
 
 .gauge { display: inline-block; width: 3rem; margin-inline-start: 0.5rem; background: var(--rule); vertical-align: middle; }
 .gauge i { display: block; min-width: 1px; height: 4px; background: var(--park-edge); }
+.gauge .bare { min-width: 0; }
+.placed { color: var(--blue); }
 
 /* A phone has room for one of the two measures, and keeps the one that makes a sliver. */
 @media (width < 40rem) {
   .gauge, .sheets :global(tr > :nth-child(3)) { display: none; }
   .sheets :global(:is(th, td)) { padding: 0 0.2rem; }
+  .sheets :global(td:has(.placed)) { line-height: 1; white-space: normal; }
 }

@@ -54,6 +54,7 @@ view Cell(entry: Entry, field: Text) {
     "sheet.number" => "{sheet.number}"
     "near" => {
       {entry.near}
+      if sheet.is_placed() { <em class="placed">" placed"</em> }
       if sheet.is_sliver { <em class="loss">" sliver"</em> }
     }
     "sheet.park_area" => <Share sheet={sheet}/>
@@ -65,6 +66,11 @@ view Cell(entry: Entry, field: Text) {
 view Share(sheet: Sheet) {
   <span>
     {words.percent(sheet.park_area, sheet.frame.area())}
-    <span class="gauge"><i style.width="{sheet.park_area * 100 / sheet.frame.area()}%"></i></span>
+    <span class="gauge">
+      <i
+        class.bare={sheet.park_area == 0}
+        style.width="{sheet.park_area * 100 / sheet.frame.area()}%"
+      ></i>
+    </span>
   </span>
 }

@@ -28,7 +28,9 @@ pub fn short_money(pence: Size) -> Text {
 pub fn km(metres: Size) -> Text { tenths((metres + 50) / 100) }
 
 pub fn area(square_metres: Size) -> Text {
-  if square_metres < 100_000 {
+  if square_metres == 0 {
+    "nothing"
+  } else if square_metres < 100_000 {
     "<0.1 km²"
   } else {
     "{tenths((square_metres + 50_000) / 100_000)} km²"
@@ -41,6 +43,7 @@ expect scale(25_500) == "1:25,500"
 expect [percent(1, 1000), percent(99, 1000), percent(5, 5)] == ["<1%", "9%", "100%"]
 expect [money(0), money(205), money(635_000)] == ["£0", "£2.05", "£6,350"]
 expect [area(99_999), area(12_350_000)] == ["<0.1 km²", "12.4 km²"]
+expect [area(0), area(1)] == ["nothing", "<0.1 km²"]
 expect [km(0), km(13_850), km(20_025)] == ["0.0", "13.9", "20.0"]
 expect [50_000, 150_000, 2_000_000].map(it => short_money(it)) == ["£500", "£1.5k", "£20k"]
 expect [100_000_000, 120_000_000].map(it => short_money(it)) == ["£1m", "£1.2m"]
