@@ -27,10 +27,12 @@ pub fn Camera.new(park_centre: Point, frames: [Rect]) -> Camera {
   Camera { centre: Point { x, y }, unit }
 }
 
-pub fn Camera.shows(self, rect: Rect) -> Bool {
+pub fn Camera.ground(self) -> Rect {
   drawing = Rect { left: -width / 2, top: -height / 2, right: width / 2, bottom: height / 2 }
-  rect.intersection(drawing.placed(@centre, @unit)) == rect
+  drawing.placed(@centre, @unit)
 }
+
+pub fn Camera.shows(self, rect: Rect) -> Bool { rect.intersection(@ground()) == rect }
 
 fn enclosing(frames: [Rect]) -> Rect {
   var all = frames[0]

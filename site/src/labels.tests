@@ -1,5 +1,6 @@
 import ./carrow
 import ./ground { Point }
+import ./placing { Placed, PlacedSheets }
 import ./plan { opening }
 import ./series { Series }
 import ./sheet_design { SheetDesign }
@@ -21,7 +22,7 @@ fn sheet_at(number: Int, x: Int, y: Int, is_sliver: Bool = true) -> Sheet {
 }
 
 fn captioned(screen: Screen, sheets: [Sheet]) -> List<Int> {
-  labels = Labels { sheets, shot: close_up, screen }
+  labels = Labels(sheets, close_up, screen)
   sheets.filter(sheet => labels.has_caption(sheet)).map(sheet => sheet.number)
 }
 
@@ -43,13 +44,50 @@ test "a caption isn't shown if the index's edge would cut it off" {
 type Metres = Int where -100_000 <= it <= 100_000
 
 test "no two labels meet, on either screen" (design: SheetDesign, x: Metres, y: Metres) {
+  expect_apart(design, Point { x, y }, [])
+}
+
+test "nor do they wherever sheets are placed, even on one centre" (
+  design: SheetDesign,
+  placed: PlacedSheets,
+  is_stacked: Bool,
+) {
+  expect_apart(
+    design,
+    plan.opening_anchor,
+    if is_stacked { placed.map(_ => placed[0]) } else { placed },
+  )
+}
+
+test "nor for the most sheets, seen from furthest away" {
+  design = SheetDesign { ..opening.design, scale: 20_000, paper: :a2, margin: 40, overlap: 3000 }
+  corner = each(-100_000, 100_000)
+  far = List.filled(19, Placed { x: corner, y: corner, orientation: :landscape })
+  expect_apart(
+    design,
+    plan.opening_anchor,
+    far + [Placed { x: -corner, y: -corner, orientation: :landscape }],
+  )
+}
+
+test "of two numbers on one centre, the grid's stays, and the placed sheet's stands to the west" {
+  sheets = [Sheet { ..sheet_at(1, 0, 0), id: :placed(0) }, sheet_at(2, 0, 0, is_sliver: false)]
+  expect Labels(sheets, close_up, :wide).spots == [Point { x: -2600, y: 0 }, Point { x: 0, y: 0 }]
+}
+
+test "two slivers on one centre stand far enough apart for both captions" {
+  sheets = [Sheet { ..sheet_at(1, 0, 0), id: :placed(0) }, sheet_at(2, 0, 0)]
+  expect captioned(each(Screen.wide, Screen.phone), sheets) == [1, 2]
+}
+
+fn expect_apart(design: SheetDesign, anchor: Point, placed: PlacedSheets) {
   park = carrow.survey()
-  sheets = Series(park, design, Point { x, y }, opening.terms).sheets
+  sheets = Series(park, design, anchor, opening.terms, placed: placed).sheets
   shot = Camera(park.bounds().centre(), sheets.map(sheet => sheet.frame))
   for screen in Screen.all {
-    labels = Labels { sheets, shot, screen }
+    labels = Labels(sheets, shot, screen)
     boxes = sheets.map(sheet => labels.number(sheet))
       + sheets.filter(sheet => labels.has_caption(sheet)).map(sheet => labels.caption(sheet))
-    expect boxes.all(box => boxes.count(other => other.meets(box)) == 1)
+    expect boxes.all(box => boxes.count(other => other.meets(box)) == 1 and shot.shows(box))
   }
 }

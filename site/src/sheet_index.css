@@ -17,6 +17,7 @@ svg.held { cursor: grabbing; }
 .hatch { fill: var(--red); opacity: 0.4; }
 .scrap { fill: var(--red); opacity: 0.7; }
 
+.leader { stroke: var(--ink); stroke-width: 0.75; vector-effect: non-scaling-stroke; pointer-events: none; }
 .sheet-label { text-anchor: middle; pointer-events: none; }
 .badge { fill: var(--paper); stroke: var(--blue); stroke-width: 0.75; }
 .sheet-label text { fill: var(--blue); font-size: 13px; font-weight: 600; }
@@ -34,11 +35,11 @@ svg.held { cursor: grabbing; }
 }
 
 @media (width >= 40rem) {
-  .adds:not(.wide-screen) { display: none; }
+  :is(.adds, .leader):not(.wide-screen) { display: none; }
 }
 
 /* labels.stet has this scale too, to find which captions have room. */
 @media (width < 40rem) {
-  .lettering { scale: 1.6; }
-  .adds:not(.phone-screen) { display: none; }
+  .lettering { scale: 1.6; translate: var(--phone-shift); }
+  :is(.adds, .leader):not(.phone-screen) { display: none; }
 }

@@ -10,8 +10,8 @@ import ./words
 
 pub view SheetIndex() {
   sheets = planner.series.sheets
-  wide = Labels { sheets, shot: dragging.shot, screen: :wide }
-  phone = Labels { ..wide, screen: :phone }
+  wide = Labels(sheets, dragging.shot, :wide)
+  phone = Labels(sheets, dragging.shot, :phone)
 
   <figure class="chart index">
     <figcaption>
@@ -63,12 +63,18 @@ pub view SheetIndex() {
           for sheet in sheets { <SheetFrame sheet={sheet}/> }
           <PlaceNames
             unit={unit}
-            numbers={sheets.map(sheet => sheet.frame.centre())}
+            numbers={sheets.map(sheet => wide.spot(sheet))}
             captions={sheets.filter(it => wide.has_caption(it)).map(it => wide.caption(it))}
           />
           for sheet in sheets {
+            <Leader from={sheet.frame.centre()} to={wide.spot(sheet)} class="wide-screen"/>
+            <Leader from={sheet.frame.centre()} to={phone.spot(sheet)} class="phone-screen"/>
+          }
+          for sheet in sheets {
             <SheetLabel
               sheet={sheet}
+              wide={wide.spot(sheet)}
+              phone={phone.spot(sheet)}
               has_wide_caption={wide.has_caption(sheet)}
               has_phone_caption={phone.has_caption(sheet)}
             />
@@ -105,13 +111,28 @@ view Box(rect: Rect, ...rect) {
   <rect x={rect.left} y={rect.top} width={rect.width()} height={rect.height()} .../>
 }
 
-view SheetLabel(sheet: Sheet, has_wide_caption: Bool, has_phone_caption: Bool) {
-  Point { x, y } = sheet.frame.centre()
+// Joins a number that stands aside to its sheet's centre.
+view Leader(from: Point, to: Point, ...path) {
+  if from != to {
+    <path class="leader" d="M{from.x},{from.y}L{to.x},{to.y}" .../>
+  }
+}
+
+// `wide` and `phone` are the ground under the number, on each kind of screen.
+view SheetLabel(
+  sheet: Sheet,
+  wide: Point,
+  phone: Point,
+  has_wide_caption: Bool,
+  has_phone_caption: Bool,
+) {
+  unit = F64(dragging.shot.unit)
 
   <g
     class="sheet-label"
     class.sliver={sheet.is_sliver}
-    transform="translate({x} {y}) scale({dragging.shot.unit})"
+    transform="translate({wide.x} {wide.y}) scale({unit})"
+    style.--phone-shift="{F64(phone.x - wide.x) / unit}px {F64(phone.y - wide.y) / unit}px"
   >
     <g class="lettering">
       if sheet.is_placed() {

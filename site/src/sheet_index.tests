@@ -58,6 +58,8 @@ const crowded: List<Text> = [
   "/?scale=20000&paper=a2&margin=40&overlap=3000&orientation=portrait",
   "/?scale=20000&paper=b2&margin=27&overlap=2600&x=29400&y=19920",
   "/?orientation=portrait&x=20000&y=18000",
+  "/?sheet=25000,18000,portrait&sheet=45125,30850,landscape",
+  "/?paper=a2&sheet=-100000,-100000,portrait" + "&sheet=100000,100000,landscape".repeat(19),
 ]
 
 test "no sheet's label runs into another's, or off the index" {
@@ -66,13 +68,21 @@ test "no sheet's label runs into another's, or off the index" {
   for width in [360, 639, 640, 1280] {
     tab.resize(width, 800)
     edge = tab.bounding_box("Sheet grid")
-    boxes = tab.bounding_boxes(css(".sheet-label circle, .adds"))
+    boxes = tab.bounding_boxes(css(".badge, .adds"))
     for box in boxes {
       expect boxes.count(other => other.overlaps(box)) == 1
       expect box.x >= edge.x and box.x + box.width <= edge.x + edge.width
       expect box.y >= edge.y and box.y + box.height <= edge.y + edge.height
     }
   }
+}
+
+test "sheets on one centre each say that they add nothing, on a phone too" {
+  set_time_limit(120s)
+  tab = open_tab("/?sheet=44525,30850,landscape&sheet=44525,30850,landscape")
+  tab.resize(each(360, 1280), 800)
+  expect text_of(tab, ".adds") == "adds nothing | adds nothing | adds 7.4 km²"
+  expect tab.bounding_boxes(css(".leader")).size == 1
 }
 
 // The rectangles that a sliver's red fill is drawn from, before it's clipped to the park.
