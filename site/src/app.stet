@@ -5,6 +5,7 @@ import widgets/tooltips { Tooltips }
 import ./accounts { Accounts }
 import ./break_even_chart { BreakEvenChart }
 import ./controls { Controls }
+import ./dragging
 import ./headline { Headline }
 import ./paper_diagram { PaperDiagram }
 import ./planner
@@ -13,7 +14,7 @@ import ./sheet_list { SheetList }
 import ./staircase_chart { StaircaseChart }
 
 view Page() {
-  <main on.pointerout={planner.point_at(none)}>
+  <main on.pointerout={planner.point_at(none)} on.keydown={if event.key == "Escape" { dragging.escape() }}>
     <header class="masthead">
       <h1>"Map Series Sheet Planner"</h1>
       <button class="ghost small" on.click={copy_link()}>"Copy link"</button>

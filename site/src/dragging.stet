@@ -1,18 +1,20 @@
-// Moving the grid, by the pointer or the keys.
+// Selecting a sheet and moving the grid, by the pointer or the keys.
 import extra/gestures { Pointers }
 import ./camera { Camera }
-import ./ground { Point }
-import ./plan { Placement }
-import ./planner
+import ./numbering { SheetId }
+import ./planner { Arrangement }
 
 // The grid moves by whole steps of this many metres, so the keys reach wherever a drag does.
 const grid_step = 100
 
 // `east` and `south` are the metres that the drag has gone from `start`.
-data Drag { before: Placement, start: Point, shot: Camera, east: F64 = 0.0, south: F64 = 0.0 }
+data Drag { start: Arrangement, shot: Camera, east: F64 = 0.0, south: F64 = 0.0 }
 
 var pointers = Pointers()
 var drag: Drag? = none
+
+// The sheet whose number is being pressed. It's selected if that turns out to be a click or a tap.
+var pressed_number: SheetId? = none
 
 pub live is_held = @drag is not none
 
@@ -27,9 +29,11 @@ pub fn press(event: PointerEvent) {
   if event.button == 0 { @pointers.press(event) }
 }
 
+pub fn press_number(id: SheetId) { @pressed_number = id }
+
 pub fn move(event: PointerEvent) {
   motion = @pointers.move(event) else return
-  var moved = @drag else Drag { before: planner.placement, start: planner.anchor, shot: @shot }
+  var moved = @drag else Drag { start: planner.arrangement, shot: @shot }
   metres_per_pixel = F64(moved.shot.unit * camera.width) / event.width
   moved.east += motion.dx * metres_per_pixel
   moved.south += motion.dy * metres_per_pixel
@@ -40,14 +44,38 @@ pub fn move(event: PointerEvent) {
 fn in_steps(metres: F64) -> Int { (metres / F64(grid_step)).round().to_int_clamped() }
 
 pub fn lift(event: PointerEvent) {
-  @pointers.lift(event)
+  is_tap = @pointers.lift(event)
+  if @pressed_number.take() is some(id) and is_tap { pick(id) }
   if @pointers.count() == 0 { @drag = none }
+}
+
+// The index takes the focus, so that the arrow keys work wherever the sheet was picked.
+pub fn pick(id: SheetId?) {
+  planner.select(id)
+  Window.focus("index")
+}
+
+// Picks the next sheet, or with Shift the one before.
+fn pick_next(event: KeyEvent) {
+  sheets = planner.series.sheets
+  number = if event.shift {
+    (planner.selected?.number else 1) - 1
+  } else {
+    (planner.selected?.number else 0) + 1
+  }
+
+  pick(sheets[(number - 1).floor_mod(sheets.size)].id)
+}
+
+pub fn escape() {
+  if @pointers.count() > 0 { cancel() } else { planner.select(none) }
 }
 
 // Puts the grid back where the drag found it.
 pub fn cancel() {
-  if @drag.take() is some(dropped) { planner.set_placement(dropped.before) }
+  if @drag.take() is some(dropped) { planner.go_back(dropped.start) }
   @pointers = Pointers()
+  @pressed_number = none
 }
 
 // The browser's menu takes the button's release. A finger that rests before it drags sends this
@@ -59,12 +87,14 @@ pub fn open_menu(event: PointerEvent) {
 }
 
 pub fn press_key(event: KeyEvent) {
-  if event.key == "Escape" { cancel() }
   if @is_held or event.ctrl or event.alt or event.meta { return }
+
+  // Enter on one of the selected sheet's buttons is for that button.
+  if event.key == "Enter" and event.target_is_self { pick_next(event) }
   (east, south) = direction(event.key) else return
   event.prevent_default()
   steps = if event.shift { 1 } else { 5 }
-  shift(planner.anchor, east * steps, south * steps)
+  shift(planner.arrangement, east * steps, south * steps)
 }
 
 table direction(key: Str) -> (Int, Int)? {
@@ -75,9 +105,6 @@ table direction(key: Str) -> (Int, Int)? {
   else         => none
 }
 
-fn shift(from: Point, steps_east: Int, steps_south: Int) {
-  planner.move_grid(Point {
-    x: from.x + steps_east * grid_step,
-    y: from.y + steps_south * grid_step,
-  })
+fn shift(from: Arrangement, steps_east: Int, steps_south: Int) {
+  planner.move_grid(from, steps_east * grid_step, steps_south * grid_step)
 }

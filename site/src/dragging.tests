@@ -1,5 +1,6 @@
 import test_tabs { BrowserTab, css, open_tab, wait }
 import ./carrow
+import ./ground { Point }
 import ./helpers { drawn_frame, drawn_frames, pull, text_of }
 import ./outline { is_all_on }
 

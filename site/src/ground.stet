@@ -2,6 +2,8 @@
 
 pub data Point { x: Int, y: Int }
 
+pub fn Point.moved(self, east: Int, south: Int) -> Point { Point { x: @x + east, y: @y + south } }
+
 // A rectangle is made of square metres, each named by its north-west corner. So it has those along
 // its left and top edges, and not those that begin at `right` or `bottom`.
 pub data Rect { left: Int, top: Int, right: Int, bottom: Int }

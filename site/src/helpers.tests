@@ -61,3 +61,15 @@ pub fn added_by(tab: BrowserTab, sheet: Int) -> Text {
 pub fn totals(tab: BrowserTab) -> (Int, Text) {
   (tab.count(css(".frame")), tab.texts(css("#accounts dd"))[2])
 }
+
+// A sheet's number on the index.
+pub fn badge(sheet: Int) -> Text { css(":nth-child({sheet} of .sheet-label) .badge") }
+
+// The selected sheet's number, or "". Each place that marks it must agree.
+pub fn selected_number(tab: BrowserTab) -> Text {
+  number = text_of(tab, ".selected .sheet-number")
+  expect text_of(tab, "tr.picked [aria-pressed='true']") == number
+  expect tab.count(css(".selected .frame")) == if number.is_empty() { 0 } else { 1 }
+  expect text_of(tab, "#selection b") == if number.is_empty() { "" } else { "Sheet {number} is selected." }
+  number
+}

@@ -5,12 +5,18 @@ import ./budget { Terms }
 import ./carrow
 import ./ground { Point }
 import ./link
-import ./plan { Placement, opening }
-import ./series { Series }
+import ./numbering { SheetId }
+import ./plan { Placement, Plan, opening }
+import ./selection { Grid }
+import ./series { Series, Sheet }
 import ./sheet_design { Scale, SheetDesign, first_scale }
 import ./staircase
 
+// What a move starts from, and what calling it off goes back to.
+pub data Arrangement { placement: Placement, anchor: Point, selected: Sheet? }
+
 var current = link.read_plan(Window.address())
+var selected_id: SheetId? = none
 
 // The number of the sheet that the pointer is on, which is picked out wherever it's shown.
 pub var pointed_sheet: Int? = none
@@ -23,6 +29,8 @@ pub live placement = @current.placement
 
 pub live anchor = @placement.anchor(@park, @design)
 pub live series = Series(@park, @design, @anchor, @terms, placed: @placement.placed())
+pub live selected: Sheet? = @series.sheets.first_where(sheet => sheet.id == @selected_id)
+pub live arrangement = Arrangement { placement: @placement, anchor: @anchor, selected: @selected }
 
 // A staircase has every scale, so leaving the chosen one out saves searching again when it changes.
 live unscaled = SheetDesign { ..@design, scale: first_scale }
@@ -42,6 +50,9 @@ tested claim any step in @steps {
 // A reload, or a link that's copied, gives the plan that's on the page.
 tested claim link.read_plan(router.url) == @current
 
+// A selection ends with its sheet, so it can't come back on another.
+tested claim @selected?.id == @selected_id
+
 task keep_in_address {
   restart on @current, router.url
 
@@ -57,24 +68,45 @@ pub action start_over() {
   overlap if running
 
   before = replace(edit @current, opening)
-  if await toasts.show_with_button("Back to the opening plan.", "Undo") { @current = before }
+  select(none)
+  if await toasts.show_with_button("Back to the opening plan.", "Undo") {
+    @current = before
+    select(none)
+  }
 }
 
 pub fn point_at(sheet: Int?) { @pointed_sheet = sheet }
 
-pub fn set_design(design: SheetDesign) { @current.design = design }
+// This ends the selection if the series has no such sheet.
+pub fn select(id: SheetId?) {
+  @selected_id = id
+  if @selected is none { @selected_id = none }
+}
 
-pub fn set_scale(scale: Scale) { @current.design.scale = scale }
+pub fn set_design(design: SheetDesign) { regrid(design, @placement) }
+
+pub fn set_scale(scale: Scale) { set_design(SheetDesign { ..@design, scale }) }
 
 pub fn set_terms(terms: Terms) { @current.terms = terms }
 
-pub fn set_placement(placement: Placement) { @current.placement = placement }
-
-pub fn move_grid(to: Point) {
-  set_placement(:by_hand(plan.recentre(to, @park.bounds().centre(), @design), @placement.placed()))
-}
-
 // Turning the fit off leaves the grid where it is.
 pub fn set_fitted(is_fitted: Bool) {
-  set_placement(if is_fitted { :fitted } else { :by_hand(@anchor, @placement.placed()) })
+  regrid(@design, if is_fitted { :fitted } else { :by_hand(@anchor, @placement.placed()) })
+}
+
+fn regrid(design: SheetDesign, placement: Placement) {
+  before = Grid { anchor: @anchor, design: @design }
+  @current = Plan { ..@current, design, placement }
+  select(@selected_id.map(id => selection.after_change(id, before, Grid { anchor: @anchor, design })))
+}
+
+pub fn move_grid(from: Arrangement, east: Int, south: Int) {
+  moved = plan.recentre(from.anchor.moved(east, south), @park.bounds().centre(), @design)
+  @current.placement = :by_hand(moved, from.placement.placed())
+  select(from.selected.map(sheet => selection.after_move(sheet.id, east, south)))
+}
+
+pub fn go_back(to: Arrangement) {
+  @current.placement = to.placement
+  select(to.selected?.id)
 }

@@ -1,7 +1,7 @@
 figcaption { display: grid; grid-template-columns: 1fr auto; gap: 0 1rem; }
 label { grid-area: 1 / 2 / 3; align-self: center; font-size: 0.8125rem; }
 
-svg { cursor: grab; touch-action: none; }
+svg { cursor: grab; touch-action: none; scroll-margin-top: 3rem; }
 svg.held { cursor: grabbing; }
 
 .frame { vector-effect: non-scaling-stroke; }
@@ -14,14 +14,17 @@ svg.held { cursor: grabbing; }
 .sliver .frame { fill: var(--red); fill-opacity: 0.04; stroke: var(--red); stroke-width: 1; }
 .placed .frame { stroke-width: 1.5; stroke-dasharray: 7 4; }
 .pointed .frame { fill-opacity: 0.13; stroke-width: 1.75; }
+.selected .frame { fill-opacity: 0.13; stroke-width: 3; }
 .hatch { fill: var(--red); opacity: 0.4; }
 .scrap { fill: var(--red); opacity: 0.7; }
 
 .leader { stroke: var(--ink); stroke-width: 0.75; vector-effect: non-scaling-stroke; pointer-events: none; }
 .sheet-label { text-anchor: middle; pointer-events: none; }
-.badge { fill: var(--paper); stroke: var(--blue); stroke-width: 0.75; }
+.badge { fill: var(--paper); stroke: var(--blue); stroke-width: 0.75; pointer-events: all; }
+svg:not(.held) .badge { cursor: pointer; }
 .sheet-label text { fill: var(--blue); font-size: 13px; font-weight: 600; }
 .sliver .badge { fill: var(--red); stroke: var(--paper); }
+.selected .badge { stroke: var(--ink); stroke-width: 2.5; }
 .sheet-label.sliver .sheet-number { fill: var(--paper); }
 .sheet-label.sliver .adds { fill: var(--red); }
 

@@ -5,6 +5,7 @@ import ./ground { Point, Rect }
 import ./labels { Labels }
 import ./park_map { ParkMap, PlaceNames }
 import ./planner
+import ./selection_bar { SelectionBar }
 import ./series { Sheet }
 import ./words
 
@@ -27,6 +28,7 @@ pub view SheetIndex() {
         "Best fit"
       </label>
     </figcaption>
+    <SelectionBar/>
     <svg
       id="index"
       viewBox="0 0 {camera.width} {camera.height}"
@@ -34,7 +36,7 @@ pub view SheetIndex() {
       tabindex="0"
       role="application"
       aria-label="Sheet grid"
-      aria-description="The arrow keys move the grid by 500 metres, or by 100 with Shift."
+      aria-description="The arrow keys move the grid by 500 metres, or by 100 with Shift. Enter selects the next sheet."
       on.pointerdown={dragging.press(event)}
       on.pointermove={dragging.move(event)}
       on.pointerup={dragging.lift(event)}
@@ -90,6 +92,7 @@ view SheetFrame(sheet: Sheet) {
   <g
     class="sheet"
     class.placed={sheet.is_placed()}
+    class.selected={planner.selected?.id == sheet.id}
     class.sliver={sheet.is_sliver}
     class.pointed={planner.pointed_sheet == sheet.number}
     on.pointerover={planner.point_at(sheet.number)}
@@ -131,6 +134,9 @@ view SheetLabel(
   <g
     class="sheet-label"
     class.sliver={sheet.is_sliver}
+    class.selected={planner.selected?.id == sheet.id}
+    on.pointerdown={dragging.press_number(sheet.id)}
+    on.pointerover={planner.point_at(sheet.number)}
     transform="translate({wide.x} {wide.y}) scale({unit})"
     style.--phone-shift="{F64(phone.x - wide.x) / unit}px {F64(phone.y - wide.y) / unit}px"
   >

@@ -4,11 +4,16 @@
 .sheets :global(:is(th, td)) { height: 1.75rem; padding: 0 0.5rem; font-size: 0.8125rem; }
 .sheets :global(th) { background: var(--paper); }
 .sheets :global(tr) { --row-background: var(--paper); }
-.sheets :global(tr.pointed) { --row-background: color-mix(in srgb, var(--blue) 12%, var(--paper)); }
+.sheets :global(tr:is(.pointed, .picked)) { --row-background: color-mix(in srgb, var(--blue) 12%, var(--paper)); }
 
 @media screen {
   .sheets { max-height: 24rem; }
 }
+
+/* A number has the shape that it has on the index. */
+.pick { width: 1.5rem; height: 1.5rem; min-height: 0; border: 1px solid; border-radius: 50%; color: var(--blue); font-size: 0.75rem; font-weight: 600; text-align: center; }
+.pick.square { border-radius: 0; }
+.pick[aria-pressed="true"] { border: 2.5px solid var(--ink); }
 
 .gauge { display: inline-block; width: 3rem; margin-inline-start: 0.5rem; background: var(--rule); vertical-align: middle; }
 .gauge i { display: block; min-width: 1px; height: 4px; background: var(--park-edge); }

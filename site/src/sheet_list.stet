@@ -2,6 +2,7 @@
 import fields
 import extra/data_table { TableRow, column }
 import ./carrow
+import ./dragging
 import ./planner
 import ./series { Sheet }
 import ./words
@@ -40,6 +41,7 @@ pub view SheetList() {
           row={row}
           cell={Cell}
           class.pointed={planner.pointed_sheet == row.record.sheet.number}
+          class.picked={planner.selected?.id == row.record.sheet.id}
           on.pointerover={planner.point_at(row.record.sheet.number)}
         />
       }
@@ -51,7 +53,7 @@ view Cell(entry: Entry, field: Text) {
   sheet = entry.sheet
 
   match field {
-    "sheet.number" => "{sheet.number}"
+    "sheet.number" => <Number sheet={sheet}/>
     "near" => {
       {entry.near}
       if sheet.is_placed() { <em class="placed">" placed"</em> }
@@ -61,6 +63,18 @@ view Cell(entry: Entry, field: Text) {
     "sheet.own_area" => <span class.loss={sheet.is_sliver}>{words.area(sheet.own_area)}</span>
     else => { {words.money(planner.series.budget.sheet_cost())} }
   }
+}
+
+view Number(sheet: Sheet) {
+  <button
+    class="plain pick"
+    class.square={sheet.is_placed()}
+    aria-label="Select sheet {sheet.number}"
+    aria-pressed={planner.selected?.id == sheet.id}
+    on.click={dragging.pick(sheet.id)}
+  >
+    "{sheet.number}"
+  </button>
 }
 
 view Share(sheet: Sheet) {

@@ -1,0 +1,18 @@
+// Says how to select a sheet, and has the buttons for the one that's selected.
+import ./dragging
+import ./planner
+
+pub view SelectionBar() {
+  <div id="selection" on.keydown={dragging.press_key(event)}>
+    <p role="status">
+      if planner.selected is some(sheet) {
+        <b>"Sheet {sheet.number} is selected."</b>
+      } else {
+        "Click or tap a sheet's number to select it, or press Enter on the index."
+      }
+    </p>
+    if planner.selected is not none {
+      <button class="small" on.click={dragging.pick(none)}>"Done"</button>
+    }
+  </div>
+}
