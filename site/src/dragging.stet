@@ -1,10 +1,10 @@
-// Selecting a sheet and moving the grid, by the pointer or the keys.
+// Selecting a sheet, and moving it or the grid, by the pointer or the keys.
 import extra/gestures { Pointers }
 import ./camera { Camera }
 import ./numbering { SheetId }
 import ./planner { Arrangement }
 
-// The grid moves by whole steps of this many metres, so the keys reach wherever a drag does.
+// The grid and the sheets move by whole steps of this many metres, so the keys reach wherever a drag does.
 const grid_step = 100
 
 // `east` and `south` are the metres that the drag has gone from `start`.
@@ -37,11 +37,12 @@ pub fn move(event: PointerEvent) {
   metres_per_pixel = F64(moved.shot.unit * camera.width) / event.width
   moved.east += motion.dx * metres_per_pixel
   moved.south += motion.dy * metres_per_pixel
-  shift(moved.start, in_steps(moved.east), in_steps(moved.south))
+  planner.move_grid(moved.start, in_steps(moved.east), in_steps(moved.south))
   @drag = moved
 }
 
-fn in_steps(metres: F64) -> Int { (metres / F64(grid_step)).round().to_int_clamped() }
+// The nearest distance that's a whole number of steps.
+fn in_steps(metres: F64) -> Int { (metres / F64(grid_step)).round().to_int_clamped() * grid_step }
 
 pub fn lift(event: PointerEvent) {
   is_tap = @pointers.lift(event)
@@ -93,8 +94,12 @@ pub fn press_key(event: KeyEvent) {
   if event.key == "Enter" and event.target_is_self { pick_next(event) }
   (east, south) = direction(event.key) else return
   event.prevent_default()
-  steps = if event.shift { 1 } else { 5 }
-  shift(planner.arrangement, east * steps, south * steps)
+  metres = if event.shift { grid_step } else { 5 * grid_step }
+  if planner.selected is none {
+    planner.move_grid(planner.arrangement, east * metres, south * metres)
+  } else {
+    planner.move_sheet(planner.arrangement, east * metres, south * metres)
+  }
 }
 
 table direction(key: Str) -> (Int, Int)? {
@@ -103,8 +108,4 @@ table direction(key: Str) -> (Int, Int)? {
   "ArrowUp"    => (0, -1)
   "ArrowDown"  => (0, 1)
   else         => none
-}
-
-fn shift(from: Arrangement, steps_east: Int, steps_south: Int) {
-  planner.move_grid(from, steps_east * grid_step, steps_south * grid_step)
 }

@@ -32,3 +32,32 @@ pub spec fn Placed.is_shown_by(self, frame: Rect, design: SheetDesign) -> Bool {
 pub fn frames(placed: [Placed], design: SheetDesign) -> List<Rect> {
   placed.map(sheet => sheet.frame(design))
 }
+
+pub type Refusal = too_many | too_far
+
+// Puts a sheet on a centre. `at` says which placed sheet it is, and is the list's size for a new one.
+pub fn put(placed: PlacedSheets, at: Int, centre: Point, orientation: Orientation) -> PlacedSheets {
+  require 0 <= at <= placed.size
+  claim fails == (at == 20 or centre.x.abs() > 100_000 or centre.y.abs() > 100_000)
+  claim if succeeds {
+    result.size == max(placed.size, at + 1)
+      and (result[at].x, result[at].y, result[at].orientation) == (centre.x, centre.y, orientation)
+      and every other in 0..placed.size { other == at or result[other] == placed[other] }
+  }
+
+  if at == most_placed { fail Refusal.too_many }
+  x = Position.of(centre.x) else fail Refusal.too_far
+  y = Position.of(centre.y) else fail Refusal.too_far
+  var sheets: List<Placed> = placed
+  sheet = Placed { x, y, orientation }
+  if at == sheets.size { sheets.push(sheet) } else { sheets[at] = sheet }
+  sheets
+}
+
+pub fn release(placed: PlacedSheets, at: Int) -> PlacedSheets {
+  require 0 <= at < placed.size
+  claim result.size == placed.size - 1
+  claim every kept, sheet in result { sheet == placed[if kept < at { kept } else { kept + 1 }] }
+
+  placed[..at] + placed[at + 1..]
+}

@@ -6,11 +6,15 @@ import ./carrow
 import ./ground { Point }
 import ./link
 import ./numbering { SheetId }
+import ./placing { Refusal }
 import ./plan { Placement, Plan, opening }
 import ./selection { Grid }
 import ./series { Series, Sheet }
-import ./sheet_design { Scale, SheetDesign, first_scale }
+import ./sheet_design { Orientation, Scale, SheetDesign, first_scale }
 import ./staircase
+import ./words
+
+const notice_time = 5s
 
 // What a move starts from, and what calling it off goes back to.
 pub data Arrangement { placement: Placement, anchor: Point, selected: Sheet? }
@@ -104,6 +108,44 @@ pub fn move_grid(from: Arrangement, east: Int, south: Int) {
   moved = plan.recentre(from.anchor.moved(east, south), @park.bounds().centre(), @design)
   @current.placement = :by_hand(moved, from.placement.placed())
   select(from.selected.map(sheet => selection.after_move(sheet.id, east, south)))
+}
+
+pub fn move_sheet(from: Arrangement, east: Int, south: Int) {
+  sheet = from.selected else return
+  place(from, sheet.id, sheet.frame.centre().moved(east, south), sheet.orientation())
+}
+
+pub fn turn_sheet() {
+  sheet = @selected else return
+  place(@arrangement, sheet.id, sheet.frame.centre(), sheet.orientation().turned())
+}
+
+// This turns Best fit off, and leaves the grid where it is.
+fn place(from: Arrangement, id: SheetId, centre: Point, orientation: Orientation) {
+  before = from.placement.placed()
+  at = if id is :placed(known) { known } else { before.size }
+  placed = placing.put(before, at, centre, orientation) catch refusal {
+    go_back(from)
+    explain(refusal)
+    return
+  }
+
+  @current.placement = :by_hand(from.anchor, placed)
+  select(:placed(at))
+}
+
+// A held key or a drag is refused many times a second, and one notice at a time is enough.
+action explain(refusal: Refusal) {
+  skip if running for refusal
+
+  toasts.show(words.refusal(refusal), kind: :warning, duration: notice_time)
+  await sleep(notice_time)
+}
+
+pub fn release_sheet() {
+  some(:placed(at)) = @selected_id else return
+  @current.placement = :by_hand(@anchor, placing.release(@placement.placed(), at))
+  select(none)
 }
 
 pub fn go_back(to: Arrangement) {

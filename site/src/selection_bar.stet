@@ -7,11 +7,16 @@ pub view SelectionBar() {
     <p role="status">
       if planner.selected is some(sheet) {
         <b>"Sheet {sheet.number} is selected."</b>
+        <span class="wide-only">" Move it by the arrow keys."</span>
       } else {
         "Click or tap a sheet's number to select it, or press Enter on the index."
       }
     </p>
-    if planner.selected is not none {
+    if planner.selected is some(sheet) {
+      <button class="small" on.click={planner.turn_sheet()}>"Turn"</button>
+      <button class="small" disabled={not sheet.is_placed()} on.click={planner.release_sheet()}>
+        "Release"
+      </button>
       <button class="small" on.click={dragging.pick(none)}>"Done"</button>
     }
   </div>

@@ -5,7 +5,7 @@ import ./ground { Point, Rect, is_covered }
 import ./numbering { SheetId }
 import ./park { Park }
 import ./placing { PlacedSheets }
-import ./sheet_design { SheetDesign }
+import ./sheet_design { Orientation, SheetDesign }
 
 // A sheet is a sliver if this many like it would add less than an even share of the park.
 const slivers_to_a_share = 10
@@ -23,6 +23,11 @@ pub data Sheet {
 }
 
 pub fn Sheet.is_placed(self) -> Bool { @id is :placed(_) }
+
+// No paper is square, so the frame's shape says which way up it is.
+pub fn Sheet.orientation(self) -> Orientation {
+  if @frame.width() > @frame.height() { :landscape } else { :portrait }
+}
 
 pub type Series { pub readonly sheets: List<Sheet>, pub readonly budget: Budget, whole_area: Int }
   claim @budget.sheets == @sheets.size

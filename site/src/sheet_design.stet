@@ -33,6 +33,11 @@ spec fn is_half_of(half: Paper, whole: Paper) -> Bool {
 
 pub type Orientation = landscape | portrait
 
+pub table Orientation.turned(self) -> Orientation {
+  :landscape => :portrait
+  :portrait => :landscape
+}
+
 pub data SheetDesign {
   scale: Scale,
   paper: Paper,

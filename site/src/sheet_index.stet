@@ -36,7 +36,7 @@ pub view SheetIndex() {
       tabindex="0"
       role="application"
       aria-label="Sheet grid"
-      aria-description="The arrow keys move the grid by 500 metres, or by 100 with Shift. Enter selects the next sheet."
+      aria-description="The arrow keys move the selected sheet, or else the grid, by 500 metres, or by 100 with Shift. Enter selects the next sheet."
       on.pointerdown={dragging.press(event)}
       on.pointermove={dragging.move(event)}
       on.pointerup={dragging.lift(event)}

@@ -1,4 +1,5 @@
-// How the page writes its numbers.
+// How the page writes its numbers, and its reasons.
+import ./placing { Refusal, farthest, most_placed }
 
 pub fn scale(denominator: Int) -> Text { "1:{denominator.with_commas()}" }
 
@@ -34,6 +35,13 @@ pub fn area(square_metres: Size) -> Text {
     "<0.1 km²"
   } else {
     "{tenths((square_metres + 50_000) / 100_000)} km²"
+  }
+}
+
+pub fn refusal(reason: Refusal) -> Text {
+  match reason {
+    :too_many => "At most {most_placed} sheets can be placed. Release one to place another."
+    :too_far => "A sheet can't go that far. Its centre's coordinates must be from −{farthest.with_commas()} to {farthest.with_commas()} m."
   }
 }
 
