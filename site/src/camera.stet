@@ -32,6 +32,15 @@ pub fn Camera.ground(self) -> Rect {
   drawing.placed(@centre, @unit)
 }
 
+// The ground under a point that's this far across and down the drawing, from 0 to 1.
+pub fn Camera.ground_at(self, across: F64, down: F64) -> Point {
+  seen = @ground()
+  Point {
+    x: seen.left + (across * F64(seen.width())).to_int_clamped(),
+    y: seen.top + (down * F64(seen.height())).to_int_clamped(),
+  }
+}
+
 pub fn Camera.shows(self, rect: Rect) -> Bool { rect.intersection(@ground()) == rect }
 
 fn enclosing(frames: [Rect]) -> Rect {

@@ -1,10 +1,12 @@
 // Selecting a sheet, and moving it or the grid, by the pointer or the keys.
 import extra/gestures { Pointers }
 import ./camera { Camera }
+import ./ground { Point }
 import ./numbering { SheetId }
 import ./planner { Arrangement }
 
-// The grid and the sheets move by whole steps of this many metres, so the keys reach wherever a drag does.
+// The grid and the sheets move by whole steps of this many metres, so the keys reach wherever a
+// drag does.
 const grid_step = 100
 
 // `east` and `south` are the metres that the drag has gone from `start`.
@@ -16,17 +18,29 @@ var drag: Drag? = none
 // The sheet whose number is being pressed. It's selected if that turns out to be a click or a tap.
 var pressed_number: SheetId? = none
 
+// Whether the press took hold of the selected sheet, and not of the grid.
+var holds_sheet = false
+
 pub live is_held = @drag is not none
 
-// The view holds still during a drag, so that the grid stays under the pointer.
+// The view holds still during a drag, so that what's held stays under the pointer.
 pub live shot: Camera = @drag?.shot
   else Camera(planner.park.bounds().centre(), planner.series.sheets.map(sheet => sheet.frame))
 
 pub fn press(event: PointerEvent) {
-  // The main button takes hold of the grid, as a finger does, and no other button can.
+  // The main button takes hold, as a finger does, and no other button can.
   claim (Pointers.press called) == (event.button == 0)
 
-  if event.button == 0 { @pointers.press(event) }
+  if event.button != 0 { return }
+  if @pointers.count() == 0 { @holds_sheet = is_on_selected(event) }
+  @pointers.press(event)
+}
+
+// A sheet's number is part of it, even where that stands aside.
+fn is_on_selected(event: PointerEvent) -> Bool {
+  sheet = planner.selected else return false
+  Point { x, y } = @shot.ground_at(event.x / event.width, event.y / event.height)
+  sheet.frame.has(x, y) or @pressed_number == sheet.id
 }
 
 pub fn press_number(id: SheetId) { @pressed_number = id }
@@ -37,12 +51,20 @@ pub fn move(event: PointerEvent) {
   metres_per_pixel = F64(moved.shot.unit * camera.width) / event.width
   moved.east += motion.dx * metres_per_pixel
   moved.south += motion.dy * metres_per_pixel
-  planner.move_grid(moved.start, in_steps(moved.east), in_steps(moved.south))
+  (east, south) = (in_steps(moved.east), in_steps(moved.south))
+  if @holds_sheet {
+    planner.move_sheet(moved.start, east, south)
+  } else {
+    planner.move_grid(moved.start, east, south)
+  }
+
   @drag = moved
 }
 
 // The nearest distance that's a whole number of steps.
-fn in_steps(metres: F64) -> Int { (metres / F64(grid_step)).round().to_int_clamped() * grid_step }
+fn in_steps(metres: F64) -> Int {
+  (metres / F64(grid_step)).round().to_int_clamped() * grid_step
+}
 
 pub fn lift(event: PointerEvent) {
   is_tap = @pointers.lift(event)
@@ -72,7 +94,7 @@ pub fn escape() {
   if @pointers.count() > 0 { cancel() } else { planner.select(none) }
 }
 
-// Puts the grid back where the drag found it.
+// Puts the grid or the sheet back where the drag found it.
 pub fn cancel() {
   if @drag.take() is some(dropped) { planner.go_back(dropped.start) }
   @pointers = Pointers()

@@ -1,7 +1,9 @@
 import test_tabs { BrowserTab, css, open_tab, wait }
 import ./carrow
 import ./ground { Point }
-import ./helpers { drawn_frame, drawn_frames, pull, text_of }
+import ./helpers {
+  badge, drawn_frame, drawn_frames, placed_numbers, pull, selected_number, text_of,
+}
 import ./outline { is_all_on }
 
 with test_tabs
@@ -146,4 +148,82 @@ test "an arrow and then its opposite leave the series as it was" {
   before = drawn_frames(tab)
   for key in ["up", "down"] { tab.press_in("Sheet grid", key) }
   expect tab.count(css(".frame")) == 10 and drawn_frames(tab) == before
+}
+
+// `pull` begins inside this sheet of the opening plan.
+const under_pull = 5
+
+test "a drag inside the selected sheet moves it alone, in steps of 100 metres" {
+  set_time_limit(120s)
+  tab = open_tab("/")
+  tab.click(badge(under_pull))
+  pull(tab, 15.0, -24.0)
+  tab.pointer_up()
+
+  // A unit is 106 m here.
+  expect tab.address().ends_with("&x=25000&y=18000&sheet=26600,15500,landscape")
+  expect placed_numbers(tab) == "6" and selected_number(tab) == "6"
+}
+
+test "just inside the selected sheet's corners a drag moves it, and just outside, the grid" {
+  set_time_limit(120s)
+  tab = open_tab("/")
+  tab.click(badge(5))
+  (map, frame) = (tab.bounding_box("Sheet grid"), tab.bounding_box(css(".selected .frame")))
+  scale = 760.0 / map.width
+  for (side, inset) in [(0.0, 4.0), (0.0, -4.0), (1.0, 4.0), (1.0, -4.0)] {
+    x = (frame.x - map.x + side * frame.width + (1.0 - 2.0 * side) * inset) * scale
+    y = (frame.y - map.y + side * frame.height + (1.0 - 2.0 * side) * inset) * scale
+    tab.finger_down("Sheet grid", x, y)
+    tab.finger_move("Sheet grid", x + 30.0, y)
+    expect tab.address().contains("&x=25000&y=18000&sheet=") == (inset > 0.0)
+    expect tab.address() != "/"
+    tab.cancel_touch()
+    wait(1s)
+  }
+}
+
+test "Escape calls off a sheet's drag, with Best fit on again and the sheet still selected" {
+  set_time_limit(120s)
+  tab = open_tab("/?grid=fitted")
+  (address, before) = (tab.address(), drawn_frames(tab))
+  tab.click(badge(4))
+  tab.pointer_down()
+  tab.point_at("Sheet grid", 100.0, 100.0)
+  expect not tab.is_checked("Best fit") and placed_numbers(tab) != ""
+  expect before.all(frame => drawn_frames(tab).has(frame))
+  tab.press("escape")
+  tab.point_at("Sheet grid", 150.0, 100.0)
+  tab.pointer_up()
+  expect tab.address() == address and drawn_frames(tab) == before and selected_number(tab) == "4"
+}
+
+test "a sheet that's dragged back to where it was isn't placed" {
+  tab = open_tab("/")
+  tab.click(badge(under_pull))
+  pull(tab, 60.0, 40.0)
+  tab.point_at("Sheet grid", 300.0, 250.0)
+  tab.pointer_up()
+  expect tab.address() == "/" and selected_number(tab) == "5"
+}
+
+test "a sheet that's dragged off the index is in view once it's dropped" {
+  tab = open_tab("/")
+  tab.click(badge(under_pull))
+  pull(tab, 600.0, 0.0)
+  tab.pointer_up()
+  wait(1s)
+  (map, sheet) = (tab.bounding_box("Sheet grid"), tab.bounding_box(css(".placed .frame")))
+  expect tab.address().ends_with("&sheet=88600,18000,landscape")
+  expect sheet.x + sheet.width <= map.x + map.width
+}
+
+test "a drag beyond the limit changes nothing, and the page says why" {
+  tab = open_tab("/")
+  tab.click(badge(under_pull))
+  pull(tab, 60.0, 0.0)
+  for x in [1050.0, 1100.0] { tab.point_at("Sheet grid", x, 250.0) }
+  tab.pointer_up()
+  expect tab.address() == "/" and selected_number(tab) == "5"
+  expect tab.count(css(".toast")) == 1 and tab.has_text(css(".toast"), "can't go that far")
 }

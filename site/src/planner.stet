@@ -110,8 +110,10 @@ pub fn move_grid(from: Arrangement, east: Int, south: Int) {
   select(from.selected.map(sheet => selection.after_move(sheet.id, east, south)))
 }
 
+// A drag that comes back to where it began places nothing.
 pub fn move_sheet(from: Arrangement, east: Int, south: Int) {
   sheet = from.selected else return
+  if east == 0 and south == 0 { return go_back(from) }
   place(from, sheet.id, sheet.frame.centre().moved(east, south), sheet.orientation())
 }
 

@@ -7,7 +7,7 @@ pub view SelectionBar() {
     <p role="status">
       if planner.selected is some(sheet) {
         <b>"Sheet {sheet.number} is selected."</b>
-        <span class="wide-only">" Move it by the arrow keys."</span>
+        <span class="wide-only">" Drag it, or use the arrow keys."</span>
       } else {
         "Click or tap a sheet's number to select it, or press Enter on the index."
       }

@@ -15,6 +15,7 @@ svg.held { cursor: grabbing; }
 .placed .frame { stroke-width: 1.5; stroke-dasharray: 7 4; }
 .pointed .frame { fill-opacity: 0.13; stroke-width: 1.75; }
 .selected .frame { fill-opacity: 0.13; stroke-width: 3; }
+svg:not(.held) .selected .frame { cursor: move; }
 .hatch { fill: var(--red); opacity: 0.4; }
 .scrap { fill: var(--red); opacity: 0.7; }
 
