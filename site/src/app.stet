@@ -14,7 +14,10 @@ import ./sheet_list { SheetList }
 import ./staircase_chart { StaircaseChart }
 
 view Page() {
-  <main on.pointerout={planner.point_at(none)} on.keydown={if event.key == "Escape" { dragging.escape() }}>
+  <main
+    on.pointerout={planner.point_at(none)}
+    on.keydown={if event.key == "Escape" { dragging.escape() }}
+  >
     <header class="masthead">
       <h1>"Map Series Sheet Planner"</h1>
       <button class="ghost small" on.click={copy_link()}>"Copy link"</button>

@@ -35,7 +35,8 @@ pub fn frames(placed: [Placed], design: SheetDesign) -> List<Rect> {
 
 pub type Refusal = too_many | too_far
 
-// Puts a sheet on a centre. `at` says which placed sheet it is, and is the list's size for a new one.
+// Puts a sheet on a centre. `at` says which placed sheet it is, and is the list's size for a new
+// one.
 pub fn put(placed: PlacedSheets, at: Int, centre: Point, orientation: Orientation) -> PlacedSheets {
   require 0 <= at <= placed.size
   claim fails == (at == 20 or centre.x.abs() > 100_000 or centre.y.abs() > 100_000)
@@ -57,7 +58,9 @@ pub fn put(placed: PlacedSheets, at: Int, centre: Point, orientation: Orientatio
 pub fn release(placed: PlacedSheets, at: Int) -> PlacedSheets {
   require 0 <= at < placed.size
   claim result.size == placed.size - 1
-  claim every kept, sheet in result { sheet == placed[if kept < at { kept } else { kept + 1 }] }
+  claim every kept, sheet in result {
+    sheet == placed[if kept < at { kept } else { kept + 1 }]
+  }
 
   placed[..at] + placed[at + 1..]
 }

@@ -68,12 +68,16 @@ task keep_in_address {
   router.replace(Href.on_this_site("{path}{query}") else panic("the path begins with one slash"))
 }
 
-pub action start_over() {
+pub fn start_over() {
+  offer_undo("Back to the opening plan.", @current)
+  @current = opening
+  select(none)
+}
+
+action offer_undo(notice: Text, before: Plan) {
   overlap if running
 
-  before = replace(edit @current, opening)
-  select(none)
-  if await toasts.show_with_button("Back to the opening plan.", "Undo") {
+  if await toasts.show_with_button(notice, "Undo") {
     @current = before
     select(none)
   }
@@ -95,6 +99,7 @@ pub fn set_terms(terms: Terms) { @current.terms = terms }
 
 // Turning the fit off leaves the grid where it is.
 pub fn set_fitted(is_fitted: Bool) {
+  if is_fitted { offer_undo(words.refitted(@placement.placed().size), @current) }
   regrid(@design, if is_fitted { :fitted } else { :by_hand(@anchor, @placement.placed()) })
 }
 

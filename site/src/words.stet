@@ -1,4 +1,4 @@
-// How the page writes its numbers, and its reasons.
+// How the page writes its numbers, and its notices.
 import ./placing { Refusal, farthest, most_placed }
 
 pub fn scale(denominator: Int) -> Text { "1:{denominator.with_commas()}" }
@@ -36,6 +36,11 @@ pub fn area(square_metres: Size) -> Text {
   } else {
     "{tenths((square_metres + 50_000) / 100_000)} km²"
   }
+}
+
+pub fn refitted(released: Int) -> Text {
+  if released == 0 { return "Best fit now places the grid." }
+  "Best fit released {released.with_noun("placed sheet", "placed sheets")}."
 }
 
 pub fn refusal(reason: Refusal) -> Text {
