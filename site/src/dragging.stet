@@ -68,18 +68,18 @@ fn in_steps(metres: F64) -> Int {
 
 pub fn lift(event: PointerEvent) {
   is_tap = @pointers.lift(event)
-  if @pressed_number.take() is some(id) and is_tap { pick(id) }
+  if @pressed_number.take() is some(id) and is_tap { planner.select(id) }
   if @pointers.count() == 0 { @drag = none }
 }
 
-// The index takes the focus, so that the arrow keys work wherever the sheet was picked.
+// For a button outside the index. The index takes the focus, so that the arrow keys work.
 pub fn pick(id: SheetId?) {
   planner.select(id)
   Window.focus("index")
 }
 
-// Picks the next sheet, or with Shift the one before.
-fn pick_next(event: KeyEvent) {
+// Selects the next sheet, or with Shift the one before.
+fn select_next(event: KeyEvent) {
   sheets = planner.series.sheets
   number = if event.shift {
     (planner.selected?.number else 1) - 1
@@ -87,7 +87,7 @@ fn pick_next(event: KeyEvent) {
     (planner.selected?.number else 0) + 1
   }
 
-  pick(sheets[(number - 1).floor_mod(sheets.size)].id)
+  planner.select(sheets[(number - 1).floor_mod(sheets.size)].id)
 }
 
 pub fn escape() {
@@ -113,7 +113,7 @@ pub fn press_key(event: KeyEvent) {
   if @is_held or event.ctrl or event.alt or event.meta { return }
 
   // Enter on one of the selected sheet's buttons is for that button.
-  if event.key == "Enter" and event.target_is_self { pick_next(event) }
+  if event.key == "Enter" and event.target_is_self { select_next(event) }
   (east, south) = direction(event.key) else return
   event.prevent_default()
   metres = if event.shift { grid_step } else { 5 * grid_step }

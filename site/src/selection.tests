@@ -47,6 +47,17 @@ test "either of two numbers on one centre can be tapped on a phone, and the map 
     tab.tap(badge(sheet))
     expect selected_number(tab) == "{sheet}" and tab.bounding_box("Sheet grid") == map
   }
+
+  // This is just below the number.
+  number = tab.bounding_box(badge(2))
+  scale = 760.0 / map.width
+  tab.finger_down(
+    "Sheet grid",
+    (number.x + number.width / 2.0 - map.x) * scale,
+    (number.y + number.height + 3.0 - map.y) * scale,
+  )
+  tab.finger_up()
+  expect selected_number(tab) == "2"
 }
 
 test "a drag that begins on a number moves the grid, and selects nothing" {

@@ -20,6 +20,7 @@ svg:not(.held) .selected .frame { cursor: move; }
 .scrap { fill: var(--red); opacity: 0.7; }
 
 .leader { stroke: var(--ink); stroke-width: 0.75; vector-effect: non-scaling-stroke; pointer-events: none; }
+.reach { fill: transparent; }
 .sheet-label { text-anchor: middle; pointer-events: none; }
 .badge { fill: var(--paper); stroke: var(--blue); stroke-width: 0.75; pointer-events: all; }
 svg:not(.held) .badge { cursor: pointer; }
@@ -39,7 +40,7 @@ svg:not(.held) .badge { cursor: pointer; }
 }
 
 @media (width >= 40rem) {
-  :is(.adds, .leader):not(.wide-screen) { display: none; }
+  :is(.adds, .leader, .reach):not(.wide-screen) { display: none; }
 }
 
 /* labels.stet has this scale too, to find which captions have room. */

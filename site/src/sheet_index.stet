@@ -71,6 +71,7 @@ pub view SheetIndex() {
           for sheet in sheets {
             <Leader from={sheet.frame.centre()} to={wide.spot(sheet)} class="wide-screen"/>
             <Leader from={sheet.frame.centre()} to={phone.spot(sheet)} class="phone-screen"/>
+            <Reach sheet={sheet} at={phone.spot(sheet)}/>
           }
           for sheet in sheets {
             <SheetLabel
@@ -119,6 +120,19 @@ view Leader(from: Point, to: Point, ...path) {
   if from != to {
     <path class="leader" d="M{from.x},{from.y}L{to.x},{to.y}" .../>
   }
+}
+
+// On a phone, a number is smaller than a fingertip. These lie under all the numbers, so that a tap
+// that's on one is never taken for its neighbour.
+view Reach(sheet: Sheet, at: Point) {
+  <circle
+    class="reach phone-screen"
+    cx={at.x}
+    cy={at.y}
+    r={32 * dragging.shot.unit}
+    on.pointerdown={dragging.press_number(sheet.id)}
+    on.pointerover={planner.point_at(sheet.number)}
+  />
 }
 
 // `wide` and `phone` are the ground under the number, on each kind of screen.
