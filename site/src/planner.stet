@@ -99,14 +99,20 @@ pub fn set_terms(terms: Terms) { @current.terms = terms }
 
 // Turning the fit off leaves the grid where it is.
 pub fn set_fitted(is_fitted: Bool) {
-  if is_fitted { offer_undo(words.refitted(@placement.placed().size), @current) }
+  if is_fitted {
+    offer_undo(words.refitted(@placement.placed().size), @current)
+  }
+
   regrid(@design, if is_fitted { :fitted } else { :by_hand(@anchor, @placement.placed()) })
 }
 
 fn regrid(design: SheetDesign, placement: Placement) {
   before = Grid { anchor: @anchor, design: @design }
   @current = Plan { ..@current, design, placement }
-  select(@selected_id.map(id => selection.after_change(id, before, Grid { anchor: @anchor, design })))
+  select(@selected_id.map(id => selection.after_change(id, before, Grid {
+    anchor: @anchor,
+    design,
+  })))
 }
 
 pub fn move_grid(from: Arrangement, east: Int, south: Int) {

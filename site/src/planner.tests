@@ -2,8 +2,8 @@
 // SPEC.md and README.md, and calls none of the page's own sums.
 import random
 import test_tabs { BrowserTab, css, open_tab }
-import ./ground { Rect }
-import ./helpers { drawn_frames, drawn_outline, pull, text_of }
+import ./ground { Point, Rect }
+import ./helpers { badge, drawn_frame, drawn_frames, drawn_outline, pull, text_of }
 import ./outline { areas_added, is_all_on }
 
 with test_tabs
@@ -16,6 +16,8 @@ table Stock | label: Str | long: Int | short: Int {
   a0        | "A0"       | 1189      | 841
 }
 
+data Single { centre: Point, is_portrait: Bool }
+
 data Model {
   scale: Int = 25_000,
   paper: Stock = :a1,
@@ -26,6 +28,7 @@ data Model {
   price: Int = 750,
   making: Int = 320_000,
   rate: Int = 300,
+  placed: List<Single> = [],
 }
 
 type Move =
@@ -44,6 +47,8 @@ type Move =
   | reload
   | undercut
   | shave
+  | slide_sheet
+  | turn_sheet
 
 fn Model.copy_cost(self) -> Int {
   60 + (@paper.long * @paper.short * @rate + 999_999) / 1_000_000
@@ -77,9 +82,35 @@ fn Model.make(edit self, tab: BrowserTab, move: Move, luck: Int) {
       tab.press_in("Steps", if luck % 2 == 0 { "left" } else { "right" })
       @scale = tab.value("Scale").to_int() else panic("a slider holds a number")
     }
-    :fit => tab.click("Best fit")
+    :slide_sheet => {
+      at = @select(tab, luck)
+      for key in ["right", "shift+up"] { tab.press(key) }
+      @placed[at].centre.x += 500
+      @placed[at].centre.y -= 100
+      tab.click("Done")
+    }
+    :turn_sheet => {
+      at = @select(tab, luck)
+      tab.click("Turn")
+      @placed[at].is_portrait = not @placed[at].is_portrait
+      tab.click("Done")
+    }
+    :fit => {
+      tab.click("Best fit")
+      @placed = []
+    }
     :reload => tab.reload()
   }
+}
+
+// Selects a sheet that's about to be placed, and gives its place among those that are.
+fn Model.select(edit self, tab: BrowserTab, luck: Int) -> Int {
+  sheet = 1 + luck % tab.count(css(".frame"))
+  tab.click(badge(sheet))
+  frame = drawn_frame(tab, sheet)
+  single = Single { centre: frame.centre(), is_portrait: frame.height() > frame.width() }
+  if not @placed.has(single) { @placed.push(single) }
+  @placed.find(single) else panic("it's just been added")
 }
 
 fn slide(tab: BrowserTab, slider: Str, to: Int) -> Int {
@@ -92,24 +123,42 @@ fn Model.expect_page(self, tab: BrowserTab) {
   added = areas_added(drawn_outline(tab, ".park"), frames)
   limit = 992_890_000.0 / F64(frames.size) / 10.0
   slivers = List.filled_by(frames.size, at => at + 1).filter(sheet => F64(added[sheet - 1]) < limit)
-  @expect_cover(tab, frames)
+  @expect_cover(tab, frames, added)
   expect_count(tab, frames.size)
   expect_slivers(tab, slivers, (limit / 1_000_000.0).to_fixed(1))
   @expect_sums(tab, frames.size, slivers.size)
 }
 
-fn Model.expect_cover(self, tab: BrowserTab, frames: [Rect]) {
-  (across, down) = if @is_portrait {
+fn Model.sheet_size(self, is_portrait: Bool) -> (Int, Int) {
+  (across, down) = if is_portrait {
     (@paper.short, @paper.long)
   } else {
     (@paper.long, @paper.short)
   }
 
-  (width, height) = ((across - 2 * @margin) * @scale / 1000, (down - 2 * @margin) * @scale / 1000)
-  for frame in frames {
+  ((across - 2 * @margin) * @scale / 1000, (down - 2 * @margin) * @scale / 1000)
+}
+
+fn Model.expect_cover(self, tab: BrowserTab, frames: [Rect], added: [Int]) {
+  var unseen = copy @placed, on_grid = List<Rect>()
+  for at, frame in frames {
+    if tab.count(css(".placed [data-sheet='{at + 1}']")) == 0 {
+      expect added[at] > 0
+      on_grid.push(frame)
+      continue
+    }
+
+    single = Single { centre: frame.centre(), is_portrait: frame.height() > frame.width() }
+    expect (frame.width(), frame.height()) == @sheet_size(single.is_portrait)
+    _ = unseen.remove(unseen.find(single) else panic("no sheet was placed there"))
+  }
+
+  expect unseen.is_empty()
+  (width, height) = @sheet_size(@is_portrait)
+  for frame in on_grid {
     expect (frame.width(), frame.height()) == (width, height)
-    expect (frame.left - frames[0].left) % (width - @overlap) == 0
-    expect (frame.top - frames[0].top) % (height - @overlap) == 0
+    expect (frame.left - on_grid[0].left) % (width - @overlap) == 0
+    expect (frame.top - on_grid[0].top) % (height - @overlap) == 0
   }
 
   expect is_all_on(drawn_outline(tab, ".park"), frames)
@@ -217,6 +266,21 @@ test "the page agrees with the model for dozens of the smallest sheets" {
   tab = open_tab("/?scale=20000&paper=a2&margin=40&overlap=3000&run=6000")
   expect tab.count(css(".frame")) > 40
   Model { scale: 20_000, paper: :a2, margin: 40, overlap: 3000, run: 6000 }.expect_page(tab)
+}
+
+test "the page agrees with the model when 20 more are placed beside those" {
+  set_time_limit(120s)
+  placed = List.filled_by(20, at => Single {
+    centre: Point { x: 5000 * at, y: 44_000 },
+    is_portrait: at % 2 == 0,
+  })
+
+  entries = placed.map(
+    it => "&sheet={it.centre.x},44000,{if it.is_portrait { "portrait" } else { "landscape" }}"
+  )
+  tab = open_tab("/?scale=20000&paper=a2&margin=40&overlap=3000&run=6000{entries.join("")}")
+  expect tab.count(css(".frame")) > 60
+  Model { scale: 20_000, paper: :a2, margin: 40, overlap: 3000, run: 6000, placed }.expect_page(tab)
 }
 
 test "the page agrees with the model for a single sheet" {
