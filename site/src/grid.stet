@@ -130,7 +130,7 @@ fn without_spares(park: Park, frames: [Rect], placed: [Rect], overlap: Overlap) 
   claim every frame in result { is_needed(frame, result, placed, park) }
   claim is_in_reading_order(result, overlap)
 
-  doubtful = frames.filter(frame => is_spare(park, frame.inset(overlap, overlap), placed))
+  doubtful = frames.filter(frame => is_all_shown(park, frame.inset(overlap, overlap), placed))
   emptiest_first = doubtful.sorted_by(frame => park.area_in(frame))
   prove every frame in frames {
     is_needed(frame, frames, placed, park) or emptiest_first.has(frame)
@@ -153,18 +153,28 @@ fn without_spares(park: Park, frames: [Rect], placed: [Rect], overlap: Overlap) 
       is_needed(one, others, placed, park) or emptiest_first[at + 1..].has(one)
     }
 
-    if is_spare(park, frame, placed + others) { kept = others }
+    if is_spare(park, frame, others, placed) { kept = others }
   }
 
   kept
 }
 
-fn is_spare(park: Park, frame: Rect, others: [Rect]) -> Bool {
+fn is_spare(park: Park, frame: Rect, others: [Rect], placed: [Rect]) -> Bool {
   claim result == every x: Int, y: Int {
-    if park.has(x, y) and frame.has(x, y) { is_covered(others, x, y) }
+    if park.has(x, y) and frame.has(x, y) { is_covered(others, x, y) or is_covered(placed, x, y) }
   }
 
-  not frame.without(others).any(piece => park.touches(piece))
+  frame.without(others).all(piece => is_all_shown(park, piece, placed))
+}
+
+fn is_all_shown(park: Park, ground: Rect, placed: [Rect]) -> Bool {
+  claim result == every x: Int, y: Int {
+    if park.has(x, y) and ground.has(x, y) { is_covered(placed, x, y) }
+  }
+
+  // Best fit asks this very often, with nothing placed.
+  if placed.is_empty() { return not park.touches(ground) }
+  not ground.without(placed).any(piece => park.touches(piece))
 }
 
 // Inside a frame's overlaps, no other frame of the grid reaches.
