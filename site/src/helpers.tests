@@ -38,9 +38,10 @@ pub fn drawn_outline(tab: BrowserTab, selector: Str) -> List<Point> {
 }
 
 // Seven sheets, placed singly, that cover the park.
-pub const seven = "/?sheet=32600,9900,portrait&sheet=20800,33700,landscape&sheet=45800,31600,landscape"
-  + "&sheet=10400,22100,landscape&sheet=18600,9500,landscape&sheet=25600,22200,landscape"
-  + "&sheet=41300,19600,portrait"
+pub const seven =
+  "/?sheet=32600,9900,portrait&sheet=20800,33700,landscape&sheet=45800,31600,landscape"
+    + "&sheet=10400,22100,landscape&sheet=18600,9500,landscape&sheet=25600,22200,landscape"
+    + "&sheet=41300,19600,portrait"
 
 // The numbers of the sheets that are shown as placed, which the index and the table must agree on.
 pub fn placed_numbers(tab: BrowserTab) -> Text {
@@ -70,6 +71,7 @@ pub fn selected_number(tab: BrowserTab) -> Text {
   number = text_of(tab, ".selected .sheet-number")
   expect text_of(tab, "tr.picked [aria-pressed='true']") == number
   expect tab.count(css(".selected .frame")) == if number.is_empty() { 0 } else { 1 }
-  expect text_of(tab, "#selection b") == if number.is_empty() { "" } else { "Sheet {number} is selected." }
+  expect text_of(tab, "#selection b")
+    == if number.is_empty() { "" } else { "Sheet {number} is selected." }
   number
 }

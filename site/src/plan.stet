@@ -49,6 +49,7 @@ pub fn recentre(anchor: Point, centre: Point, design: SheetDesign) -> Point {
   spec down = design.ground_size().height - design.overlap
   claim (result.x - anchor.x).floor_mod(across) == 0 and (result.y - anchor.y).floor_mod(down) == 0
   claim 2 * (result.x - centre.x).abs() <= across and 2 * (result.y - centre.y).abs() <= down
+
   // Of two rows that are as near, it's the northern.
   claim 2 * (result.y - centre.y) < down
 

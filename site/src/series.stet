@@ -2,7 +2,7 @@
 import ./budget { Budget, Terms }
 import ./grid
 import ./ground { Point, Rect, is_covered }
-import ./numbering { SheetId }
+import ./numbering { SheetId, Slot }
 import ./park { Park }
 import ./placing { PlacedSheets }
 import ./sheet_design { Orientation, SheetDesign }
@@ -32,6 +32,10 @@ pub fn Sheet.orientation(self) -> Orientation {
 pub type Series { pub readonly sheets: List<Sheet>, pub readonly budget: Budget, whole_area: Int }
   claim @budget.sheets == @sheets.size
   claim every at, sheet in @sheets { sheet.number == at + 1 }
+  // An id stands for one sheet, so none is listed twice.
+  claim every i, a in @sheets {
+    every j, b in @sheets { (a.id == b.id) == (i == j) }
+  }
   // A sliver adds less than a tenth of an even share of the park, with nothing rounded.
   claim every sheet in @sheets {
     sheet.is_sliver == (sheet.own_area * 10 * @sheets.size < @whole_area)
@@ -76,7 +80,23 @@ pub fn Series.new(
     }
   }
 
+  claim every frame in filling {
+    any sheet in result.sheets { sheet.frame == frame and not sheet.is_placed() }
+  }
+
   claim result.sheets.size == placed.size + filling.size
+
+  claim every later, second in result.sheets {
+    every first in result.sheets[..later] {
+      numbering.comes_before(
+        Slot { id: first.id, frame: first.frame },
+        Slot { id: second.id, frame: second.frame },
+        design,
+        anchor,
+      )
+    }
+  }
+
   claim result.budget.terms == terms and result.budget.is_printed_on(design.paper)
 
   // What a sheet adds is measured over just the ground that no other sheet shows.
@@ -88,10 +108,39 @@ pub fn Series.new(
   claim result.whole_area == park.area_in(park.bounds())
 
   singles = placing.frames(placed, design)
-  slots =
-    numbering.in_order(singles, grid.lay_out(park, design, anchor, placed: singles), design, anchor)
-  frames = slots.map(slot => slot.frame)
+  kept = grid.lay_out(park, design, anchor, placed: singles)
+  slots = numbering.in_order(singles, kept, design, anchor)
   whole_area = park.area_in(park.bounds())
+  sheets = measure(park, slots, whole_area)
+  prove every sheet in sheets {
+    sheet.is_placed() or grid.is_needed(sheet.frame, kept, singles, park)
+  }
+
+  prove every sheet in sheets {
+    every other in sheets {
+      sheet.is_placed()
+        or other.number == sheet.number
+        or singles.has(other.frame)
+        or (kept.has(other.frame) and other.frame != sheet.frame)
+    }
+  }
+
+  Series { budget: Budget(sheets.size, design.paper, terms), sheets, whole_area }
+}
+
+fn measure(park: Park, slots: [Slot], whole_area: Int) -> List<Sheet> {
+  claim result.size == slots.size
+  claim every at, sheet in result {
+    sheet.number == at + 1 and sheet.id == slots[at].id and sheet.frame == slots[at].frame
+  }
+
+  claim every at, sheet in result {
+    sheet.own_ground == on_no_other(at, slots.map(slot => slot.frame))
+      and sheet.own_area == sheet.own_ground.sum(piece => park.area_in(piece))
+      and sheet.is_sliver == (sheet.own_area * 10 * slots.size < whole_area)
+  }
+
+  frames = slots.map(slot => slot.frame)
   var sheets = List<Sheet>()
   for at, frame in frames {
     own_ground = on_no_other(at, frames)
@@ -108,7 +157,7 @@ pub fn Series.new(
     })
   }
 
-  Series { budget: Budget(sheets.size, design.paper, terms), sheets, whole_area }
+  sheets
 }
 
 // This goes by a frame's place in the list, since two placed sheets can have the same one.

@@ -35,7 +35,7 @@ pub type Orientation = landscape | portrait
 
 pub table Orientation.turned(self) -> Orientation {
   :landscape => :portrait
-  :portrait => :landscape
+  :portrait  => :landscape
 }
 
 pub data SheetDesign {

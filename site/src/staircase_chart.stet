@@ -106,7 +106,11 @@ view Key() {
       <text class="halo" x="-28" y="15">"Best fit at each scale"</text>
     } else {
       <text class="halo" x="-28" y="15">
-        if planner.placement.placed().is_empty() { "Grid where it is now" } else { "Placed sheets and the grid" }
+        if planner.placement.placed().is_empty() {
+          "Grid where it is now"
+        } else {
+          "Placed sheets and the grid"
+        }
       </text>
       <path class="best" d="M-22 29H0"/>
       <text class="halo" x="-28" y="33">"Best fit at each scale"</text>
