@@ -14,8 +14,6 @@ import ./sheet_design { Orientation, Scale, SheetDesign, first_scale }
 import ./staircase
 import ./words
 
-const notice_time = 5s
-
 // What a move starts from, and what calling it off goes back to.
 pub data Arrangement { placement: Placement, anchor: Point, selected: Sheet? }
 
@@ -151,8 +149,7 @@ fn place(from: Arrangement, id: SheetId, centre: Point, orientation: Orientation
 action explain(refusal: Refusal) {
   skip if running for refusal
 
-  toasts.show(words.refusal(refusal), kind: :warning, duration: notice_time)
-  await sleep(notice_time)
+  _ = await toasts.show_with_button(words.refusal(refusal), "OK", kind: :warning, duration: 5s)
 }
 
 pub fn release_sheet() {

@@ -1,5 +1,5 @@
 // Moving the selected sheet by the keys, turning it and releasing it.
-import test_tabs { BrowserTab, css, open_tab, wait }
+import test_tabs { BrowserTab, css, open_tab }
 import ./ground { Point }
 import ./helpers {
   added_by, badge, drawn_frame, drawn_frames, placed_numbers, selected_number, sliver_numbers,
@@ -105,11 +105,12 @@ test "a move beyond the limit changes nothing, and the page says why" {
   address = tab.address()
   tab.click(badge(12))
   for _ in 0..2 {
+    tab.focus("Sheet grid")
     for key in ["right", "shift+right"] { tab.press(key) }
     expect tab.address() == address and selected_number(tab) == "12"
     expect tab.count(css(".toast")) == 1
       and tab.has_text(css(".toast"), "from −100,000 to 100,000 m")
-    wait(6s)
+    tab.click("OK")
   }
 }
 
