@@ -2,6 +2,7 @@
 // screenshots, and have another program read them. A plain `stet test` may not start one, so
 // `browser_only` leaves them for ../test/colours.sh to run.
 import test_tabs { BoundingBox, BrowserTab, browser_only, css, open_tab }
+import ./helpers { badge, seven }
 
 type Colour = (Int, Int, Int)
 
@@ -142,4 +143,18 @@ test "the park, the staircase and the takings can all be seen" {
     width: 5.0,
     height: 5.0,
   }).any(is_ink)
+}
+
+test "a placed sheet's frame is a broken line, and a selected sheet's is heavier" {
+  browser_only()
+  set_time_limit(120s)
+  tab = open_whole_page(false)
+  tab.visit(seven)
+  frame = tab.bounding_box(css(".frame[data-sheet='1']"))
+  edge = BoundingBox { x: frame.x + 20.0, y: frame.y - 3.0, width: 66.0, height: 6.0 }
+  plain = Picture(tab, "placed")
+  expect plain.inside(edge).count(is_ink) > 30 and not plain.has_line(frame, frame.y, is_ink)
+  tab.click(badge(1))
+  tab.hover(css("h1"))
+  expect 2 * Picture(tab, "selected").inside(edge).count(is_ink) > 3 * plain.inside(edge).count(is_ink)
 }

@@ -57,7 +57,7 @@ test "either of two numbers on one centre can be tapped on a phone, and the map 
     (number.y + number.height + 3.0 - map.y) * scale,
   )
   tab.finger_up()
-  expect selected_number(tab) == "2"
+  expect selected_number(tab) == "2" and tab.is_focused("Sheet grid")
 }
 
 test "a drag that begins on a number moves the grid, and selects nothing" {
