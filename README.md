@@ -38,10 +38,10 @@ SPEC.md leaves the rest open, and it's decided like this.
 - A sheet is *placed* once it's moved or turned. It keeps its centre and its own way up, and its size follows the scale, paper and margin. The overlap spaces only the grid.
 - A regular grid fills in the rest. One of its sheets is left out if the others, placed or not, show all the park that it would, and the emptiest go first. A placed sheet is never left out, even if it "adds nothing".
 - Sheets are numbered by the grid's rows, which go on beyond the park. A placed sheet is in the row whose middle is nearest its centre, the northern on a tie. A row goes by centres, west to east and then north to south. On one centre, placed sheets come first, in the order first placed.
-- At most 20 sheets can be placed, with each coordinate of a centre from −100,000 to 100,000 m. A move or turn beyond that changes nothing, and the page says why. So a sheet that's dragged too far goes back to where the drag began.
+- At most 20 sheets can be placed, with each coordinate of a centre from −100,000 to 100,000 m. A move or turn beyond that changes nothing, and the page says why. So a sheet that's dragged too far goes back to where the drag began. One that's dragged back to just where it was isn't placed.
 - The staircase's solid line and its saving count the placed sheets at every scale. Best fit, and the dotted line, mean the regular grid alone. Turning it on releases every placed sheet, and placing one turns it off.
-- The selection follows its sheet, and ends if that sheet goes. When Best fit moves the grid, a selected grid sheet goes to the nearest place on it. Start over and Undo end the selection. Selecting takes the focus to the index, so that the arrow keys work.
-- Where two sheets' numbers would meet, one stands aside, with a line to its sheet's centre.
+- The selection follows its sheet, and ends if that sheet goes. When Best fit moves the grid, a selected grid sheet goes to the nearest place on it. Start over and Undo end the selection. Selecting in the table takes the focus to the index, and scrolls to it, so that the arrow keys work.
+- A placed sheet has a dashed frame and a square number, and the table calls it "placed". Where placing makes two numbers meet, one stands aside, with a line to its sheet's centre. A drag that begins on the selected sheet's number moves that sheet, wherever the number stands.
 - What a sheet *adds* is the park that no other sheet shows. An *even share* is the park's area divided by the number of sheets. A sliver is judged before any rounding, so exactly a tenth isn't one, and how full its map is doesn't matter.
 - The index's legend gives the plan's own limit for a sliver. A sliver's frame is hatched, the park that it adds is filled red, and its label says how much that is. Where those words would meet another sheet's label or the index's edge, it has just its red number. A place's name makes way for them.
 - A sliver's red figure in the table is "On no other". A phone shows that column, and leaves out "Park on it".
@@ -55,36 +55,39 @@ SPEC.md leaves the rest open, and it's decided like this.
 
 ## What's proved, and what's only tested
 
-These are proved, for every park, setting and position of the grid. A proof says nothing about a call that panics, as making a series of an empty park would.
+These are proved, for every park, setting, position of the grid and list of placed sheets. A proof says nothing about a call that panics, as making a series of an empty park would.
 
 | Proved | Where the proof stops |
 |-|-|
 | Each square metre of the park's hectares is on a sheet of the series. | Turning the boundary into hectares is only tested. |
-| Each sheet has some park that no other shows, so none is spare or listed twice. | Another choice of sheets might still be shorter. |
+| Each grid sheet has some park that no other sheet shows, placed or not, so none is spare or listed twice. | Another choice of sheets might still be shorter. |
+| Each of the plan's placed sheets is in the series just once, on its centre and its own way up, at the size that the design gives it. The rest are the grid's. | That the controls and the address leave the placed sheets alone is only tested. |
+| Placing or releasing a sheet changes no other placed sheet, nor their order. Placing is refused exactly for a 21st sheet, or a coordinate beyond ±100,000. | Which sheet the page asks for, where, and which reason it gives, are only tested. |
 | The papers have their ISO sizes. Each sheet shows just the ground that fits inside its margins, rounded down to a metre. | The names on the buttons are only tested. |
-| The sheets are numbered in reading order, on a regular grid whose neighbours share just the overlap. | Where a drag or Best fit puts that grid is only tested. |
+| The sheets are numbered by the rule above, ties included. The grid is regular, and its neighbours share just the overlap. | Where a drag or Best fit puts that grid is only tested. |
 | Anchoring a moved grid on the sheet nearest the park's centre shifts none of its sheets. | How far a drag or a key moves it is only tested. |
 | The staircase has every scale, and at each one its step has as many sheets as the series would. The saving that's offered is the nearest step at a smaller scale with fewer sheets. | That the page gives them all the same plan is only tested, and so is the money saved. |
 | A sheet is a sliver exactly when what it adds is under a tenth of an even share, with nothing rounded. That's measured over just the ground that no other sheet shows. The legend's limit is that tenth, rounded down to a square metre. | Measuring the park, on that ground and in all, is only tested. So is making slivers red. |
 | A series' budget is for as many sheets as it lists, and the outlay is that many times the cost of one. A copy costs its finishing and the whole of the chosen paper, rounded up to a penny. | The 60p for finishing, and the slivers' share of the outlay, are only tested. |
 | The verdict is "never" exactly when the price is no more than the cost of printing a copy, and "breaks even" exactly when selling every copy would leave no loss. The copies that it names are the fewest that would do. | Its wording is only tested. |
 | Any other verdict advises an offered run that breaks even, and no shorter one would. It advises a higher price only where no offered run pays, and then the lowest offered that would do. There's always such a price. | The sliders take their ranges from the same constants, but that they reach what's advised is only tested. |
-| A press takes hold of the grid exactly when it's the main button's. The browser's menu calls off a drag exactly when it isn't for a touch. | That the index's events reach those two handlers is only tested. |
+| A press takes hold exactly when it's the main button's. The browser's menu calls off a drag exactly when it isn't for a touch. | That the index's events reach those two handlers is only tested, and so is whether it's the grid or a sheet that's held. |
 
 Nothing that's drawn or written on the page is proved, and nor is anything else that the controls do. The tests cover the rest like this:
 
-- **The whole page** is compared with a plain model as each control is worked, and for a series of one sheet and of dozens. That reads back the frames, each place that counts them or marks a sliver, the sums, the verdict and its advice.
+- **The whole page** is compared with a plain model as each control is worked and sheets are slid and turned, and for a series of one sheet and of dozens, with 20 placed. That reads back the frames, each place that counts them or marks a sliver, the sums, the verdict and its advice.
 - **The staircase** has to agree with the series after every event of every page test, by a `tested claim` in planner.stet. Both of its lines are read back after a drag, and after a change of paper, orientation, margin or overlap.
 - **The address** has to hold the plan after every event, by another `tested claim` there.
+- **The selection** has to be a sheet of the series after every event, by a third. That it follows the right sheet rests on examples, as do Release, Undo and the notices.
 - **The park that's drawn** is compared with the surveyed boundary, point for point, and its place on the screen with the sheets'.
 - **The hectares** have to be just what's inside the boundary. That's tried at each hectare in and around Carrow Fells, and on generated outlines. Generated series are checked against the boundary itself.
-- **Slivers' colours** are read from screenshots of the opening plan, in light and dark. A plain `stet test` lists those tests as not run, and site/test/colours.sh runs them.
-- **The areas that decide which sheets are slivers** are compared with a count of hectares, and for generated series, with what the boundary encloses. That the emptiest spare sheet goes first rests on an example.
-- **The sheets' labels** are measured in Chromium, for four crowded plans at four widths. The room that's allowed for them is tried on generated plans.
+- **Slivers' colours** are read from screenshots of the opening plan, in light and dark. So are a placed frame's dashes and a selected one's weight, in light. A plain `stet test` lists those tests as not run, and site/test/colours.sh runs them.
+- **The areas that decide which sheets are slivers** are compared with a count of hectares, and for generated series, with what the boundary encloses. That the emptiest spare sheet goes first is compared with a plain model, on generated plans with placed sheets.
+- **The sheets' labels** are measured in Chromium, for six crowded plans at four widths. The room that's allowed for them is tried on generated plans, with placed sheets too.
 - **The mouse's other buttons and a resting finger** are tried on the built site, by site/test/pointers.py. It sends a long touch's menu event itself, so that hasn't been tried on a real phone.
 - **Best fit** has to find the layouts that generated parks were cut to fit, to the metre. It's also compared with trying every 100 m for four designs, and its short cut is tried on generated ones. Sheets off the grid could do better.
 
-None of the six rules is checked while the page runs. A link is: a setting that the controls don't offer, or a grid anchored over 100 km away, is replaced by the opening plan's.
+None of the eight rules is checked while the page runs. A link is: a setting that the controls don't offer, or a grid anchored over 100 km away, is replaced by the opening plan's.
 
 ## The code
 
@@ -92,10 +95,10 @@ It's in site/src, with each file's tests and styles beside it. site/host has the
 
 | | Files |
 |-|-|
-| The rules | `ground`, `park`, `outline`, `sheet_design`, `grid`, `budget`, `series`, `fit`, `staircase`, `plan`, `link` |
+| The rules | `ground`, `park`, `outline`, `sheet_design`, `grid`, `placing`, `numbering`, `budget`, `series`, `selection`, `fit`, `staircase`, `plan`, `link` |
 | The invented park | `carrow`, `scenery` |
 | The state | `planner`, `dragging` |
-| The charts | `sheet_index`, `staircase_chart` and `break_even_chart`, with `park_map`, `labels`, `camera`, `plot` and `grid_lines` |
+| The charts | `sheet_index`, `staircase_chart` and `break_even_chart`, with `selection_bar`, `park_map`, `labels`, `camera`, `plot` and `grid_lines` |
 | The rest of the page | `app`, `headline`, `controls`, `slider`, `sheet_list`, `paper_diagram`, `accounts`, `words` |
 
-It uses Stet's look, data table, gestures, tooltips, toasts and icons. It leaves out extra/zoomable, since a drag here moves the grid and not the picture, and widgets/shortcuts, since its only keys belong to the chart that has the focus. Stet has no part for charts, so they're plain SVG.
+It uses Stet's look, data table, gestures, tooltips, toasts and icons. It leaves out extra/zoomable, since a drag here moves the sheets and not the picture, and widgets/shortcuts, since all its keys but Escape belong to the chart that has the focus. The table's own selection is left out too, since it ticks several rows, and a row's id is a number that changes. Stet has no part for charts, so they're plain SVG.
