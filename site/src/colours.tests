@@ -156,5 +156,6 @@ test "a placed sheet's frame is a broken line, and a selected sheet's is heavier
   expect plain.inside(edge).count(is_ink) > 30 and not plain.has_line(frame, frame.y, is_ink)
   tab.click(badge(1))
   tab.hover(css("h1"))
-  expect 2 * Picture(tab, "selected").inside(edge).count(is_ink) > 3 * plain.inside(edge).count(is_ink)
+  expect 2 * Picture(tab, "selected").inside(edge).count(is_ink)
+    > 3 * plain.inside(edge).count(is_ink)
 }

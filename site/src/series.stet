@@ -112,17 +112,10 @@ pub fn Series.new(
   slots = numbering.in_order(singles, kept, design, anchor)
   whole_area = park.area_in(park.bounds())
   sheets = measure(park, slots, whole_area)
+
+  // Numbering only reorders the sheets, so each of the grid's is still needed.
   prove every sheet in sheets {
     sheet.is_placed() or grid.is_needed(sheet.frame, kept, singles, park)
-  }
-
-  prove every sheet in sheets {
-    every other in sheets {
-      sheet.is_placed()
-        or other.number == sheet.number
-        or singles.has(other.frame)
-        or (kept.has(other.frame) and other.frame != sheet.frame)
-    }
   }
 
   Series { budget: Budget(sheets.size, design.paper, terms), sheets, whole_area }

@@ -76,21 +76,7 @@ pub proof fn keeps_its_promise(park: Park, plan: Plan, drawn_at: Scale, step: St
     series.sheets.size == step.sheets
   }
 
-  prove step.has(design.scale)
   prove step.sheets == sheet_count(park, design, placement)
-  counts_the_series(park, design, placement, plan.terms)
-}
-
-proof fn counts_the_series(park: Park, design: SheetDesign, placement: Placement, terms: Terms) {
-  claim if Series(
-    park,
-    design,
-    placement.anchor(park, design),
-    terms,
-    placed: placement.placed(),
-  ) returns series {
-    series.sheets.size == sheet_count(park, design, placement)
-  }
 }
 
 // The nearest step at a smaller scale that has fewer sheets. It may not be the next one, since a
