@@ -13,11 +13,14 @@ pub view SelectionBar() {
       }
     </p>
     if planner.selected is some(sheet) {
-      <button class="small" on.click={planner.turn_sheet()}>"Turn"</button>
-      <button class="small" disabled={not sheet.is_placed()} on.click={planner.release_sheet()}>
-        "Release"
-      </button>
-      <button class="small" on.click={dragging.pick(none)}>"Done"</button>
+      // A drag works from the plan that it began with, so it would undo what these did meanwhile.
+      <fieldset aria-label="Selected sheet" disabled={dragging.is_held}>
+        <button class="small" on.click={planner.turn_sheet()}>"Turn"</button>
+        <button class="small" disabled={not sheet.is_placed()} on.click={planner.release_sheet()}>
+          "Release"
+        </button>
+        <button class="small" on.click={dragging.pick(none)}>"Done"</button>
+      </fieldset>
     }
   </div>
 }

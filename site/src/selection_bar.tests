@@ -2,7 +2,7 @@
 import test_tabs { BrowserTab, css, open_tab }
 import ./ground { Point }
 import ./helpers {
-  added_by, badge, drawn_frame, drawn_frames, placed_numbers, selected_number, sliver_numbers,
+  added_by, badge, drawn_frame, drawn_frames, placed_numbers, pull, selected_number, sliver_numbers,
   text_of, totals,
 }
 
@@ -124,4 +124,13 @@ test "a 21st sheet can't be placed, but the 20 can still be moved" {
   tab.click(badge(31))
   tab.click("Turn")
   expect tab.address().ends_with("&sheet=60000,60000,portrait&sheet=60000,60000,landscape")
+}
+
+test "the selected sheet's buttons wait for a drag to end" {
+  tab = open_tab("/")
+  tab.click(badge(5))
+  pull(tab, 60.0, 40.0)
+  expect ["Turn", "Release", "Done"].all(button => tab.is_disabled(button))
+  tab.pointer_up()
+  expect ["Turn", "Release", "Done"].all(button => tab.is_enabled(button))
 }
