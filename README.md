@@ -12,7 +12,7 @@ It's written in Stet, whose pages are experimental. It has no server, and has be
 
 ## Using it
 
-- **Set the scale, paper, overlap, print run and price** along the top. The margin and the costs are further down.
+- **Set the scale, paper, overlap, print run and price** along the top. The price is the cover price. The margin, the costs and the **shops' discount** are further down.
 - **Drag the grid** across the sheet index, by the mouse's main button or a finger, which may rest first. The arrow keys move it by 500 m, or by 100 m with Shift, and Escape calls off a drag. **Best fit** keeps it wherever it takes the fewest sheets, until you move it again.
 - **Select a sheet** by its number, on the index or in the table. On the index, Enter selects the next sheet, and Shift and Enter the one before. Done ends the selection, as does Escape outside a drag.
 - **Place it** by the arrow keys, or by a drag that begins inside it. Other drags still move the grid. **Turn** swaps it between landscape and portrait, and **Release** removes a placed sheet.
@@ -25,12 +25,14 @@ It's written in Stet, whose pages are experimental. It has no server, and has be
 
 1. **Every part of the park is on at least one sheet,** not counting the margins.
 2. **The sheets drawn are exactly the sheets counted and costed.**
-3. **If a copy sells for less than it costs to print, the page says that the series never breaks even.**
+3. **If a copy sells for less than it costs to print, the page says that the series never breaks even.** So it does if the shops' discount leaves the press no more than that cost.
 4. **Each step of the staircase has the number of sheets that picking it gives.**
 5. **Slivers stand out,** without being pointed at. A sheet is red, in every place that shows it, exactly when it adds less than a tenth of an even share.
 6. **Any run or price that the page advises is one that the sliders offer,** and choosing what it advises makes the series break even.
 7. **A placed sheet stays just where it was put,** the way up that it was left, and is drawn, counted and costed once, until it's released.
 8. **No grid sheet is spare,** wherever sheets are placed.
+9. **The shops' discount changes no sheet, no step of the staircase and none of the outlay.** At 0% it changes nothing at all.
+10. **The copies to break even are the fewest whose takings, after the discount, cover the outlay.**
 
 SPEC.md leaves the rest open, and it's decided like this.
 
@@ -46,11 +48,14 @@ SPEC.md leaves the rest open, and it's decided like this.
 - The index's legend gives the plan's own limit for a sliver. A sliver's frame is hatched, the park that it adds is filled red, and its label says how much that is. Where those words would meet another sheet's label or the index's edge, it has just its red number. A place's name makes way for them.
 - A sliver's red figure in the table is "On no other". A phone shows that column, and leaves out "Park on it".
 - The overlap is measured on the ground, and the margin on the paper.
-- Every sheet is made, and its whole run printed, before any copy is sold. The price is what the press gets, and the copies to break even are counted across the series.
-- A price that only equals the cost of printing never breaks even either, since nothing pays for the making.
-- At a higher price the run may still be too short, and the page then names the shortest offered run that would do. If none would, it says that the price is too low. It then names the lowest offered price at which some offered run breaks even, and the shortest such run.
+- Every sheet is made, and its whole run printed, before any copy is sold. The copies to break even are counted across the series.
+- The shops' discount goes from 0% to 60%, in steps of 5. For each copy the press gets the cover price less the discount, rounded down to a penny. The takings, the profit, the verdict, the advice and the break-even chart all go by that.
+- Getting just the cost of printing never breaks even either, since nothing pays for the making.
+- At a higher price the run may still be too short, and the page then names the shortest offered run that would do. If none would, it says that the price is too low. It then names the lowest offered cover price at which some offered run breaks even at this discount, and the shortest such run.
+- With a deep discount and high costs, even £15 and a run of 6,000 may not pay. The page still says that the price is too low, but names no price or run to choose, by rule 6. It says that none on offer pays at this discount.
 - A grid that's placed by hand grows and shrinks about one sheet near the park's centre. So its staircase can go up a step as well as down.
 - The page keeps just one plan, so Back doesn't return to earlier ones. Start over, and turning Best fit on, can be undone for ten seconds, and that drops any change made since.
+- The address has `discount=35`. A link without it, or with a value that the slider doesn't offer, has 0%.
 - The address has `sheet=44525,30850,landscape` for each placed sheet, in the order first placed. A link's bad entries are skipped, and its first 20 good ones kept. With `grid=fitted`, all are ignored.
 
 ## What's proved, and what's only tested
@@ -87,7 +92,7 @@ Nothing that's drawn or written on the page is proved, and nor is anything else 
 - **The mouse's other buttons and a resting finger** are tried on the built site, by site/test/pointers.py. It sends a long touch's menu event itself, so that hasn't been tried on a real phone.
 - **Best fit** has to find the layouts that generated parks were cut to fit, to the metre. It's also compared with trying every 100 m for four designs, and its short cut is tried on generated ones. Sheets off the grid could do better.
 
-None of the eight rules is checked while the page runs. A link is: a setting that the controls don't offer, or a grid anchored over 100 km away, is replaced by the opening plan's.
+None of the ten rules is checked while the page runs. A link is: a setting that the controls don't offer, or a grid anchored over 100 km away, is replaced by the opening plan's.
 
 ## The code
 
