@@ -56,7 +56,7 @@ view Sums() {
     />
     <Sum
       label="Takings if all sell"
-      working="{printed} × {money(costs.terms.price)}"
+      working="{printed} × {money(costs.net_price())}"
       pence={costs.takings(costs.copies_printed())}
     />
     <Sum

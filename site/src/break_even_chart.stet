@@ -1,5 +1,5 @@
 // The third chart. Each sheet's cost is a band, and the takings climb through them as copies sell.
-import ./budget { longest_run }
+import ./budget { highest_price, longest_run }
 import ./grid_lines { Level, Tick }
 import ./planner
 import ./plot { Axis }
@@ -67,9 +67,18 @@ fn explanation() -> Text {
       "No run up to {longest_run.with_commas()} pays at this price. "
         + "It takes {words.money(price)}, with a run of {run.with_commas()} a sheet."
     }
+    :no_price_pays => {
+      "No price up to {words.money(highest_price)} pays at this discount, "
+        + "even with a run of {longest_run.with_commas()} a sheet."
+    }
     :never_at_this_price => {
       (price, cost) = (words.money(@budget.terms.price), words.money(@budget.copy_cost))
-      "It never breaks even: a copy sells for {price} and costs {cost} to print."
+      if @budget.terms.discount == 0 {
+        "It never breaks even: a copy sells for {price} and costs {cost} to print."
+      } else {
+        "It never breaks even: a copy sells for {price}, "
+          + "the press gets {words.money(@budget.net_price())}, and it costs {cost} to print."
+      }
     }
   }
 }
@@ -103,7 +112,7 @@ view Outlay() {
 }
 
 view Takings() {
-  copies = min(@budget.copies_printed(), @money_axis.end / @budget.terms.price)
+  copies = min(@budget.copies_printed(), @money_axis.end / @budget.net_price())
 
   <line
     class="takings"

@@ -80,6 +80,60 @@ test "the longest run is named if it just pays, and a higher price if it just do
   expect text_of(tab, "#explanation").ends_with("It takes £2.70, with a run of 5,200 a sheet.")
 }
 
+test "with a discount, the takings climb by what the press gets" {
+  tab = open_tab("/?discount=35")
+  expect text_of(tab, ".crossing") == "14,343 copies"
+  expect shows_copies(tab, ".crossing circle", "cx", 14_343.0)
+  expect shows_pounds(tab, ".crossing circle", "cy", 69_850.0)
+  expect shows_copies(tab, ".takings", "x2", 16_500.0)
+  expect shows_pounds(tab, ".takings", "y2", 80_355.0)
+}
+
+test "a discount can make the run too short, and the run that's named breaks even" {
+  tab = open_tab("/?discount=45")
+  expect text_of(tab, "#verdict") == "The print run is too short to break even."
+  expect text_of(tab, "#explanation").ends_with("This price needs a run of 1,600 a sheet.")
+  expect text_of(tab, "#accounts .total") == "Outlay £69,850 | Loss if all sell £1,870"
+  expect text_of(tab, ".shortfall") == "Sold out, and £1,870 short"
+  expect shows_pounds(tab, ".shortfall circle", "cy", 67_980.0)
+  tab.type("Print run", "1600")
+  expect text_of(tab, "#verdict") == "The series breaks even at 17,515 copies."
+  expect text_of(tab, "#accounts .total") == "Outlay £72,160 | Profit if all sell £352"
+}
+
+test "the price that's named is the cover price that would do at this discount" {
+  tab = open_tab("/?discount=45&price=450")
+  expect tab.texts(css("#accounts small"))[4] == "16,500 × £2.47"
+  expect text_of(tab, "#verdict") == "The price is too low to break even."
+  expect text_of(tab, "#explanation").ends_with("It takes £4.80, with a run of 6,000 a sheet.")
+  tab.type("Price", "480")
+  tab.type("Print run", "6000")
+  expect text_of(tab, "#verdict") == "The series breaks even at 65,834 copies."
+  expect text_of(tab, "#accounts .total").ends_with("Profit if all sell £440")
+}
+
+test "if the press gets just the cost of printing, the page gives all three amounts" {
+  tab = open_tab("/?discount=50&price=420")
+  expect text_of(tab, "#verdict") == "The series never breaks even."
+  expect text_of(tab, "#explanation")
+    == "It never breaks even: a copy sells for £4.20, the press gets £2.10, and it costs £2.10 to print."
+  tab.type("Price", "430")
+  expect text_of(tab, "#verdict") == "The price is too low to break even."
+  expect text_of(tab, "#explanation").ends_with("It takes £5.30, with a run of 5,900 a sheet.")
+  tab.type("Price", "300")
+  expect text_of(tab, "#explanation")
+    .ends_with("sells for £3, the press gets £1.50, and it costs £2.10 to print.")
+}
+
+test "where no price on the slider would do, the page says so and advises none" {
+  // A copy costs £5.60, and at £15 the press gets £6. So 6,000 of them leave £2,400 of the £3,200.
+  tab = open_tab("/?discount=60&rate=1000&price={each(1410, 1500)}")
+  expect text_of(tab, "#verdict") == "The price is too low to break even."
+  expect text_of(tab, "#explanation")
+    == "No price up to £15 pays at this discount, even with a run of 6,000 a sheet."
+  expect tab.count(css(".crossing")) == 0 and tab.count(css(".shortfall")) == 1
+}
+
 test "a sliver's band is on top whatever its number" {
   tab = open_tab("/?x=28000&y=15000")
   expect tab.attribute(css(".band.sliver"), "data-sheet") == "3"

@@ -16,8 +16,14 @@ pub const lowest_price = 50
 pub const highest_price = 1500
 pub const price_step = 10
 
-// What the press gets for a copy.
+// What a copy sells for in a shop, which is its cover price.
 pub type Price = Int where lowest_price <= it <= highest_price and it % price_step == 0
+
+pub const deepest_discount = 60
+pub const discount_step = 5
+
+// The percentage of the cover price that the shops keep.
+pub type Discount = Int where 0 <= it <= deepest_discount and it % discount_step == 0
 
 // The survey, cartography and plates for one sheet, however little park it holds.
 pub type MakingCost = Int where 20_000 <= it <= 1_000_000 and it % 10_000 == 0
@@ -25,12 +31,19 @@ pub type MakingCost = Int where 20_000 <= it <= 1_000_000 and it % 10_000 == 0
 // The paper and ink for a square metre.
 pub type PrintRate = Int where 100 <= it <= 1000 and it % 10 == 0
 
-pub data Terms { run: PrintRun, price: Price, making_cost: MakingCost, print_rate: PrintRate }
+pub data Terms {
+  run: PrintRun,
+  price: Price,
+  discount: Discount,
+  making_cost: MakingCost,
+  print_rate: PrintRate,
+}
 
 pub type BreakEven =
   | after(copies: Int)
   | run_too_short(run_needed: PrintRun)
   | price_too_low(price_needed: Price, run_needed: PrintRun)
+  | no_price_pays
   | never_at_this_price
 
 pub type Budget {
@@ -39,7 +52,7 @@ pub type Budget {
   pub readonly terms: Terms,
 }
   claim @sheets > 0 and @copy_cost > finishing_cost
-  // However dear the series is, there's a price and a run on offer that would pay for it.
+  // However dear the series is, with no discount there's a price and a run on offer that would pay.
   claim longest_run * (highest_price - @copy_cost) >= @terms.making_cost
 
 pub fn Budget.new(sheets: Size, paper: Paper, terms: Terms) -> Budget {
@@ -74,10 +87,24 @@ pub fn Budget.outlay(self) -> Int {
   @making() + @printing()
 }
 
-pub fn Budget.takings(self, copies: Int) -> Int { copies * @terms.price }
+// What the press gets for a copy, once the shop has kept its discount.
+pub fn Budget.net_price(self) -> Int {
+  claim result == @gets(@terms.price)
+
+  // The owner never counts on money that the shops keep, and loses less than a penny to rounding.
+  spec kept = @terms.price - result
+  claim 100 * (kept - 1) < @terms.price * @terms.discount <= 100 * kept
+  claim if @terms.discount == 0 { result == @terms.price }
+
+  less_discount(@terms.price, @terms.discount)
+}
+
+fn less_discount(price: Price, discount: Discount) -> Int { price * (100 - discount) / 100 }
+
+pub fn Budget.takings(self, copies: Int) -> Int { copies * @net_price() }
 
 pub fn Budget.profit_if_sold_out(self) -> Int {
-  claim result == @sheets * (@terms.run * (@terms.price - @copy_cost) - @terms.making_cost)
+  claim result == @sheets * (@terms.run * (@gets(@terms.price) - @copy_cost) - @terms.making_cost)
 
   // The owner is never shown a profit beside a warning, or a loss beside a break-even.
   claim (result >= 0) == (@break_even() is :after(_))
@@ -87,18 +114,26 @@ pub fn Budget.profit_if_sold_out(self) -> Int {
 
 pub fn Budget.break_even(self) -> BreakEven {
   spec price = @terms.price
+  spec net = @gets(price)
   spec spent = @sheets * (@terms.making_cost + @terms.run * @copy_cost)
-  claim (result == :never_at_this_price) == (price <= @copy_cost)
+  claim (result == :never_at_this_price) == (net <= @copy_cost)
   claim match result {
-    :after(copies) => is_fewest(copies, price, spent) and copies <= @sheets * @terms.run
+    :after(copies) => is_fewest(copies, net, spent) and copies <= @sheets * @terms.run
     :run_too_short(run) => @no_shorter_run_pays(price, run)
     :price_too_low(needed, run) =>
       needed > price and @no_lower_price_pays(needed) and @no_shorter_run_pays(needed, run)
+    :no_price_pays => every other: Price, run: PrintRun { not @pays(other, run) }
     :never_at_this_price => true
   }
 
+  // Whatever the discount, a copy that sells for less than it costs to print never breaks even.
+  claim if price < @copy_cost { result == :never_at_this_price }
+
+  // Only a discount can leave the owner with no price to choose.
+  claim if @terms.discount == 0 { result != :no_price_pays }
+
   // The owner is told that the series breaks even just when selling every copy would pay for it.
-  claim (result is :after(_)) == (@sheets * @terms.run * price >= spent)
+  claim (result is :after(_)) == (@sheets * @terms.run * net >= spent)
 
   // What they're advised to choose passes the very test that the verdict goes by.
   claim (result is :after(_)) == @pays(price, @terms.run)
@@ -108,19 +143,24 @@ pub fn Budget.break_even(self) -> BreakEven {
   // They aren't sent to a run that's no longer than the one that has just fallen short.
   claim if result is :run_too_short(run) { run > @terms.run }
 
-  if @terms.price <= @copy_cost { return :never_at_this_price }
-  copies = @outlay().ceil_div(@terms.price)
+  if @net_price() <= @copy_cost { return :never_at_this_price }
+  copies = @outlay().ceil_div(@net_price())
   if copies <= @copies_printed() { return :after(copies) }
-  needed = @price_needed()
+  needed = @price_needed() else return :no_price_pays
   if @terms.price < needed { return :price_too_low(needed, @run_needed(needed)) }
   :run_too_short(@run_needed(@terms.price))
 }
 
-fn Budget.price_needed(self) -> Price {
-  claim @pays(result, longest_run) and @no_lower_price_pays(result)
+fn Budget.price_needed(self) -> Price? {
+  claim match result {
+    some(price) => @pays(price, longest_run) and @no_lower_price_pays(price)
+    none => every price: Price, run: PrintRun { not @pays(price, run) }
+  }
+
   claim never panics
 
-  round_up(@copy_cost + @terms.making_cost.ceil_div(longest_run), price_step)
+  net = @copy_cost + @terms.making_cost.ceil_div(longest_run)
+  Price.of(round_up((100 * net).ceil_div(100 - @terms.discount), price_step))
 }
 
 fn Budget.run_needed(self, price: Price) -> PrintRun {
@@ -128,14 +168,20 @@ fn Budget.run_needed(self, price: Price) -> PrintRun {
   claim @pays(price, result) and @no_shorter_run_pays(price, result)
   claim never panics
 
-  round_up(@terms.making_cost.ceil_div(price - @copy_cost), run_step)
+  round_up(
+    @terms.making_cost.ceil_div(less_discount(price, @terms.discount) - @copy_cost),
+    run_step,
+  )
 }
 
 fn round_up(amount: Int, step: Int) -> Int { amount.ceil_div(step) * step }
 
+// The cover price, less the shops' share of it. Any part of a penny goes to the shops.
+spec fn Budget.gets(self, price: Int) -> Int { price - (price * @terms.discount).ceil_div(100) }
+
 // Whether selling all of a sheet's run would pay for making and printing it.
 spec fn Budget.pays(self, price: Int, run: Int) -> Bool {
-  run * price >= @terms.making_cost + run * @copy_cost
+  run * @gets(price) >= @terms.making_cost + run * @copy_cost
 }
 
 spec fn Budget.no_shorter_run_pays(self, price: Price, run: PrintRun) -> Bool {

@@ -1,4 +1,4 @@
-const terms = Terms { run: 1500, price: 750, making_cost: 320_000, print_rate: 300 }
+const terms = Terms { run: 1500, price: 750, discount: 0, making_cost: 320_000, print_rate: 300 }
 
 // A1 is just under half a square metre, and A0 just under a whole one.
 expect copy_cost(:a1, 300) == 210
@@ -31,11 +31,35 @@ test "a higher price is advised only once the longest run falls short" {
 
 test "the dearest series of all pays at a price that's offered" {
   // A copy costs £10.60, and 5,883 times £1.70 is the first to reach £10,000.
-  dearest = Terms { run: 100, price: 1070, making_cost: 1_000_000, print_rate: 1000 }
+  dearest = Terms { ..terms, run: 100, price: 1070, making_cost: 1_000_000, print_rate: 1000 }
   expect Budget(10, :a0, dearest).break_even() == :price_too_low(1230, 5900)
 }
 
 test "a series can break even with its very last copy" {
   budget = Budget(2, :a1, Terms { ..terms, run: 1000, price: 530 })
   expect budget.break_even() == :after(2000) and budget.profit_if_sold_out() == 0
+}
+
+test "what the press gets is rounded down on each copy, and not on the takings" {
+  // 65% of £7.50 is £4.87½.
+  budget = Budget(11, :a1, Terms { ..terms, discount: 35 })
+  expect budget.net_price() == 487 and budget.takings(16_500) == 8_035_500
+  expect budget.outlay() == 6_985_000 and budget.break_even() == :after(14_343)
+}
+
+test "half a penny over the cost of printing is rounded away, and never breaks even" {
+  // A copy costs £2.25, and 55% of £4.10 is £2.25½.
+  budget = Budget(10, :a1, Terms { ..terms, price: 410, discount: 45, print_rate: 330 })
+  expect budget.copy_cost == 225
+  expect budget.break_even() == :never_at_this_price
+}
+
+test "the highest price is advised if it just pays, and none if it just doesn't" {
+  // A copy costs £5.60. At £15 the press gets £6, so 6,000 copies leave £2,400.
+  dear = Terms { ..terms, price: 1490, discount: 60, making_cost: 240_000, print_rate: 1000 }
+  expect Budget(10, :a1, dear).break_even() == :price_too_low(1500, 6000)
+  expect Budget(10, :a1, Terms { ..dear, price: 1500 }).break_even() == :run_too_short(6000)
+  expect Budget(10, :a1, Terms { ..dear, price: each(1410, 1500), making_cost: 250_000 })
+      .break_even()
+    == :no_price_pays
 }

@@ -28,7 +28,7 @@ view Verdict(budget: Budget) {
     :run_too_short(_) => {
       "The print run is " <b class="loss">"too short to break even"</b> "."
     }
-    :price_too_low(_, _) => {
+    :price_too_low(_, _) | :no_price_pays => {
       "The price is " <b class="loss">"too low to break even"</b> "."
     }
     :never_at_this_price => { "The series " <b class="loss">"never breaks even"</b> "." }

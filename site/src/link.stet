@@ -1,6 +1,6 @@
 // A plan as an address, so that it outlasts a reload and can be sent to someone.
 import web
-import ./budget { MakingCost, Price, PrintRate, PrintRun, Terms }
+import ./budget { Discount, MakingCost, Price, PrintRate, PrintRun, Terms }
 import ./ground { Point }
 import ./placing { Placed, PlacedSheets, Position, most_placed }
 import ./plan { Placement, Plan, opening, opening_anchor }
@@ -15,7 +15,7 @@ pub fn to_plan(plan: Plan) -> Text {
 
   "?scale={design.scale}&paper={design.paper.name}&orientation={design.orientation.name}"
     + "&margin={design.margin}&overlap={design.overlap}&run={terms.run}&price={terms.price}"
-    + "&making={terms.making_cost}&rate={terms.print_rate}&{grid}"
+    + "&discount={terms.discount}&making={terms.making_cost}&rate={terms.print_rate}&{grid}"
     + placement.placed().map(it => "&sheet={it.x},{it.y},{it.orientation.name}").join("")
 }
 
@@ -43,6 +43,7 @@ fn Query.terms(self) -> Terms {
   Terms {
     run: PrintRun.of(@number("run")) else usual.run,
     price: Price.of(@number("price")) else usual.price,
+    discount: Discount.of(@number("discount")) else usual.discount,
     making_cost: MakingCost.of(@number("making")) else usual.making_cost,
     print_rate: PrintRate.of(@number("rate")) else usual.print_rate,
   }

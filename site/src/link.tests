@@ -38,3 +38,10 @@ test "a link's bad sheets are skipped, and its first 20 good ones kept" {
 expect read_plan("/?sheet=1,2,portrait&grid=fitted").placement == :fitted
 expect read_plan("/?sheet=1%2C2%2Cportrait&x=far").placement.placed().size == 1
 expect read_plan("/?price=800&price=900").terms.price == 900
+
+test "a link without a discount, or with one that the slider doesn't offer, has 0%" {
+  expect read_plan("/?discount={each("33", "65", "-5", "half", "")}") == opening
+  expect read_plan("/?price=900").terms.discount == 0
+}
+
+expect read_plan("/?discount=60").terms.discount == 60

@@ -37,7 +37,7 @@ pub const opening = Plan {
     margin: 20,
     overlap: 1000,
   },
-  terms: Terms { run: 1500, price: 750, making_cost: 320_000, print_rate: 300 },
+  terms: Terms { run: 1500, price: 750, discount: 0, making_cost: 320_000, print_rate: 300 },
   placement: :by_hand(opening_anchor, []),
 }
 

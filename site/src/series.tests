@@ -3,7 +3,7 @@ import ./outline { areas_added, encloses_some, is_all_on }
 import ./placing { Placed }
 import ./sheet_design { a1_at_25k }
 
-const terms = Terms { run: 1500, price: 750, making_cost: 320_000, print_rate: 300 }
+const terms = Terms { run: 1500, price: 750, discount: 0, making_cost: 320_000, print_rate: 300 }
 
 test "a park 21 km by 10 km spills onto a sliver, which costs as much as the full sheet" {
   park = Park(210, List.filled(100, List.filled(210, true)))
