@@ -1,5 +1,5 @@
 // The sums behind the break-even, and the costs that they start from.
-import ./budget { Terms, finishing_cost }
+import ./budget { Terms, deepest_discount, discount_step, finishing_cost }
 import ./planner
 import ./slider { Slider }
 import ./words { money }
@@ -27,9 +27,20 @@ pub view Accounts() {
       step="10"
       on.slide={planner.set_terms(Terms { ..planner.terms, print_rate: value })}
     />
+    <Slider
+      label="Shops' discount"
+      reading="{planner.terms.discount}%, leaving {money(planner.series.budget.net_price())}"
+      unit="a copy"
+      amount={planner.terms.discount}
+      min="0"
+      max={deepest_discount}
+      step={discount_step}
+      on.slide={planner.set_terms(Terms { ..planner.terms, discount: value })}
+    />
     <p>
       "Making is the survey, cartography and plates. "
-      "Printing is paper and ink, and {finishing_cost}p to fold and cover each copy."
+      "Printing is paper and ink, and {finishing_cost}p to fold and cover each copy. "
+      "Price is the cover price, and the shops keep their discount out of it."
     </p>
   </section>
 }
