@@ -76,6 +76,7 @@ const extremes: List<Text> = [
   "/?scale=20000&paper=a2&margin=40&overlap=3000&run=6000&making=1000000&rate=1000&price=1500",
   "/?scale=20000&paper=a0&x=22300&y=22800&price=50",
   "/?scale=60000&paper=a0&margin=0&grid=fitted&run=100&making=20000&rate=100&price=360",
+  "/?scale=20000&paper=a2&margin=40&overlap=3000&run=6000&making=1000000&rate=1000&price=50&discount=60",
 ]
 
 test "at the ends of their ranges, all of the line charts' lettering is inside them" {

@@ -26,6 +26,7 @@ data Model {
   overlap: Int = 1000,
   run: Int = 1500,
   price: Int = 750,
+  discount: Int = 0,
   making: Int = 320_000,
   rate: Int = 300,
   placed: List<Single> = [],
@@ -39,6 +40,7 @@ type Move =
   | overlap
   | run
   | price
+  | discount
   | making
   | rate
   | drag
@@ -54,6 +56,16 @@ fn Model.copy_cost(self) -> Int {
   60 + (@paper.long * @paper.short * @rate + 999_999) / 1_000_000
 }
 
+// What the press gets for a copy at this cover price, in whole pence.
+fn Model.gets(self, price: Int) -> Int { (100 * price - @discount * price) / 100 }
+
+// The highest price on the slider that leaves the press no more than this.
+fn Model.last_leaving(self, most: Int) -> Int {
+  var price = 1500
+  while @gets(price) > most { price -= 10 }
+  price
+}
+
 // `luck` is a random number, which chooses where the control is set.
 fn Model.make(edit self, tab: BrowserTab, move: Move, luck: Int) {
   match move {
@@ -62,8 +74,9 @@ fn Model.make(edit self, tab: BrowserTab, move: Move, luck: Int) {
     :overlap => @overlap = slide(tab, "Overlap", luck % 31 * 100)
     :run => @run = slide(tab, "Print run", 100 + luck % 60 * 100)
     :price => @price = slide(tab, "Price", 50 + luck % 146 * 10)
-    :undercut => @price = slide(tab, "Price", (@copy_cost() - 1) / 10 * 10)
-    :shave => @price = slide(tab, "Price", @copy_cost() / 10 * 10 + 10)
+    :discount => @discount = slide(tab, "Shops' discount", 5 + luck % 12 * 5)
+    :undercut => @price = slide(tab, "Price", @last_leaving(@copy_cost() - 1))
+    :shave => @price = slide(tab, "Price", min(@last_leaving(@copy_cost()) + 10, 1500))
     :making => @making = slide(tab, "Making a sheet", 20_000 + luck % 99 * 10_000)
     :rate => @rate = slide(tab, "Paper and ink", 100 + luck % 91 * 10)
     :paper => {
@@ -193,7 +206,10 @@ fn expect_slivers(tab: BrowserTab, slivers: [Int], limit: Str) {
 
 fn Model.expect_sums(self, tab: BrowserTab, sheets: Int, slivers: Int) {
   (making, printing) = (sheets * @making, sheets * @run * @copy_cost())
-  (outlay, takings) = (making + printing, sheets * @run * @price)
+  net = @gets(@price)
+  expect tab.texts(css("#accounts .control b"))[2].starts_with("{@discount}%, ")
+  expect pence(tab.texts(css("#accounts .control b"))[2].cut(',').1 else "") == net
+  (outlay, takings) = (making + printing, sheets * @run * net)
   expect tab.texts(css("#accounts dd")).map(it => pence(it))
     == [making, printing, outlay, outlay / sheets * slivers, takings, (takings - outlay).abs()]
   expect tab.texts(css("#sheet-list tbody tr > :last-child")).sum(it => pence(it)) == outlay
@@ -201,13 +217,13 @@ fn Model.expect_sums(self, tab: BrowserTab, sheets: Int, slivers: Int) {
   expect pence(text_of(tab, ".outlay")) == outlay
   expect tab.has_text(css("#accounts dl"), if takings < outlay { "Loss" } else { "Profit" })
 
-  copies = "{((outlay + @price - 1) / @price).with_commas()} copies"
-  is_hopeless = @price <= @copy_cost()
-  (price, run) = @first_paying()
+  copies = "{((outlay + net - 1) / net).with_commas()} copies"
+  is_hopeless = net <= @copy_cost()
+  paying = @first_paying()
   expect text_of(tab, "#verdict")
     == if is_hopeless {
       "The series never breaks even."
-    } else if price > @price {
+    } else if paying?.0 != @price {
       "The price is too low to break even."
     } else if takings < outlay {
       "The print run is too short to break even."
@@ -219,6 +235,11 @@ fn Model.expect_sums(self, tab: BrowserTab, sheets: Int, slivers: Int) {
   expect text_of(tab, ".crossing") == if takings < outlay { "" } else { copies }
   if takings < outlay and not is_hopeless {
     advice = text_of(tab, "#explanation")
+    (price, run) = paying else {
+      expect advice.starts_with("No price up to £15 pays at this discount")
+      return
+    }
+
     expect advice.ends_with("a run of {run.with_commas()} a sheet.")
     expect pence((advice.cut_text("£").1 else "").cut(' ').0)
       == if price > @price { price } else { 0 }
@@ -226,14 +247,15 @@ fn Model.expect_sums(self, tab: BrowserTab, sheets: Int, slivers: Int) {
 }
 
 // Tries each run on the slider at this price, and then at each higher price, until one pays.
-fn Model.first_paying(self) -> (Int, Int) {
+fn Model.first_paying(self) -> (Int, Int)? {
   for price in @price..=1500 by 10 {
     for run in 100..=6000 by 100 {
-      if run * price >= @making + run * @copy_cost() { return (price, run) }
+      if run * @gets(price) >= @making + run * @copy_cost() { return (price, run) }
     }
   }
 
-  panic("no price pays")
+  expect @discount > 0
+  none
 }
 
 // The number that a text's digits spell, which is 0 if it has none.
@@ -287,6 +309,22 @@ test "the page agrees with the model for a single sheet" {
   tab = open_tab("/?scale=60000&paper=a0&margin=0&grid=fitted")
   expect tab.count(css(".frame")) == 1
   Model { scale: 60_000, paper: :a0, margin: 0 }.expect_page(tab)
+}
+
+test "the sums agree with the model at every discount, from a profit to never breaking even" {
+  set_time_limit(120s)
+
+  // A copy costs £5.60. The run is too short from 40%, the price too low at 55%, and no price pays
+  // at 60%, where £14 leaves just that cost.
+  tab = open_tab("/?price=1410&rate=1000&making=500000")
+  var model = Model { price: 1410, rate: 1000, making: 500_000 }
+  for discount in 0..=60 by 5 {
+    model.discount = slide(tab, "Shops' discount", discount)
+    model.expect_sums(tab, 11, 2)
+  }
+
+  model.price = slide(tab, "Price", 1400)
+  model.expect_sums(tab, 11, 2)
 }
 
 data Case { address: Text, sheets: Int, slivers: List<Int>, limit: Text, cost: Text }
