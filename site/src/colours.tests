@@ -159,3 +159,24 @@ test "a placed sheet's frame is a broken line, and a selected sheet's is heavier
   expect 2 * Picture(tab, "selected").inside(edge).count(is_ink)
     > 3 * plain.inside(edge).count(is_ink)
 }
+
+test "the index's focus outline can be seen, and is clear of the legend and the scale bar" {
+  browser_only()
+  set_time_limit(120s)
+  width = each(390, 1400)
+  tab = open_tab("/")
+  tab.resize(width, 1000)
+  tab.click(badge(9))
+  tab.press("right")
+  picture = Picture(tab, "focus-{width}")
+  index = tab.bounding_box("Sheet grid")
+  legend = tab.bounding_box(css(".index .legend"))
+  expect tab.bounding_box(css(".scale-bar")).y >= legend.y
+
+  // The outline runs below the index, and there's bare paper between it and the legend's top.
+  foot = index.y + index.height
+  expect picture.has_line(index, foot + 3.0, colour => is_blue(colour) and is_ink(colour))
+  gap = BoundingBox { ..legend, y: legend.y - 2.0, height: 2.0 }
+  expect gap.y >= foot + 3.0
+  expect picture.inside(gap).all(colour => colour == (0xfb, 0xf9, 0xf4))
+}

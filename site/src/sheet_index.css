@@ -30,6 +30,9 @@ svg:not(.held) .badge { cursor: pointer; }
 .sheet-label.sliver .sheet-number { fill: var(--paper); }
 .sheet-label.sliver .adds { fill: var(--red); }
 
+/* The index's focus outline is drawn outside it, and needs room above the legend. */
+.legend { margin-top: 0.5rem; }
+
 .swatch.placed { border: 1.5px dashed; }
 
 .legend .scale-bar {
