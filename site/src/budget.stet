@@ -160,7 +160,12 @@ fn Budget.price_needed(self) -> Price? {
   claim never panics
 
   net = @copy_cost + @terms.making_cost.ceil_div(longest_run)
-  Price.of(round_up((100 * net).ceil_div(100 - @terms.discount), price_step))
+  cover = (100 * net).ceil_div(100 - @terms.discount)
+
+  // No run pays unless the press gets `net`, and `cover` is the least that leaves it that.
+  prove every price: Price, run: PrintRun { @gets(price) >= net or not @pays(price, run) }
+  prove every price: Price { (@gets(price) >= net) == (price >= cover) }
+  Price.of(round_up(cover, price_step))
 }
 
 fn Budget.run_needed(self, price: Price) -> PrintRun {
@@ -168,10 +173,9 @@ fn Budget.run_needed(self, price: Price) -> PrintRun {
   claim @pays(price, result) and @no_shorter_run_pays(price, result)
   claim never panics
 
-  round_up(
-    @terms.making_cost.ceil_div(less_discount(price, @terms.discount) - @copy_cost),
-    run_step,
-  )
+  net = less_discount(price, @terms.discount)
+  prove net == @gets(price)
+  round_up(@terms.making_cost.ceil_div(net - @copy_cost), run_step)
 }
 
 fn round_up(amount: Int, step: Int) -> Int { amount.ceil_div(step) * step }

@@ -1,5 +1,5 @@
 // A series is the one list of sheets that the page draws, counts and costs.
-import ./budget { Budget, Terms }
+import ./budget { Budget, Discount, Terms }
 import ./grid
 import ./ground { Point, Rect, is_covered }
 import ./numbering { SheetId, Slot }
@@ -177,4 +177,20 @@ pub fn Series.sliver_limit(self) -> Int {
   claim result * 10 * @sheets.size <= @whole_area < (result + 1) * 10 * @sheets.size
 
   @whole_area.floor_div(slivers_to_a_share * @sheets.size)
+}
+
+// Whatever the shops keep, the owner makes the same sheets and pays as much for them.
+pub proof fn discount_changes_no_sheet(
+  park: Park,
+  design: SheetDesign,
+  anchor: Point,
+  terms: Terms,
+  placed: PlacedSheets,
+  discount: Discount,
+) {
+  claim if Series(park, design, anchor, terms, placed: placed) returns before {
+    if Series(park, design, anchor, Terms { ..terms, discount }, placed: placed) returns after {
+      after.sheets == before.sheets and after.budget.outlay() == before.budget.outlay()
+    }
+  }
 }
