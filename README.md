@@ -74,19 +74,21 @@ These are proved, for every park, setting, position of the grid and list of plac
 | The staircase has every scale, and at each one its step has as many sheets as the series would. The saving that's offered is the nearest step at a smaller scale with fewer sheets. | That the page gives them all the same plan is only tested, and so is the money saved. |
 | A sheet is a sliver exactly when what it adds is under a tenth of an even share, with nothing rounded. That's measured over just the ground that no other sheet shows. The legend's limit is that tenth, rounded down to a square metre. | Measuring the park, on that ground and in all, is only tested. So is making slivers red. |
 | A series' budget is for as many sheets as it lists, and the outlay is that many times the cost of one. A copy costs its finishing and the whole of the chosen paper, rounded up to a penny. | The 60p for finishing, and the slivers' share of the outlay, are only tested. |
-| The verdict is "never" exactly when the price is no more than the cost of printing a copy, and "breaks even" exactly when selling every copy would leave no loss. The copies that it names are the fewest that would do. | Its wording is only tested. |
-| Any other verdict advises an offered run that breaks even, and no shorter one would. It advises a higher price only where no offered run pays, and then the lowest offered that would do. There's always such a price. | The sliders take their ranges from the same constants, but that they reach what's advised is only tested. |
+| The press gets the cover price less the discount, rounded down to a penny, and at 0% the whole price. The profit goes by that. | The takings that the sums and the chart show are only tested. |
+| Changing the discount changes no sheet of the series, nor the outlay. | The staircase is never given the discount. That its slider changes nothing else in the plan is only tested. |
+| The verdict is "never" exactly when the press gets no more than the cost of printing a copy, and "breaks even" exactly when selling every copy would leave no loss. The copies that it names are the fewest that would do, after the discount. | Its wording is only tested. |
+| Any other verdict advises an offered run that breaks even at this discount, and no shorter one would. It advises a higher price only where no offered run pays, and then the lowest offered that would do. It advises nothing only where no offered price and run would pay, which is never so at 0%. | The sliders take their ranges from the same constants, but that they reach what's advised is only tested. |
 | A press takes hold exactly when it's the main button's. The browser's menu calls off a drag exactly when it isn't for a touch. | That the index's events reach those two handlers is only tested, and so is whether it's the grid or a sheet that's held. |
 
 Nothing that's drawn or written on the page is proved, and nor is anything else that the controls do. The tests cover the rest like this:
 
-- **The whole page** is compared with a plain model as each control is worked and sheets are slid and turned, and for a series of one sheet and of dozens, with 20 placed. That reads back the frames, each place that counts them or marks a sliver, the sums, the verdict and its advice.
+- **The whole page** is compared with a plain model as each control is worked and sheets are slid and turned, and for a series of one sheet and of dozens, with 20 placed. That reads back the frames, each place that counts them or marks a sliver, the sums, the verdict and its advice. For one plan, the sums are compared at every discount.
 - **The staircase** has to agree with the series after every event of every page test, by a `tested claim` in planner.stet. Both of its lines are read back after a drag, and after a change of paper, orientation, margin or overlap.
 - **The address** has to hold the plan after every event, by another `tested claim` there.
 - **The selection** has to be a sheet of the series after every event, by a third. That it follows the right sheet rests on examples, as do Release, Undo and the notices.
 - **The park that's drawn** is compared with the surveyed boundary, point for point, and its place on the screen with the sheets'.
 - **The hectares** have to be just what's inside the boundary. That's tried at each hectare in and around Carrow Fells, and on generated outlines. Generated series are checked against the boundary itself.
-- **Slivers' colours** are read from screenshots of the opening plan, in light and dark. So are a placed frame's dashes and a selected one's weight, in light. A plain `stet test` lists those tests as not run, and site/test/colours.sh runs them.
+- **Slivers' colours** are read from screenshots of the opening plan, in light and dark. So are a placed frame's dashes and a selected one's weight, in light, and the gap between the index's focus outline and its legend, at two widths. A plain `stet test` lists those tests as not run, and site/test/colours.sh runs them.
 - **The areas that decide which sheets are slivers** are compared with a count of hectares, and for generated series, with what the boundary encloses. That the emptiest spare sheet goes first is compared with a plain model, on generated plans with placed sheets.
 - **The sheets' labels** are measured in Chromium, for six crowded plans at four widths. The room that's allowed for them is tried on generated plans, with placed sheets too.
 - **The mouse's other buttons and a resting finger** are tried on the built site, by site/test/pointers.py. It sends a long touch's menu event itself, so that hasn't been tried on a real phone.
