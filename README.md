@@ -60,31 +60,33 @@ SPEC.md leaves the rest open, and it's decided like this.
 
 ## What's proved, and what's only tested
 
-These are proved, for every park, setting, position of the grid and list of placed sheets. A proof says nothing about a call that panics, as making a series of an empty park would.
+The proofs are about what's worked out from a plan, and hold for every park, setting, position of the grid and list of placed sheets. They say nothing about a call that panics, as making a series of an empty park would.
 
-| Proved | Where the proof stops |
+**All that goes into a plan, and all that's shown of it, is only tested.** That means what the sliders, keys, drags, Undo and the address do to the plan, that every chart is given the same plan, and all that's drawn or written. REVIEWS.md has a case where Undo during a drag loses the placed sheets.
+
+| Proved | Not proved |
 |-|-|
-| Each square metre of the park's hectares is on a sheet of the series. | Turning the boundary into hectares is only tested. |
-| Each grid sheet has some park that no other sheet shows, placed or not, so none is spare or listed twice. | Another choice of sheets might still be shorter. |
-| Each of the plan's placed sheets is in the series just once, on its centre and its own way up, at the size that the design gives it. The rest are the grid's. | That the controls and the address leave the placed sheets alone is only tested. |
-| Placing or releasing a sheet changes no other placed sheet, nor their order. Placing is refused exactly for a 21st sheet, or a coordinate beyond ±100,000. | Which sheet the page asks for, where, and which reason it gives, are only tested. |
-| The papers have their ISO sizes. Each sheet shows just the ground that fits inside its margins, rounded down to a metre. | The names on the buttons are only tested. |
-| The sheets are numbered by the rule above, ties included. The grid is regular, and its neighbours share just the overlap. | Where a drag or Best fit puts that grid is only tested. |
-| Anchoring a moved grid on the sheet nearest the park's centre shifts none of its sheets. | How far a drag or a key moves it is only tested. |
-| The staircase has every scale, and at each one its step has as many sheets as the series would. The saving that's offered is the nearest step at a smaller scale with fewer sheets. | That the page gives them all the same plan is only tested, and so is the money saved. |
-| A sheet is a sliver exactly when what it adds is under a tenth of an even share, with nothing rounded. That's measured over just the ground that no other sheet shows. The legend's limit is that tenth, rounded down to a square metre. | Measuring the park, on that ground and in all, is only tested. So is making slivers red. |
-| A series' budget is for as many sheets as it lists, and the outlay is that many times the cost of one. A copy costs its finishing and the whole of the chosen paper, rounded up to a penny. | The 60p for finishing, and the slivers' share of the outlay, are only tested. |
-| The press gets the cover price less the discount, rounded down to a penny, and at 0% the whole price. The profit goes by that. | The takings that the sums and the chart show are only tested. |
-| Changing the discount changes no sheet of the series, nor the outlay. | The staircase is never given the discount. That its slider changes nothing else in the plan is only tested. |
-| The verdict is "never" exactly when the press gets no more than the cost of printing a copy, and "breaks even" exactly when selling every copy would leave no loss. The copies that it names are the fewest that would do, after the discount. | Its wording is only tested. |
-| Any other verdict advises an offered run that breaks even at this discount, and no shorter one would. It advises a higher price only where no offered run pays, and then the lowest offered that would do. It advises nothing only where no offered price and run would pay, which is never so at 0%. | The sliders take their ranges from the same constants, but that they reach what's advised is only tested. |
-| A press takes hold exactly when it's the main button's. The browser's menu calls off a drag exactly when it isn't for a touch. | That the index's events reach those two handlers is only tested, and so is whether it's the grid or a sheet that's held. |
+| Every square metre of the park's hectares is on a sheet. | Turning the boundary into hectares is only tested. |
+| No grid sheet is spare or listed twice. Each shows some park that no other sheet does. | Another choice of sheets from the same grid can be fewer. That Best fit finds the best place for the grid is only tested. |
+| Each of the plan's placed sheets is in the series once, where it was put and the way up that it was left. The other sheets are the grid's. | |
+| Placing or releasing a sheet changes no other placed sheet, nor their order. Placing is refused just for a 21st sheet, or a coordinate beyond ±100,000 m. | Which of the two reasons it gives is only tested. |
+| The papers have their ISO sizes. Each sheet shows just the ground that fits inside its margins at the scale, rounded down to a metre. | |
+| The grid is regular, and its neighbours share just the overlap. The sheets are numbered by the rule above, ties included. | |
+| After a move, the page changes which sheet the grid grows about. That shifts no sheet. | |
+| The staircase has every scale, and gives each the number of sheets that the series would have. The saving that it offers is the nearest step at a smaller scale with fewer sheets. | The money saved is only tested. |
+| A sheet is a sliver exactly when it adds under a tenth of an even share, with nothing rounded. Only ground that's on no other sheet counts. The legend's limit is that tenth, rounded down to a square metre. | Measuring the park's area, on that ground and in all, is only tested. So are the number of slivers and their share of the outlay. |
+| The outlay is the number of sheets in the series times the cost of one. A copy costs its finishing and the whole of its paper, rounded up to a penny. | The 60p for finishing is only tested, and so is the outlay's split into Making and Printing. |
+| The press gets the cover price less the discount, rounded down to a penny, and at 0% the whole price. The profit goes by that. | The takings in the sums and on the chart are only tested. |
+| The discount changes no sheet and none of the outlay. | The staircase needs no proof of that, since it's never given the discount. |
+| The verdict is "never" exactly when the press gets no more than a copy costs to print. It's "breaks even" exactly when selling every copy would leave no loss, and then names the fewest copies that would do. | |
+| "Too short" names the shortest offered run that breaks even at this price and discount. "Too low" means that no offered run does. It names the lowest offered price that would, and the shortest run at that price. It names none only if none would pay, which is never so at 0%. | That the sliders reach every offered run and price is only tested. |
+| Only the main button or a finger can begin a drag. The browser's menu calls a drag off, unless it's for a touch. | That the index's events reach that code is only tested. So is what a drag moves, and that calling it off puts things back. |
 
-Nothing that's drawn or written on the page is proved, and nor is anything else that the controls do. The tests cover the rest like this:
+The tests cover the rest like this:
 
 - **The whole page** is compared with a plain model as each control is worked and sheets are slid and turned, and for a series of one sheet and of dozens, with 20 placed. That reads back the frames, each place that counts them or marks a sliver, the sums, the verdict and its advice. For one plan, the sums are compared at every discount.
 - **The staircase** has to agree with the series after every event of every page test, by a `tested claim` in planner.stet. Both of its lines are read back after a drag, and after a change of paper, orientation, margin or overlap.
-- **The address** has to hold the plan after every event, by another `tested claim` there.
+- **The address** has to hold the plan after every event, by another `tested claim` there. That's the address that Copy link gives. The browser's address bar can be a moment behind it after a long drag.
 - **The selection** has to be a sheet of the series after every event, by a third. That it follows the right sheet rests on examples, as do Release, Undo and the notices.
 - **The park that's drawn** is compared with the surveyed boundary, point for point, and its place on the screen with the sheets'.
 - **The hectares** have to be just what's inside the boundary. That's tried at each hectare in and around Carrow Fells, and on generated outlines. Generated series are checked against the boundary itself.
