@@ -32,3 +32,34 @@ None of these is counted as a bug.
 5. **Should a sliver's figure always read as under the limit?** `/?scale=20000&paper=a2&sheet=44525,30850,landscape` shows "adds 4.1 km²" in red, above "Sliver: adds under 4.1 km²".
 6. **Does it matter that the address bar lags?** After a long drag it was up to 0.4 seconds behind, and a reload in that time put the sheet back part of the way. Copy link was right. One random step's reload, after 0.3 seconds, also differed. That didn't recur with a longer wait.
 7. **Should the table fit a small laptop?** From 1,000 to 1,100 pixels wide, even the opening plan's table has to be scrolled sideways to read Cost.
+
+## 2027-01-08, a second review, at 13eaa96
+
+One more bug was found: the sliders can't be seen in high contrast. No wrong figure or chart was found. The code hasn't changed since the review above, so its bug and its questions are still open.
+
+### What was tried
+
+This looked where the first review didn't. It was all on the built site, in Chromium, with phones and touch emulated.
+
+- 606 random plans, many at the sliders' ends, at four widths from 320 to 1,400 pixels. The break-even chart's outlay, takings and crossing were read off its own axes, and compared with separate sums. The 10 km bar was measured against the frames, and the charts' words against each other.
+- A click on each of 134 steps of the staircase, with up to 20 placed sheets. Each gave the scale and the sheets that it promised.
+- 800 changes of scale, overlap or margin with a sheet selected. The selection never went to a wrong sheet.
+- Sorting a table of 69 sheets by each column but Cost, and pointing at every number, band and row of the opening plan.
+- Six Undo notices at once, Undo among other notices, leaving the page and coming Back, and links with a `#` or escaped commas.
+- Drags that end outside the index, or meet the wheel or a second button, unsteady taps, and arrow keys held for 13 seconds. The slowest was holding a key through all the margins on A2, which took 4 seconds.
+- High contrast, printing, a phone on its side, scrolling by finger, the controls' names for a screen reader, and whether Tab ever leaves the focus hidden.
+
+### Bug: in high contrast, all eight sliders are invisible
+
+- **Input.** Open `/` with forced colours, which is what Windows' contrast themes turn on. Here that was `chromium --force-high-contrast`, and DevTools' `forced-colors: active`, in both light and dark.
+- **Right answer.** Each slider has a track and a thumb that can be seen. SPEC.md has the owner change the scale, overlap, print run and price, and the sliders are the page's controls for those.
+- **What it did.** Scale, Overlap, Print run, Price, Margin, Making a sheet, Paper and ink, and Shops' discount each showed their words over a blank space, so they read as fixed figures. They still work unseen: a click in the middle of the blank under Scale went from 1:25,000 to 1:40,000. The buttons, Best fit and the three charts could all be seen.
+
+### For the owner to decide
+
+None of these is counted as a bug. They're numbered on from the first review's.
+
+8. **Should scrolling on a phone be able to change the plan?** A swipe up or down that begins on a slider scrolls the page, and also sets the slider to where the finger landed. At 390 by 800, one swipe from the foot of the opening plan set the discount to 50%, and turned a profit of £53,900 into a loss of £7,975. There's no Undo for it. A plain slider does the same in Chromium.
+9. **Should the index fit a phone on its side?** At 844 by 390, it's 605 pixels tall, and leaves 25 at each side to scroll by. On `/?grid=fitted`, the first swipe up the middle scrolled to it. The next three scrolled nothing, but dragged the grid, which turned Best fit off and took 9 sheets to 10.
+10. **Is the page meant to be printed?** With backgrounds off, the chosen paper is the faintest of the five. The chosen orientation's icon vanishes, so a landscape plan shows just the portrait one. A page break can also part the two line charts from their headings.
+11. **Should the staircase's marker keep clear of its key?** In 12 of the 606 plans, the marker's words, such as "20 sheets", ran into "Best fit at each scale".
