@@ -1,0 +1,61 @@
+// What a finger does to a slider.
+import test_tabs { BrowserTab, css, open_blank_tab }
+import ./helpers { text_of }
+
+with test_tabs
+
+const discount = "Shops' discount"
+
+fn open_on_phone(address: Str) -> BrowserTab {
+  tab = open_blank_tab()
+  tab.add_touch_screen()
+  tab.resize(390, 800)
+  tab.visit(address)
+  tab
+}
+
+// How far the page is scrolled.
+fn scrolled(tab: BrowserTab) -> F64 { -tab.bounding_box(css("html")).y }
+
+// Brings a slider as near to the middle of the screen as it will come.
+fn scroll_to(tab: BrowserTab, slider: Str) {
+  tab.scroll_by(css("h1"), 0.0, tab.bounding_box(slider).y - 400.0)
+}
+
+// Puts a finger down this share of the way along a slider, and gives that in pixels.
+fn land(tab: BrowserTab, slider: Str, share: F64) -> F64 {
+  x = share * tab.bounding_box(slider).width
+  tab.finger_down(slider, x, 14.0)
+  x
+}
+
+fn bottom_line(tab: BrowserTab) -> Text { text_of(tab, "#accounts dl > :last-child") }
+
+test "a swipe from the shops' discount scrolls the page, and leaves the profit as it was" {
+  set_time_limit(120s)
+  tab = open_on_phone("/")
+  scroll_to(tab, discount)
+  x = land(tab, discount, 0.8)
+  before = scrolled(tab)
+
+  // It's near the foot of the page, so this is as far as the screen goes.
+  tab.finger_move(discount, x, 799.0 - tab.bounding_box(discount).y)
+  tab.finger_up()
+  expect scrolled(tab) < before - 100.0
+  expect tab.value(discount) == "0" and bottom_line(tab) == "Profit if all sell £53,900"
+}
+
+test "a tap on a slider sets it, and so does a drag along it" {
+  set_time_limit(120s)
+  tab = open_on_phone("/")
+  x = land(tab, discount, 0.82)
+  tab.finger_up()
+  expect tab.value(discount) == "50" and bottom_line(tab) == "Loss if all sell £7,975"
+
+  // The page follows the finger before it lifts.
+  tab.finger_down(discount, x, 14.0)
+  tab.finger_move(discount, 0.58 * tab.bounding_box(discount).width, 14.0)
+  expect text_of(tab, "#verdict b") == "14,343 copies"
+  tab.finger_up()
+  expect tab.value(discount) == "35" and text_of(tab, "#verdict b") == "14,343 copies"
+}
