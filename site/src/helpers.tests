@@ -75,3 +75,14 @@ pub fn selected_number(tab: BrowserTab) -> Text {
     == if number.is_empty() { "" } else { "Sheet {number} is selected." }
   number
 }
+
+pub const sliders: List<Text> = [
+  "Scale",
+  "Overlap",
+  "Print run",
+  "Price",
+  "Margin",
+  "Making a sheet",
+  "Paper and ink",
+  "Shops' discount",
+]

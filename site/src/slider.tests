@@ -1,6 +1,6 @@
 // What a finger does to a slider.
 import test_tabs { BrowserTab, css, open_blank_tab }
-import ./helpers { text_of }
+import ./helpers { selected_number, sliders, text_of }
 
 with test_tabs
 
@@ -58,4 +58,49 @@ test "a tap on a slider sets it, and so does a drag along it" {
   expect text_of(tab, "#verdict b") == "14,343 copies"
   tab.finger_up()
   expect tab.value(discount) == "35" and text_of(tab, "#verdict b") == "14,343 copies"
+}
+
+// Where a finger goes, in pixels across and on from where it landed. Each of these scrolls.
+const swipes: List<List<(F64, F64)>> = [
+  [(0.0, 120.0)],
+  [(-12.0, 0.0), (-12.0, 120.0)],
+  [(0.0, 40.0), (-70.0, 120.0)],
+  [(-70.0, 70.0), (-70.0, 120.0)],
+]
+
+test "however a finger scrolls from any slider, the page is as it was, and the keys still work" {
+  set_time_limit(5m)
+  slider = sliders[each(0..sliders.size)]
+  tab = open_on_phone("/")
+  expect tab.count(css("input[type='range']")) == sliders.size
+
+  // Another scale or margin would have no such sheet, and so would end the selection.
+  tab.click("Select sheet 10")
+  (amount, shown) = (tab.value(slider), text_of(tab, "main"))
+  for swipe in swipes {
+    scroll_to(tab, slider)
+    x = land(tab, slider, 0.8)
+    (top, before) = (tab.bounding_box(slider).y, scrolled(tab))
+    way = if before > 0.0 { 1.0 } else { -1.0 }
+    for (across, on) in swipe {
+      tab.finger_move(slider, x + across, top - tab.bounding_box(slider).y + 14.0 + way * on)
+    }
+
+    tab.finger_up()
+    expect (scrolled(tab) - before).abs() > 50.0
+    expect tab.value(slider) == amount and tab.address() == "/" and tab.is_disabled("Start over")
+    expect selected_number(tab) == "10" and text_of(tab, "main") == shown
+  }
+
+  tab.press_in(slider, "right")
+  expect tab.value(slider) != amount and tab.address() != "/"
+}
+
+test "a drag along a slider that the browser takes away is called off" {
+  set_time_limit(120s)
+  tab = open_on_phone("/")
+  tab.finger_move("Price", land(tab, "Price", 0.8) - 60.0, 14.0)
+  expect tab.address() != "/"
+  tab.cancel_touch()
+  expect tab.value("Price") == "750" and tab.address() == "/"
 }
