@@ -33,6 +33,7 @@ It's written in Stet, whose pages are experimental. It has no server, and has be
 8. **No grid sheet is spare,** wherever sheets are placed.
 9. **The shops' discount changes no sheet, no step of the staircase and none of the outlay.** At 0% it changes nothing at all.
 10. **The copies to break even are the fewest whose takings, after the discount, cover the outlay.**
+11. **Scrolling from a slider never changes the plan.**
 
 SPEC.md leaves the rest open, and it's decided like this.
 
@@ -54,6 +55,7 @@ SPEC.md leaves the rest open, and it's decided like this.
 - At a higher price the run may still be too short, and the page then names the shortest offered run that would do. If none would, it says that the price is too low. It then names the lowest offered cover price at which some offered run breaks even at this discount, and the shortest such run.
 - With a deep discount and high costs, even £15 and a run of 6,000 may not pay. The page still says that the price is too low, but names no price or run to choose, by rule 6. It says that none on offer pays at this discount.
 - A grid that's placed by hand grows and shrinks about one sheet near the park's centre. So its staircase can go up a step as well as down.
+- A finger sets a slider when it lifts from a tap, or as it drags along. If the browser takes that drag away, to scroll or for a call, the slider and the selection go back.
 - The page keeps just one plan, so Back doesn't return to earlier ones. Start over, and turning Best fit on, can be undone for ten seconds, and that drops any change made since.
 - The address has `discount=35`. A link without it, or with a value that the slider doesn't offer, has 0%.
 - The address has `sheet=44525,30850,landscape` for each placed sheet, in the order first placed. A link's bad entries are skipped, and its first 20 good ones kept. With `grid=fitted`, all are ignored.
@@ -94,9 +96,10 @@ The tests cover the rest like this:
 - **The areas that decide which sheets are slivers** are compared with a count of hectares, and for generated series, with what the boundary encloses. That the emptiest spare sheet goes first is compared with a plain model, on generated plans with placed sheets.
 - **The sheets' labels** are measured in Chromium, for six crowded plans at four widths. The room that's allowed for them is tried on generated plans, with placed sheets too.
 - **The mouse's other buttons and a resting finger** are tried on the built site, by site/test/pointers.py. It sends a long touch's menu event itself, so that hasn't been tried on a real phone.
+- **Scrolling by finger** is tried from every slider, straight, with a wobble and on a slant, and once with a second finger. The phone is Chromium's emulation of one.
 - **Best fit** has to find the layouts that generated parks were cut to fit, to the metre. It's also compared with trying every 100 m for four designs, and its short cut is tried on generated ones. Sheets off the grid could do better.
 
-None of the ten rules is checked while the page runs. A link is: a setting that the controls don't offer, or a grid anchored over 100 km away, is replaced by the opening plan's.
+None of the rules is checked while the page runs. A link is: a setting that the controls don't offer, or a grid anchored over 100 km away, is replaced by the opening plan's.
 
 ## The code
 

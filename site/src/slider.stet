@@ -1,6 +1,52 @@
+import browser
+import ./numbering { SheetId }
+import ./planner
+
+// How far a press on a slider has got. The browser sets a slider as soon as a finger lands on it,
+// before it knows whether that's to scroll. So a finger's first amount waits for it to lift or
+// slide.
+type Press = idle | touched | waiting(amount: Int) | sliding(from: Int, selected: SheetId?) | ended
+
 // A slider under its name and its `reading`, which is its amount in words. A phone has no room for
 // the `unit`.
 pub view Slider(label: Str, reading: Str, amount: Int, unit: Str = "", on.slide: Int, ...input) {
+  var press = Press.idle
+
+  fn slide(to: Int) {
+    match @press {
+      :idle | :sliding(_, _) => on.slide(to)
+      :touched => @press = :waiting(to)
+      :waiting(_) => {
+        @press = :sliding(amount, planner.selected?.id)
+        on.slide(to)
+      }
+      :ended => {}
+    }
+  }
+
+  fn lift() {
+    if @press is :waiting(tapped) { on.slide(tapped) }
+    @press = :idle
+  }
+
+  // The browser has taken the finger, as it does to scroll. On a slant it may have slid first, and
+  // it goes on sliding until the touch ends.
+  fn call_off() {
+    if @press == :idle { return }
+    if @press is :sliding(from, selected) {
+      on.slide(from)
+      planner.select(selected)
+    }
+
+    @press = :ended
+  }
+
+  // A finger that joins a scroll has no pointer events. An `on.touchstart` would hear it too, but
+  // isn't passive, and so would let the slider keep a slanting swipe from scrolling.
+  fn watch_for_joining(element: HTMLElement) {
+    element.on_touchstart(_ => if @press == :idle { @press = :ended }, passive: true)
+  }
+
   <div class="control">
     <div class="heading" aria-hidden="true">
       {label} <b>{reading} <span class="wide-only">" {unit}"</span></b>
@@ -10,7 +56,13 @@ pub view Slider(label: Str, reading: Str, amount: Int, unit: Str = "", on.slide:
       aria-label={label}
       aria-valuetext="{reading} {unit}"
       value={amount}
-      on.input={on.slide(value)}
+      on.input={slide(value)}
+      on.mount={watch_for_joining(element)}
+      on.pointerdown={@press = if event.touch or event.pen { :touched } else { :idle }}
+      on.pointerup={lift()}
+      on.pointercancel={call_off()}
+      on.touchend={@press = :idle}
+      on.touchcancel={@press = :idle}
       ...
     />
   </div>

@@ -104,3 +104,15 @@ test "a drag along a slider that the browser takes away is called off" {
   tab.cancel_touch()
   expect tab.value("Price") == "750" and tab.address() == "/"
 }
+
+test "a second finger that lands on a slider during a scroll sets nothing" {
+  set_time_limit(120s)
+  tab = open_on_phone("/")
+  scroll_to(tab, "Margin")
+  x = land(tab, "Margin", 0.8)
+  tab.finger_move("Margin", x, 74.0)
+  tab.finger_down("Price", 90.0, 14.0, finger: 2)
+  tab.finger_move("Price", 20.0, 14.0, finger: 2)
+  for finger in [1, 2] { tab.finger_up(finger: finger) }
+  expect tab.value("Price") == "750" and tab.address() == "/"
+}
