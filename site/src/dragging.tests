@@ -227,3 +227,40 @@ test "a drag beyond the limit changes nothing, and the page says why" {
   expect tab.address() == "/" and selected_number(tab) == "5"
   expect tab.count(css(".toast")) == 1 and tab.has_text(css(".toast"), "can't go that far")
 }
+
+const one_placed = "/?discount=40&sheet=44525,30850,landscape"
+
+// Undo, by the keys that its notice offers.
+fn undo(tab: BrowserTab) {
+  for key in ["f8", "enter"] { tab.press(key) }
+}
+
+test "Undo during a drag brings the placed sheet back for good, and a new drag keeps it" {
+  set_time_limit(120s)
+  tab = open_tab(one_placed)
+  tab.click("Start over")
+  pull(tab, 40.0, 0.0)
+  undo(tab)
+  if each(false, true) { tab.press("escape") } else { tab.point_at("Sheet grid", 380.0, 250.0) }
+  tab.pointer_up()
+  expect text_of(tab, "#count b:not(.loss), #verdict b") == "10 sheets | 14,112 copies"
+  expect placed_numbers(tab) == "9"
+  expect tab.address().ends_with("&x=25000&y=18000&sheet=44525,30850,landscape")
+
+  // A unit is 96 m here.
+  wait(1s)
+  pull(tab, 40.0, 0.0)
+  tab.pointer_up()
+  expect tab.address().ends_with("&x=28800&y=18000&sheet=44525,30850,landscape")
+}
+
+test "Best fit stays on when it's turned on during a drag" {
+  set_time_limit(120s)
+  tab = open_tab(one_placed)
+  pull(tab, 40.0, 0.0)
+  for key in ["shift+tab", "space"] { tab.press(key) }
+  tab.point_at("Sheet grid", 380.0, 250.0)
+  tab.pointer_up()
+  expect tab.is_checked("Best fit") and placed_numbers(tab) == ""
+  expect text_of(tab, "#count b:not(.loss), #verdict b") == "9 sheets | 12,700 copies"
+}
