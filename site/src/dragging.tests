@@ -264,3 +264,72 @@ test "Best fit stays on when it's turned on during a drag" {
   expect tab.is_checked("Best fit") and placed_numbers(tab) == ""
   expect text_of(tab, "#count b:not(.loss), #verdict b") == "9 sheets | 12,700 copies"
 }
+
+type Hold = grid | sheet | unmoved | number | slider | slider_by_finger
+type Ending = release | escape | interruption
+
+// Presses something, and gives the element that has the press.
+fn Hold.begin(self, tab: BrowserTab) -> Text {
+  match self {
+    :grid => pull(tab, 40.0, 0.0)
+    :sheet => {
+      tab.click(badge(under_pull))
+      pull(tab, 40.0, 0.0)
+    }
+    :unmoved => pull(tab, 0.0, 0.0)
+    :number => {
+      tab.hover(badge(1))
+      tab.pointer_down()
+    }
+    :slider => {
+      tab.point_at("Price", 30.0, 14.0)
+      tab.pointer_down()
+    }
+    :slider_by_finger => {
+      tab.finger_down("Price", 30.0, 14.0)
+      tab.finger_move("Price", 70.0, 14.0)
+    }
+  }
+
+  if self is :slider | :slider_by_finger { "Price" } else { "Sheet grid" }
+}
+
+fn Hold.finish(self, tab: BrowserTab, target: Str) {
+  if self == :slider_by_finger {
+    tab.finger_move(target, 140.0, 14.0)
+    tab.finger_up()
+  } else {
+    // A number is selected by a press that goes nowhere.
+    if self != :number { tab.point_at(target, 140.0, 14.0) }
+    tab.pointer_up()
+  }
+}
+
+test "whatever is held, and however that ends, what Undo, Start over or Best fit did stands" {
+  set_time_limit(5m)
+  (hold, control) = (Hold.all[each(0..Hold.all.size)], each("Undo", "Start over", "Best fit"))
+  tab = open_tab(one_placed)
+  for ending in Ending.all {
+    tab.visit(one_placed)
+    tab.click("Start over")
+    tab.press_in("Overlap", "right")
+    target = hold.begin(tab)
+    held = tab.address()
+    tab.press_in(control, "space")
+    done = (tab.address(), tab.value("Price"))
+    expect done.0 != held and tab.count(css(".held")) == 0
+    match ending {
+      :release => {}
+      :escape => tab.press("escape")
+      :interruption => tab.fire_event(target, "pointercancel")
+    }
+
+    selected = selected_number(tab)
+    hold.finish(tab, target)
+    expect (tab.address(), tab.value("Price")) == done and selected_number(tab) == selected
+
+    // The keys work again.
+    tab.press_in(target, "right")
+    expect tab.address() != done.0
+  }
+}
