@@ -34,6 +34,7 @@ It's written in Stet, whose pages are experimental. It has no server, and has be
 9. **The shops' discount changes no sheet, no step of the staircase and none of the outlay.** At 0% it changes nothing at all.
 10. **The copies to break even are the fewest whose takings, after the discount, cover the outlay.**
 11. **Scrolling from a slider never changes the plan.**
+12. **A drag never takes back what Undo, Start over or Best fit did.**
 
 SPEC.md leaves the rest open, and it's decided like this.
 
@@ -57,6 +58,7 @@ SPEC.md leaves the rest open, and it's decided like this.
 - A grid that's placed by hand grows and shrinks about one sheet near the park's centre. So its staircase can go up a step as well as down.
 - A finger sets a slider when it lifts from a tap, or as it drags along. If the browser takes that drag away, to scroll or for a call, the slider and the selection go back.
 - The page keeps just one plan, so Back doesn't return to earlier ones. Start over, and turning Best fit on, can be undone for ten seconds, and that drops any change made since.
+- Using Undo, Start over or Best fit ends any drag, of the grid, a sheet or a slider, and the rest of that press moves nothing. Turn, Release and Done wait for a drag on the index to end.
 - The address has `discount=35`. A link without it, or with a value that the slider doesn't offer, has 0%.
 - The address has `sheet=44525,30850,landscape` for each placed sheet, in the order first placed. A link's bad entries are skipped, and its first 20 good ones kept. With `grid=fitted`, all are ignored.
 
@@ -64,7 +66,7 @@ SPEC.md leaves the rest open, and it's decided like this.
 
 The proofs are about what's worked out from a plan, and hold for every park, setting, position of the grid and list of placed sheets. They say nothing about a call that panics, as making a series of an empty park would.
 
-**All that goes into a plan, and all that's shown of it, is only tested.** That means what the sliders, keys, drags, Undo and the address do to the plan, that every chart is given the same plan, and all that's drawn or written. REVIEWS.md has a case where Undo during a drag loses the placed sheets.
+**All that goes into a plan, and all that's shown of it, is only tested.** That means what the sliders, keys, drags, Undo and the address do to the plan, that every chart is given the same plan, and all that's drawn or written.
 
 | Proved | Not proved |
 |-|-|
@@ -96,6 +98,7 @@ The tests cover the rest like this:
 - **The areas that decide which sheets are slivers** are compared with a count of hectares, and for generated series, with what the boundary encloses. That the emptiest spare sheet goes first is compared with a plain model, on generated plans with placed sheets.
 - **The sheets' labels** are measured in Chromium, for six crowded plans at four widths. The room that's allowed for them is tried on generated plans, with placed sheets too.
 - **The mouse's other buttons and a resting finger** are tried on the built site, by site/test/pointers.py. It sends a long touch's menu event itself, so that hasn't been tried on a real phone.
+- **Undo, Start over and Best fit** are each used during six kinds of press, which is then released, escaped from or interrupted.
 - **Scrolling by finger** is tried from every slider, straight, with a wobble and on a slant, and once with a second finger. The phone is Chromium's emulation of one.
 - **Best fit** has to find the layouts that generated parks were cut to fit, to the metre. It's also compared with trying every 100 m for four designs, and its short cut is tried on generated ones. Sheets off the grid could do better.
 

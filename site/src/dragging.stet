@@ -96,7 +96,19 @@ pub fn escape() {
 
 // Puts the grid or the sheet back where the drag found it.
 pub fn cancel() {
-  if @drag.take() is some(dropped) { planner.go_back(dropped.start) }
+  if @drag is some(dropped) { planner.go_back(dropped.start) }
+  let_go()
+}
+
+task end_at_reset {
+  restart on planner.resets
+
+  let_go()
+}
+
+// Leaves the plan as it is, and the rest of the press moves nothing.
+fn let_go() {
+  @drag = none
   @pointers = Pointers()
   @pressed_number = none
 }

@@ -23,6 +23,10 @@ var selected_id: SheetId? = none
 // The number of the sheet that the pointer is on, which is picked out wherever it's shown.
 pub var pointed_sheet: Int? = none
 
+// How often Undo, Start over and Best fit have been used. Each use ends any drag, whose next move
+// would otherwise take back what it did.
+pub var resets = 0
+
 pub live park = carrow.survey()
 pub live is_changed = @current != opening
 pub live design = @current.design
@@ -68,17 +72,19 @@ task keep_in_address {
 
 pub fn start_over() {
   offer_undo("Back to the opening plan.", @current)
-  @current = opening
-  select(none)
+  reset_to(opening)
 }
 
 action offer_undo(notice: Text, before: Plan) {
   overlap if running
 
-  if await toasts.show_with_button(notice, "Undo") {
-    @current = before
-    select(none)
-  }
+  if await toasts.show_with_button(notice, "Undo") { reset_to(before) }
+}
+
+fn reset_to(to: Plan) {
+  @current = to
+  @resets += 1
+  select(none)
 }
 
 pub fn point_at(sheet: Int?) { @pointed_sheet = sheet }
@@ -101,6 +107,7 @@ pub fn set_fitted(is_fitted: Bool) {
     offer_undo(words.refitted(@placement.placed().size), @current)
   }
 
+  @resets += 1
   regrid(@design, if is_fitted { :fitted } else { :by_hand(@anchor, @placement.placed()) })
 }
 

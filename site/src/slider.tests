@@ -1,5 +1,5 @@
-// What a finger does to a slider.
-import test_tabs { BrowserTab, css, open_blank_tab }
+// What a finger or the mouse does to a slider.
+import test_tabs { BrowserTab, css, open_blank_tab, open_tab }
 import ./helpers { selected_number, sliders, text_of }
 
 with test_tabs
@@ -115,4 +115,16 @@ test "a second finger that lands on a slider during a scroll sets nothing" {
   tab.finger_move("Price", 20.0, 14.0, finger: 2)
   for finger in [1, 2] { tab.finger_up(finger: finger) }
   expect tab.value("Price") == "750" and tab.address() == "/"
+}
+
+test "a slider whose press is never released still answers to the keys after Start over" {
+  set_time_limit(120s)
+  tab = open_tab("/?price=800")
+
+  // The browser's menu takes a button's release like this.
+  tab.hover("Price")
+  tab.fire_event("Price", "pointerdown")
+  tab.click("Start over")
+  tab.press_in("Price", "right")
+  expect tab.value("Price") == "760"
 }
