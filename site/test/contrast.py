@@ -66,6 +66,20 @@ class Light(unittest.TestCase):
         self.assertEqual(grid, 0)
         self.assertGreater(sliver, 8)
 
+    def test_all_that_has_no_words_can_be_seen(self):
+        parts = self.tab.evaluate(
+            "[...document.querySelectorAll('main :not(svg *)')]"
+            ".filter(it => it.checkVisibility() && it.innerText === '' && it.offsetHeight * it.offsetWidth)"
+            ".map(it => [it.outerHTML, it.getBoundingClientRect().toJSON()])"
+        )
+        self.assertGreater(len(parts), 20)
+        self.assertEqual([html for html, box in parts if not any(self.marks(box))], [])
+
+    def test_no_two_keys_of_a_legend_look_alike(self):
+        for chart in ".index", "#break-even":
+            keys = [tuple(self.marks(box)) for box in self.boxes(f"{chart} .swatch")]
+            self.assertEqual(len(set(keys)), len(keys))
+
 
 class Dark(Light):
     scheme, background = "dark", 0
