@@ -6,7 +6,7 @@ It's written in Stet, whose pages are experimental. It has no server, and has be
 
     stet run --watch     # serves it at http://127.0.0.1:8080
     stet test            # runs the tests, some of them in Chromium
-    stet test --scripts  # also checks colours, other buttons and a long touch, with Python 3.10
+    stet test --scripts  # also checks colours, high contrast, other buttons and a long touch, with Python 3.10
     stet prove           # proves the claims
     stet release         # writes the site to site/dist
 
@@ -35,6 +35,7 @@ It's written in Stet, whose pages are experimental. It has no server, and has be
 10. **The copies to break even are the fewest whose takings, after the discount, cover the outlay.**
 11. **Scrolling from a slider never changes the plan.**
 12. **A drag never takes back what Undo, Start over or Best fit did.**
+13. **Every slider can be seen,** in high contrast too.
 
 SPEC.md leaves the rest open, and it's decided like this.
 
@@ -49,6 +50,7 @@ SPEC.md leaves the rest open, and it's decided like this.
 - What a sheet *adds* is the park that no other sheet shows. An *even share* is the park's area divided by the number of sheets. A sliver is judged before any rounding, so exactly a tenth isn't one, and how full its map is doesn't matter.
 - The index's legend gives the plan's own limit for a sliver. A sliver's frame is hatched, the park that it adds is filled red, and its label says how much that is. Where those words would meet another sheet's label or the index's edge, it has just its red number. A place's name makes way for them.
 - A sliver's red figure in the table is "On no other". A phone shows that column, and leaves out "Park on it".
+- With forced colours, the sliders take the theme's. The charts, their legends' keys and the table's bars keep their own.
 - The overlap is measured on the ground, and the margin on the paper.
 - Every sheet is made, and its whole run printed, before any copy is sold. The copies to break even are counted across the series.
 - The shops' discount goes from 0% to 60%, in steps of 5. For each copy the press gets the cover price less the discount, rounded down to a penny. The takings, the profit, the verdict, the advice and the break-even chart all go by that.
@@ -95,6 +97,7 @@ The tests cover the rest like this:
 - **The park that's drawn** is compared with the surveyed boundary, point for point, and its place on the screen with the sheets'.
 - **The hectares** have to be just what's inside the boundary. That's tried at each hectare in and around Carrow Fells, and on generated outlines. Generated series are checked against the boundary itself.
 - **Slivers' colours** are read from screenshots of the opening plan, in light and dark. So are a placed frame's dashes and a selected one's weight, in light, and the gap between the index's focus outline and its legend, at two widths. A plain `stet test` lists those tests as not run, and site/test/colours.sh runs them.
+- **High contrast** is read from screenshots of the built site, in light and dark, by site/test/contrast.py. That's Chromium's emulation of forced colours, and not a real Windows theme.
 - **The areas that decide which sheets are slivers** are compared with a count of hectares, and for generated series, with what the boundary encloses. That the emptiest spare sheet goes first is compared with a plain model, on generated plans with placed sheets.
 - **The sheets' labels** are measured in Chromium, for six crowded plans at four widths. The room that's allowed for them is tried on generated plans, with placed sheets too.
 - **The mouse's other buttons and a resting finger** are tried on the built site, by site/test/pointers.py. It sends a long touch's menu event itself, so that hasn't been tried on a real phone.

@@ -65,7 +65,9 @@ h2 { margin: 0; font: 600 1.125rem/1.4 var(--font-serif); letter-spacing: 0; }
 .legend { display: flex; flex-wrap: wrap; gap: 0.125rem 1rem; margin: 0; padding: 0; }
 .legend li { display: flex; align-items: center; gap: 0.4rem; margin: 0; color: var(--soft); font-size: 0.75rem; }
 
+/* Forced colours leave the charts as they are, so their keys keep their colours too. */
 .swatch {
+  forced-color-adjust: none;
   width: 1rem;
   height: 0.7rem;
   border: 1px solid;

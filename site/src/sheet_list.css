@@ -15,7 +15,7 @@
 .pick.square { border-radius: 0; }
 .pick[aria-pressed="true"] { border: 2.5px solid var(--ink); }
 
-.gauge { display: inline-block; width: 3rem; margin-inline-start: 0.5rem; background: var(--rule); vertical-align: middle; }
+.gauge { display: inline-block; width: 3rem; margin-inline-start: 0.5rem; background: var(--rule); vertical-align: middle; forced-color-adjust: none; }
 .gauge i { display: block; min-width: 1px; height: 4px; background: var(--park-edge); }
 .gauge .bare { min-width: 0; }
 .placed { color: var(--blue); }

@@ -23,3 +23,12 @@ input::-moz-range-thumb {
   border-radius: 50%;
   background: var(--blue);
 }
+
+/* Forced colours would drop these backgrounds, so a slider takes the theme's colours itself. */
+@media (forced-colors: active) {
+  input { --soft: CanvasText; --blue: CanvasText; forced-color-adjust: none; outline-color: Highlight; }
+
+  /* Stet's look lays its own colour over the thumb, as a shadow. */
+  input::-webkit-slider-thumb { box-shadow: none; }
+  input::-moz-range-thumb { box-shadow: none; }
+}
