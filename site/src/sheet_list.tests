@@ -1,4 +1,4 @@
-import test_tabs { css, open_tab }
+import test_tabs { BrowserTab, css, open_tab }
 import ./helpers { text_of }
 
 with test_tabs
@@ -50,4 +50,25 @@ test "a sheet that's all park fills its gauge" {
   gauges = tab.bounding_boxes(css(".gauge i"))
   expect gauges[4].width == tab.bounding_boxes(css(".gauge"))[4].width
   expect gauges[10].width.is_near(0.04 * gauges[4].width, 0.1)
+}
+
+// Nothing in the table is cut off, and neither it nor the page scrolls sideways.
+fn expect_whole(tab: BrowserTab) {
+  expect not tab.overflows_horizontally(css("html, .sheets, .sheets :is(th, td, th span)"))
+}
+
+test "each cost can be read whole, on a phone and on a small laptop" {
+  set_time_limit(120s)
+  (address, sheets, cost) = each(
+    ("/", 11, "£6,350"),
+    ("/?paper=a0&rate=500", 6, "£11,600"),
+    ("/?scale=20000&paper=a2&run=6000&sheet=44525,30850,landscape", 24, "£11,300"),
+  )
+  tab = open_tab(address)
+  for width in [1024, 320, 390, 1000, 1100, 1180, 1400] {
+    tab.resize(width, 800)
+    expect_whole(tab)
+    expect tab.texts(css("#sheet-list td:last-child")) == List<Text>.filled(sheets, cost)
+    expect tab.is_visible("Park on it") == (width > 390)
+  }
 }
