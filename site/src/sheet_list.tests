@@ -72,3 +72,28 @@ test "each cost can be read whole, on a phone and on a small laptop" {
     expect tab.is_visible("Park on it") == (width > 390)
   }
 }
+
+// The widest rows have the longest name, both words, the largest cost, or the largest areas.
+const widest: List<Text> = [
+  "/?scale=20000&paper=a2&margin=40&overlap=3000&run=6000&making=1000000&rate=1000"
+    + "&sheet=23200,14800,landscape&sheet=18600,27600,portrait".repeat(10),
+  "/?scale=60000&paper=a0&run=6000&making=1000000&rate=1000&sheet=23200,14800,landscape"
+    + "&sheet=23200,14900,landscape",
+  "/?scale=60000&paper=a0&run=6000&making=1000000&rate=1000&grid=fitted",
+]
+
+test "the widest rows are whole at any width, down to the last of them" {
+  set_time_limit(5m)
+  tab = open_tab(widest[each(0..widest.size)])
+
+  // The table is narrowest on one side or the other of a change in the page's layout.
+  for width in [639, 640, 991, 992] + List.filled_by(30, at => 320 + 40 * at) {
+    tab.resize(width, 2800)
+    for distance in [-9000.0, 9000.0] {
+      tab.scroll_by("Sheets", 0.0, distance)
+      expect_whole(tab)
+    }
+
+    expect tab.is_visible("Select sheet {tab.count(css(".frame"))}")
+  }
+}
