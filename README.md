@@ -36,6 +36,7 @@ It's written in Stet, whose pages are experimental. It has no server, and has be
 11. **Scrolling from a slider never changes the plan.**
 12. **A drag never takes back what Undo, Start over or Best fit did.**
 13. **Every slider can be seen,** in high contrast too.
+14. **Every figure in the table can be read whole,** at any width from 320 pixels, with no scrolling sideways.
 
 SPEC.md leaves the rest open, and it's decided like this.
 
@@ -49,7 +50,7 @@ SPEC.md leaves the rest open, and it's decided like this.
 - A placed sheet has a dashed frame and a square number, and the table calls it "placed". Where placing makes two numbers meet, one stands aside, with a line to its sheet's centre. A drag that begins on the selected sheet's number moves that sheet, wherever the number stands.
 - What a sheet *adds* is the park that no other sheet shows. An *even share* is the park's area divided by the number of sheets. A sliver is judged before any rounding, so exactly a tenth isn't one, and how full its map is doesn't matter.
 - The index's legend gives the plan's own limit for a sliver. A sliver's frame is hatched, the park that it adds is filled red, and its label says how much that is. Where those words would meet another sheet's label or the index's edge, it has just its red number. A place's name makes way for them.
-- A sliver's red figure in the table is "On no other". A phone shows that column, and leaves out "Park on it".
+- A sliver's red figure in the table is "On no other". A phone shows that column, and leaves out "Park on it". Where the table is narrow, its little bars go, and its names and headings wrap.
 - With forced colours, the sliders take the theme's. The charts, their legends' keys and the table's bars keep their own.
 - The overlap is measured on the ground, and the margin on the paper.
 - Every sheet is made, and its whole run printed, before any copy is sold. The copies to break even are counted across the series.
@@ -100,6 +101,7 @@ The tests cover the rest like this:
 - **High contrast** is read from screenshots of the built site, in light and dark, by site/test/contrast.py. That's Chromium's emulation of forced colours, and not a real Windows theme.
 - **The areas that decide which sheets are slivers** are compared with a count of hectares, and for generated series, with what the boundary encloses. That the emptiest spare sheet goes first is compared with a plain model, on generated plans with placed sheets.
 - **The sheets' labels** are measured in Chromium, for six crowded plans at four widths. The room that's allowed for them is tried on generated plans, with placed sheets too.
+- **The table** is measured in Chromium, with its widest rows, at 34 widths from 320 to 1,480 pixels. That's with the fonts of the machine that runs the tests.
 - **The mouse's other buttons and a resting finger** are tried on the built site, by site/test/pointers.py. It sends a long touch's menu event itself, so that hasn't been tried on a real phone.
 - **Undo, Start over and Best fit** are each used during six kinds of press, which is then released, escaped from or interrupted.
 - **Scrolling by finger** is tried from every slider, straight, with a wobble and on a slant, and once with a second finger. The phone is Chromium's emulation of one.

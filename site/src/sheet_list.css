@@ -1,10 +1,15 @@
+#sheet-list { container-type: inline-size; }
 .sheets { margin-top: 0.5rem; border: 0; border-radius: 0; background: none; font-size: 0.8125rem; }
 .sheets :global(table) { width: 100%; min-width: 0 !important; table-layout: auto !important; }
 .sheets :global(:is(col, th)) { width: auto !important; min-width: 0 !important; }
-.sheets :global(:is(th, td)) { height: 1.75rem; padding: 0 0.5rem; font-size: 0.8125rem; }
+.sheets :global(:is(th, td)) { height: 1.75rem; padding: 0 0.5rem; font-size: 0.8125rem; line-height: 1; }
 .sheets :global(th) { background: var(--paper); }
 .sheets :global(tr) { --row-background: var(--paper); }
 .sheets :global(tr:is(.pointed, .picked)) { --row-background: color-mix(in srgb, var(--blue) 12%, var(--paper)); }
+
+/* Headings and names wrap where they have to, which leaves room for the figures. */
+.sheets :global(:is(th, th *, td:nth-child(2))) { white-space: normal; }
+.sheets :global(th *) { overflow: visible; text-align: inherit; }
 
 @media screen {
   .sheets { max-height: 24rem; }
@@ -20,9 +25,14 @@
 .gauge .bare { min-width: 0; }
 .placed { color: var(--blue); }
 
+/* This goes by the table's own width, since it's narrow on a small laptop as well as on a phone. */
+@container (width < 29rem) {
+  .gauge { display: none; }
+  .sheets :global(:is(th, td)) { padding: 0 0.2rem; }
+  .sheets :global(th button) { margin: 0; padding: 0; }
+}
+
 /* A phone has room for one of the two measures, and keeps the one that makes a sliver. */
 @media (width < 40rem) {
-  .gauge, .sheets :global(tr > :nth-child(3)) { display: none; }
-  .sheets :global(:is(th, td)) { padding: 0 0.2rem; }
-  .sheets :global(td:has(.placed)) { line-height: 1; white-space: normal; }
+  .sheets :global(tr > :nth-child(3)) { display: none; }
 }
