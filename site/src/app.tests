@@ -1,4 +1,4 @@
-import test_tabs { css, open_tab }
+import test_tabs { BrowserTab, css, open_tab, wait }
 import ./helpers { drawn_frames, text_of }
 
 with test_tabs
@@ -104,4 +104,52 @@ test "whatever is pressed, the sheets drawn are the sheets counted and costed" {
       and tab.count(css(".band")) == drawn
     expect text_of(tab, "#accounts small").starts_with("{drawn} × ")
   }
+}
+
+const damage_notice =
+  "Part of this link couldn't be used, so this may not be the plan that was sent."
+
+fn damage_notices(tab: BrowserTab) -> Int { tab.count(css(".toast"), showing: damage_notice) }
+
+test "a link that's cut short has a notice, which stays until it's dismissed" {
+  set_time_limit(120s)
+  tab = open_tab("/?discount=40&sheet=44525,30850,landsca")
+  expect tab.count(css(".frame")) == 11 and text_of(tab, "#verdict b") == "15,523 copies"
+  tab.set_frame_rate(4)
+  wait(1m)
+  tab.type("Price", "900")
+  expect tab.is_visible(damage_notice) and damage_notices(tab) == 1
+  tab.click("Dismiss")
+  tab.click("Start over")
+  tab.click("Undo")
+  expect damage_notices(tab) == 0
+}
+
+test "a damaged link has one notice, and the link that's copied from it has none" {
+  set_time_limit(120s)
+  links: List<(Text, Int, Text)> = [
+    ("/?discount=40&sheet=44525,30850,landsca", 11, "15,523 copies"),
+    ("/?discount=33&scale=7", 11, "9,314 copies"),
+    ("/?grid=fitted&sheet=44525,30850,landscape", 9, "7,620 copies"),
+    ("/?price=750" + "&sheet=90000,90000,portrait".repeat(21), 31, "26,247 copies"),
+  ]
+  (address, sheets, copies) = links[each(0..links.size)]
+  tab = open_tab(address)
+  expect tab.count(css(".frame")) == sheets and text_of(tab, "#verdict b") == copies
+  expect damage_notices(tab) == 1
+  tab.click("Copy link")
+  expect (tab.copied() else "").ends_with(tab.address())
+  friend = open_tab(tab.address(), browser: "friend")
+  expect drawn_frames(friend) == drawn_frames(tab) and damage_notices(friend) == 0
+}
+
+test "a link has no notice for a setting that's absent, or a name that the page doesn't know" {
+  set_time_limit(120s)
+  (address, copies) = each(
+    ("/", "9,314 copies"),
+    ("/?discount=40&sheet=44525,30850,landscape", "14,112 copies"),
+    ("/?price=800&utm_source=mail", "8,732 copies"),
+  )
+  tab = open_tab(address)
+  expect text_of(tab, "#verdict b") == copies and tab.count(css(".toast")) == 0
 }
