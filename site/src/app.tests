@@ -153,3 +153,19 @@ test "a link has no notice for a setting that's absent, or a name that the page 
   tab = open_tab(address)
   expect text_of(tab, "#verdict b") == copies and tab.count(css(".toast")) == 0
 }
+
+test "whichever entry of a link that the page wrote is spoilt, the page says so" {
+  set_time_limit(5m)
+  tab = open_tab(each("/?grid=fitted", "/?sheet=44525,30850,landscape"))
+  entries = tab.address().split('&').list()
+  expect entries.size > 10
+  for at in 0..entries.size {
+    var spoilt: List<Text> = entries.map(entry => "{entry}")
+    spoilt[at].add("z")
+    tab.visit(spoilt.join("&"))
+    expect damage_notices(tab) == 1
+  }
+
+  tab.reload()
+  expect damage_notices(tab) == 0
+}
