@@ -37,6 +37,7 @@ It's written in Stet, whose pages are experimental. It has no server, and has be
 12. **A drag never takes back what Undo, Start over or Best fit did.**
 13. **Every slider can be seen,** in high contrast too.
 14. **Every figure in the table can be read whole,** at any width from 320 pixels, with no scrolling sideways.
+15. **The page says so if it replaces or skips a setting or a placed sheet that a link gives.** A link that it wrote itself never gives that notice.
 
 SPEC.md leaves the rest open, and it's decided like this.
 
@@ -64,6 +65,8 @@ SPEC.md leaves the rest open, and it's decided like this.
 - Using Undo, Start over or Best fit ends any drag, of the grid, a sheet or a slider, and the rest of that press moves nothing. Turn, Release and Done wait for a drag on the index to end.
 - The address has `discount=35`. A link without it, or with a value that the slider doesn't offer, has 0%.
 - The address has `sheet=44525,30850,landscape` for each placed sheet, in the order first placed. A link's bad entries are skipped, and its first 20 good ones kept. With `grid=fitted`, all are ignored.
+- A damaged link gets one notice, until it's dismissed. That includes a setting that's empty or is given twice with different values, an `x` or `y` that's dropped for want of the other, and a position or a sheet beside `grid=fitted`. A setting that's absent gives none, nor does a name that the page doesn't know.
+- **A link that's cut between two entries can't be told from a whole one,** so it opens another plan with no notice. Nor can one that's cut inside a name, or inside a number where what's left is still allowed, as `y=180` is.
 
 ## What's proved, and what's only tested
 
@@ -93,7 +96,8 @@ The tests cover the rest like this:
 
 - **The whole page** is compared with a plain model as each control is worked and sheets are slid and turned, and for a series of one sheet and of dozens, with 20 placed. That reads back the frames, each place that counts them or marks a sliver, the sums, the verdict and its advice. For one plan, the sums are compared at every discount.
 - **The staircase** has to agree with the series after every event of every page test, by a `tested claim` in planner.stet. Both of its lines are read back after a drag, and after a change of paper, orientation, margin or overlap.
-- **The address** has to hold the plan after every event, by another `tested claim` there. That's the address that Copy link gives. The browser's address bar can be a moment behind it after a long drag.
+- **The address** has to hold the plan after every event, and not count as damaged, by another `tested claim` there. That's the address that Copy link gives. The browser's address bar can be a moment behind it after a long drag.
+- **The notice of a damaged link** is tried by spoiling each entry of the page's own links, and on generated mixes of good and bad entries.
 - **The selection** has to be a sheet of the series after every event, by a third. That it follows the right sheet rests on examples, as do Release, Undo and the notices.
 - **The park that's drawn** is compared with the surveyed boundary, point for point, and its place on the screen with the sheets'.
 - **The hectares** have to be just what's inside the boundary. That's tried at each hectare in and around Carrow Fells, and on generated outlines. Generated series are checked against the boundary itself.
@@ -107,7 +111,7 @@ The tests cover the rest like this:
 - **Scrolling by finger** is tried from every slider, straight, with a wobble and on a slant, and once with a second finger. The phone is Chromium's emulation of one.
 - **Best fit** has to find the layouts that generated parks were cut to fit, to the metre. It's also compared with trying every 100 m for four designs, and its short cut is tried on generated ones. Sheets off the grid could do better.
 
-None of the rules is checked while the page runs. A link is: a setting that the controls don't offer, or a grid anchored over 100 km away, is replaced by the opening plan's.
+None of the rules is checked while the page runs. A link is: a setting that the controls don't offer, or a grid anchored over 100 km away, is replaced by the opening plan's, with the notice.
 
 ## The code
 

@@ -25,6 +25,18 @@ pub fn read_plan(address: Str) -> Plan {
   Plan { design: query.design(), terms: query.terms(), placement: query.placement() }
 }
 
+// Whether the address gives a setting or a placed sheet that `read_plan` replaces or skips. This
+// goes by the plan that comes out, so it needn't know why.
+pub fn is_damaged(address: Str) -> Bool {
+  plan = read_plan(address)
+  (given, kept) = (web.query_pairs(address), Query { pairs: web.query_pairs(to_plan(plan)) })
+  given.count(pair => pair.0 == "sheet") > plan.placement.placed().size
+    or given.any(((name, value)) => settings.has(name) and not kept.has(name, value))
+}
+
+// The opening plan's link has every setting but Best fit.
+const settings: List<Text> = web.query_pairs(to_plan(opening)).map(pair => pair.0) + ["grid"]
+
 type Query { pairs: List<(Text, Text)> }
 
 fn Query.design(self) -> SheetDesign {
@@ -72,6 +84,12 @@ fn read_sheet(entry: Str) -> Placed? {
     y: try Position.of(try y.to_int()),
     orientation: try Orientation.from_name(way_up),
   }
+}
+
+// A number is the same however it's written.
+fn Query.has(self, name: Str, value: Str) -> Bool {
+  written = if value.to_int() is some(number) { "{number}" } else { value }
+  @pairs.any(pair => pair.0 == name and pair.1 == written)
 }
 
 fn Query.text(self, name: Str) -> Text { @pairs.last_where(pair => pair.0 == name)?.1 else "" }

@@ -11,6 +11,7 @@ test "a link gives back its plan" (
   }
 
   expect read_plan(to_plan(Plan { design, terms, placement })) == Plan { design, terms, placement }
+  expect not is_damaged(to_plan(Plan { design, terms, placement }))
 }
 
 test "what can't be used is left as it opens, and the rest is kept" {
@@ -45,3 +46,41 @@ test "a link without a discount, or with one that the slider doesn't offer, has 
 }
 
 expect read_plan("/?discount=60").terms.discount == 60
+
+// Entries that a link may have, and whether the page can use each.
+const samples: List<(Text, Bool)> = [
+  ("scale=40000", true),
+  ("paper=b2", true),
+  ("margin=007", true),
+  ("pr%69ce=%2B800", true),
+  ("discount=0", true),
+  ("x=-5&y=6", true),
+  ("sheet=1%2C02%2Cportrait", true),
+  ("utm_source=mail", true),
+  ("Scale=7", true),
+  ("", true),
+  ("scale=7", false),
+  ("paper=B2", false),
+  ("orientation=", false),
+  ("overlap", false),
+  ("run=99999999999999999999", false),
+  ("making=20000%2", false),
+  ("rate=100.0", false),
+  ("x=100001&y=0", false),
+  ("grid=fit", false),
+  ("sheet=1,2", false),
+  ("sheet", false),
+]
+
+test "a link is damaged just if one of its entries can't be used" (picks: List<u8>) {
+  chosen = picks[..min(picks.size, most_placed)].map(pick => samples[Int(pick) % samples.size])
+  expect is_damaged("/?{chosen.map(it => it.0).join("&")}") == chosen.any(it => not it.1)
+}
+
+test "an entry that's good by itself is still skipped if another one overrules or spoils it" {
+  query = each("price=800&price=900", "x=5", "y=5", "x=5&y=6&grid=fitted", "grid=fitted&grid=")
+  expect is_damaged("/?{query}")
+}
+
+expect not is_damaged("/?price=800&price=800#price=7")
+expect [20, 21].map(n => is_damaged("/?" + "&sheet=1,2,portrait".repeat(n))) == [false, true]

@@ -17,7 +17,10 @@ import ./words
 // What a move starts from, and what calling it off goes back to.
 pub data Arrangement { placement: Placement, anchor: Point, selected: Sheet? }
 
-var current = link.read_plan(Window.address())
+// The address as it came, before the page rewrote it.
+var opened_at = Window.address()
+
+var current = link.read_plan(@opened_at)
 var selected_id: SheetId? = none
 
 // The number of the sheet that the pointer is on, which is picked out wherever it's shown.
@@ -53,11 +56,15 @@ tested claim any step in @steps {
   step.has(@design.scale) and step.sheets == @series.sheets.size
 }
 
-// A reload, or a link that's copied, gives the plan that's on the page.
-tested claim link.read_plan(router.url) == @current
+// A reload, or a link that's copied, gives the plan that's on the page, with no notice of damage.
+tested claim link.read_plan(router.url) == @current and not link.is_damaged(router.url)
 
 // A selection ends with its sheet, so it can't come back on another.
 tested claim @selected?.id == @selected_id
+
+task warn_of_damage {
+  if link.is_damaged(@opened_at) { toasts.show(words.damaged_link, kind: :warning, duration: 0s) }
+}
 
 task keep_in_address {
   restart on @current, router.url

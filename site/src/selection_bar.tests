@@ -102,6 +102,7 @@ test "a move beyond the limit changes nothing, and the page says why" {
   tab = open_tab(
     "/?sheet=1,2&sheet=100001,0,portrait&sheet=0,0,sideways&sheet=100000,90000,landscape"
   )
+  tab.click("Dismiss")  // That's the notice of the link's bad sheets.
   address = tab.address()
   tab.click(badge(12))
   for _ in 0..2 {
