@@ -97,8 +97,8 @@ The tests cover the rest like this:
 - **The whole page** is compared with a plain model as each control is worked and sheets are slid and turned, and for a series of one sheet and of dozens, with 20 placed. That reads back the frames, each place that counts them or marks a sliver, the sums, the verdict and its advice. For one plan, the sums are compared at every discount.
 - **The staircase** has to agree with the series after every event of every page test, by a `tested claim` in planner.stet. Both of its lines are read back after a drag, and after a change of paper, orientation, margin or overlap.
 - **The address** has to hold the plan after every event, and not count as damaged, by another `tested claim` there. That's the address that Copy link gives. The browser's address bar can be a moment behind it after a long drag.
-- **The notice of a damaged link** is tried by spoiling each entry of the page's own links, and on generated mixes of good and bad entries.
 - **The selection** has to be a sheet of the series after every event, by a third. That it follows the right sheet rests on examples, as do Release, Undo and the notices.
+- **The notice of a damaged link** is tried by spoiling each entry of the page's own links, and on generated mixes of good and bad entries.
 - **The park that's drawn** is compared with the surveyed boundary, point for point, and its place on the screen with the sheets'.
 - **The hectares** have to be just what's inside the boundary. That's tried at each hectare in and around Carrow Fells, and on generated outlines. Generated series are checked against the boundary itself.
 - **Slivers' colours** are read from screenshots of the opening plan, in light and dark. So are a placed frame's dashes and a selected one's weight, in light, and the gap between the index's focus outline and its legend, at two widths. A plain `stet test` lists those tests as not run, and site/test/colours.sh runs them.

@@ -3,12 +3,11 @@ import ./numbering { SheetId }
 import ./planner
 
 // How far a press on a slider has got. The browser sets a slider as soon as a finger lands, before
-// it knows whether that's to scroll. So a finger's first amount waits for it to lift or slide.
+// it knows whether that's to scroll. So that amount is kept back, and used only for a tap.
 type Press =
   | idle
-  | held_by_mouse
-  | touched
-  | waiting(amount: Int)
+  | pressed
+  | touched(tapped: Int?)
   | sliding(from: Int, selected: SheetId?)  // These are what calling it off goes back to.
   | ended                                   // The rest of this press sets nothing.
 
@@ -25,25 +24,21 @@ pub view Slider(label: Str, reading: Str, amount: Int, unit: Str = "", on.slide:
 
   fn slide(to: Int) {
     match @press {
-      :idle | :held_by_mouse | :sliding(_, _) => on.slide(to)
-      :touched => @press = :waiting(to)
-      :waiting(_) => {
-        @press = :sliding(amount, planner.selected?.id)
-        on.slide(to)
-      }
+      :idle | :pressed | :sliding(_, _) => on.slide(to)
+      :touched(_) => @press = :touched(to)
       :ended => {}
     }
   }
 
   fn lift() {
-    if @press is :waiting(tapped) { on.slide(tapped) }
+    if @press is :touched(some(tapped)) { on.slide(tapped) }
     @press = :idle
   }
 
   // The browser has taken the finger, as it does to scroll. On a slant it may have slid first, and
   // it goes on sliding until the touch ends.
   fn call_off() {
-    if @press is :idle | :held_by_mouse { return }
+    if @press is :idle | :pressed { return }
     if @press is :sliding(from, selected) {
       on.slide(from)
       planner.select(selected)
@@ -52,10 +47,19 @@ pub view Slider(label: Str, reading: Str, amount: Int, unit: Str = "", on.slide:
     @press = :ended
   }
 
-  // A finger that joins a scroll has no pointer events. An `on.touchstart` would hear it too, but
-  // isn't passive, and so would let the slider keep a slanting swipe from scrolling.
-  fn watch_for_joining(element: HTMLElement) {
-    element.on_touchstart(_ => if @press == :idle { @press = :ended }, passive: true)
+  // Handlers in the markup aren't passive, and would keep a slanting swipe from scrolling.
+  fn watch_touches(element: HTMLElement) {
+    element.on_touchstart(_ => land(), passive: true)
+    element.on_touchmove(_ => begin_sliding(), passive: true)
+  }
+
+  // A finger that joins a scroll has had no `pointerdown`.
+  fn land() {
+    @press = if @press == :pressed { :touched(none) } else { :ended }
+  }
+
+  fn begin_sliding() {
+    if @press is :touched(_) { @press = :sliding(amount, planner.selected?.id) }
   }
 
   <div class="control">
@@ -68,8 +72,8 @@ pub view Slider(label: Str, reading: Str, amount: Int, unit: Str = "", on.slide:
       aria-valuetext="{reading} {unit}"
       value={amount}
       on.input={slide(value)}
-      on.mount={watch_for_joining(element)}
-      on.pointerdown={@press = if event.touch or event.pen { :touched } else { :held_by_mouse }}
+      on.mount={watch_touches(element)}
+      on.pointerdown={@press = :pressed}
       on.pointerup={lift()}
       on.pointercancel={call_off()}
       // The mouse can't leave during a drag, so it's been released, even if that wasn't heard.

@@ -60,6 +60,15 @@ test "a tap on a slider sets it, and so does a drag along it" {
   expect tab.value(discount) == "35" and text_of(tab, "#verdict b") == "14,343 copies"
 }
 
+test "a drag that lands beside the thumb and goes back to it leaves the slider there" {
+  set_time_limit(120s)
+  tab = open_on_phone("/")
+  tab.finger_down(discount, 26.0, 14.0)
+  tab.finger_move(discount, 0.0, 14.0)
+  tab.finger_up()
+  expect tab.value(discount) == "0" and tab.address() == "/"
+}
+
 // Where a finger goes, in pixels across and on from where it landed. Each of these scrolls.
 const swipes: List<List<(F64, F64)>> = [
   [(0.0, 120.0)],
