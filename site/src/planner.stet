@@ -63,7 +63,9 @@ tested claim link.read_plan(router.url) == @current and not link.is_damaged(rout
 tested claim @selected?.id == @selected_id
 
 task warn_of_damage {
-  if link.is_damaged(@opened_at) { toasts.show(words.damaged_link, kind: :warning, duration: 0s) }
+  if link.is_damaged(@opened_at) {
+    toasts.show(words.damaged_link, kind: :warning, duration: 0s)
+  }
 }
 
 task keep_in_address {

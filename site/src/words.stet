@@ -38,7 +38,8 @@ pub fn area(square_metres: Size) -> Text {
   }
 }
 
-pub const damaged_link = "Part of this link couldn't be used, so this may not be the plan that was sent."
+pub const damaged_link =
+  "Part of this link couldn't be used, so this may not be the plan that was sent."
 
 pub fn refitted(released: Int) -> Text {
   if released == 0 { return "Best fit now places the grid." }
