@@ -1,5 +1,5 @@
 import test_tabs { BrowserTab, css, open_tab }
-import ./helpers { drawn_frames, text_of, totals }
+import ./helpers { drawn_frames, nine_moved, text_of, totals }
 
 with test_tabs
 
@@ -81,7 +81,7 @@ test "the discount outlasts a reload, goes with Start over and comes back with U
 }
 
 test "taking the staircase's saving keeps the discount" {
-  tab = open_tab("/?discount=40&sheet=44525,30850,landscape")
+  tab = open_tab("/?discount=40&{nine_moved}")
   expect totals(tab) == (10, "£63,500")
   expect text_of(tab, "#verdict") == "The series breaks even at 14,112 copies."
   expect text_of(tab, "#saving") == "Pick a step. Going to 1:28,000 saves 1 sheet and £6,350."

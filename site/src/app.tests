@@ -1,5 +1,5 @@
 import test_tabs { BrowserTab, css, open_tab, wait }
-import ./helpers { drawn_frames, text_of }
+import ./helpers { drawn_frames, is_inside, nine_moved, text_of }
 
 with test_tabs
 
@@ -86,10 +86,7 @@ test "at the ends of their ranges, all of the line charts' lettering is inside t
     tab.resize(width, 800)
     for chart in ["#staircase > svg", "#break-even > svg"] {
       edge = tab.bounding_box(css(chart))
-      for text in tab.bounding_boxes(css("{chart} text")) {
-        expect text.x >= edge.x and text.x + text.width <= edge.x + edge.width
-        expect text.y >= edge.y and text.y + text.height <= edge.y + edge.height
-      }
+      for text in tab.bounding_boxes(css("{chart} text")) { expect is_inside(text, edge) }
     }
   }
 }
@@ -109,11 +106,13 @@ test "whatever is pressed, the sheets drawn are the sheets counted and costed" {
 const damage_notice =
   "Part of this link couldn't be used, so this may not be the plan that was sent."
 
+const cut_short = "/?discount=40&{nine_moved}".replace("landscape", "landsca")
+
 fn damage_notices(tab: BrowserTab) -> Int { tab.count(css(".toast"), showing: damage_notice) }
 
 test "a link that's cut short has a notice, which stays until it's dismissed" {
   set_time_limit(120s)
-  tab = open_tab("/?discount=40&sheet=44525,30850,landsca")
+  tab = open_tab(cut_short)
   expect tab.count(css(".frame")) == 11 and text_of(tab, "#verdict b") == "15,523 copies"
   tab.set_frame_rate(4)
   wait(1m)
@@ -128,9 +127,9 @@ test "a link that's cut short has a notice, which stays until it's dismissed" {
 test "a damaged link has one notice, and the link that's copied from it has none" {
   set_time_limit(120s)
   links: List<(Text, Int, Text)> = [
-    ("/?discount=40&sheet=44525,30850,landsca", 11, "15,523 copies"),
+    (cut_short, 11, "15,523 copies"),
     ("/?discount=33&scale=7", 11, "9,314 copies"),
-    ("/?grid=fitted&sheet=44525,30850,landscape", 9, "7,620 copies"),
+    ("/?grid=fitted&{nine_moved}", 9, "7,620 copies"),
     ("/?price=750" + "&sheet=90000,90000,portrait".repeat(21), 31, "26,247 copies"),
   ]
   (address, sheets, copies) = links[each(0..links.size)]
@@ -147,7 +146,7 @@ test "a link has no notice for a setting that's absent, or a name that the page 
   set_time_limit(120s)
   (address, copies) = each(
     ("/", "9,314 copies"),
-    ("/?discount=40&sheet=44525,30850,landscape", "14,112 copies"),
+    ("/?discount=40&{nine_moved}", "14,112 copies"),
     ("/?price=800&utm_source=mail", "8,732 copies"),
   )
   tab = open_tab(address)
@@ -156,7 +155,7 @@ test "a link has no notice for a setting that's absent, or a name that the page 
 
 test "whichever entry of a link that the page wrote is spoilt, the page says so" {
   set_time_limit(5m)
-  tab = open_tab(each("/?grid=fitted", "/?sheet=44525,30850,landscape"))
+  tab = open_tab(each("/?grid=fitted", "/?{nine_moved}"))
   entries = tab.address().split('&').list()
   expect entries.size > 10
   for at in 0..entries.size {

@@ -2,7 +2,8 @@ import test_tabs { BrowserTab, css, open_tab, wait }
 import ./carrow
 import ./ground { Point }
 import ./helpers {
-  badge, drawn_frame, drawn_frames, placed_numbers, pull, selected_number, text_of,
+  badge, drawn_frame, drawn_frames, is_inside, nine_moved, placed_numbers, pull, selected_number,
+  text_of,
 }
 import ./outline { is_all_on }
 
@@ -129,10 +130,7 @@ test "a drag that ends outside the map leaves the park covered, and every sheet 
   frames = drawn_frames(tab)
   expect is_all_on(carrow.boundary, frames)
   map = tab.bounding_box("Sheet grid")
-  for sheet in tab.bounding_boxes(css(".frame")) {
-    expect sheet.x >= map.x and sheet.x + sheet.width <= map.x + map.width
-    expect sheet.y >= map.y and sheet.y + sheet.height <= map.y + map.height
-  }
+  for sheet in tab.bounding_boxes(css(".frame")) { expect is_inside(sheet, map) }
 }
 
 test "a grid that's moved a long way is anchored again near the park's centre" {
@@ -213,9 +211,8 @@ test "a sheet that's dragged off the index is in view once it's dropped" {
   pull(tab, 600.0, 0.0)
   tab.pointer_up()
   wait(1s)
-  (map, sheet) = (tab.bounding_box("Sheet grid"), tab.bounding_box(css(".placed .frame")))
   expect tab.address().ends_with("&sheet=88600,18000,landscape")
-  expect sheet.x + sheet.width <= map.x + map.width
+  expect is_inside(tab.bounding_box(css(".placed .frame")), tab.bounding_box("Sheet grid"))
 }
 
 test "a drag beyond the limit changes nothing, and the page says why" {
@@ -228,7 +225,7 @@ test "a drag beyond the limit changes nothing, and the page says why" {
   expect tab.count(css(".toast")) == 1 and tab.has_text(css(".toast"), "can't go that far")
 }
 
-const one_placed = "/?discount=40&sheet=44525,30850,landscape"
+const one_placed = "/?discount=40&{nine_moved}"
 
 // Undo, by the keys that its notice offers.
 fn undo(tab: BrowserTab) {
@@ -245,13 +242,13 @@ test "Undo during a drag brings the placed sheet back for good, and a new drag k
   tab.pointer_up()
   expect text_of(tab, "#count b:not(.loss), #verdict b") == "10 sheets | 14,112 copies"
   expect placed_numbers(tab) == "9"
-  expect tab.address().ends_with("&x=25000&y=18000&sheet=44525,30850,landscape")
+  expect tab.address().ends_with("&x=25000&y=18000&{nine_moved}")
 
   // A unit is 96 m here.
   wait(1s)
   pull(tab, 40.0, 0.0)
   tab.pointer_up()
-  expect tab.address().ends_with("&x=28800&y=18000&sheet=44525,30850,landscape")
+  expect tab.address().ends_with("&x=28800&y=18000&{nine_moved}")
 }
 
 test "Best fit stays on when it's turned on during a drag" {

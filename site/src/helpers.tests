@@ -1,6 +1,21 @@
 // What the page tests share.
-import test_tabs { BrowserTab, css }
+import test_tabs { BoundingBox, BrowserTab, css, open_blank_tab }
 import ./ground { Point, Rect }
+
+pub fn open_on_phone(address: Str, width: Int = 390) -> BrowserTab {
+  tab = open_blank_tab()
+  tab.add_touch_screen()
+  tab.resize(width, 800)
+  tab.visit(address)
+  tab
+}
+
+pub fn is_inside(box: BoundingBox, outer: BoundingBox) -> Bool {
+  box.x >= outer.x
+    and box.y >= outer.y
+    and box.x + box.width <= outer.x + outer.width
+    and box.y + box.height <= outer.y + outer.height
+}
 
 pub fn text_of(tab: BrowserTab, selector: Str) -> Text { tab.texts(css(selector)).join(" | ") }
 
@@ -36,6 +51,9 @@ pub fn drawn_outline(tab: BrowserTab, selector: Str) -> List<Point> {
     Point { x, y }
   })
 }
+
+// A link's entry for the opening plan's sheet 9, once it's been moved 500 m east to save a sheet.
+pub const nine_moved = "sheet=44525,30850,landscape"
 
 // Seven sheets, placed singly, that cover the park.
 pub const seven =

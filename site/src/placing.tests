@@ -1,8 +1,8 @@
 // Plans with placed sheets, as their links open them.
 import test_tabs { css, open_tab }
 import ./helpers {
-  added_by, drawn_frame, drawn_frames, placed_numbers, selected_number, seven, sliver_numbers,
-  text_of, totals,
+  added_by, drawn_frame, drawn_frames, is_inside, nine_moved, placed_numbers, selected_number,
+  seven, sliver_numbers, text_of, totals,
 }
 
 with test_tabs
@@ -24,7 +24,7 @@ test "the solid line and its saving count a placed sheet, and the dotted line do
   set_time_limit(120s)
   tab = open_tab("/")
   dotted = tab.attribute(css("svg > .best"), "d")
-  tab.visit("/?sheet=44525,30850,landscape")
+  tab.visit("/?{nine_moved}")
   expect ["21500", "24500", "25000"].map(first => tab.name_of(css("#step-{first}"))) == [
     "12 sheets from 1:21,500 to 1:24,000",
     "11 sheets at 1:24,500",
@@ -37,7 +37,7 @@ test "the solid line and its saving count a placed sheet, and the dotted line do
 }
 
 test "two sheets that are placed alike both cost, and each adds nothing" {
-  tab = open_tab("/?sheet=44525,30850,landscape&sheet=44525,30850,landscape")
+  tab = open_tab("/?{nine_moved}&{nine_moved}")
   expect totals(tab) == (11, "£69,850") and placed_numbers(tab) == "9 | 10"
   expect added_by(tab, 9) == "nothing" and added_by(tab, 10) == "nothing"
 }
@@ -54,8 +54,7 @@ test "a sheet that's clear of the park is kept, and is in view" {
   )
   expect tab.count(css(".frame")) == 12 and placed_numbers(tab) == "12"
   expect tab.texts(css("#sheet-list tbody tr"))[11] == "12 Far Howe placed sliver 0% nothing £6,350"
-  (map, sheet) = (tab.bounding_box("Sheet grid"), tab.bounding_box(css(".placed .frame")))
-  expect sheet.x + sheet.width <= map.x + map.width and sheet.y + sheet.height <= map.y + map.height
+  expect is_inside(tab.bounding_box(css(".placed .frame")), tab.bounding_box("Sheet grid"))
 }
 
 test "a placed sheet keeps its centre and its way up, and its size follows the design" {

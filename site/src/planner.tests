@@ -3,7 +3,7 @@
 import random
 import test_tabs { BrowserTab, css, open_tab }
 import ./ground { Point, Rect }
-import ./helpers { badge, drawn_frame, drawn_frames, drawn_outline, pull, text_of }
+import ./helpers { badge, drawn_frame, drawn_frames, drawn_outline, nine_moved, pull, text_of }
 import ./outline { areas_added, is_all_on }
 
 with test_tabs
@@ -359,13 +359,7 @@ const cases: List<Case> = [
     limit: "2.1",
     cost: "£73,150",
   },
-  Case {
-    address: "/?sheet=44525,30850,landscape",
-    sheets: 10,
-    slivers: [10],
-    limit: "9.9",
-    cost: "£6,350",
-  },
+  Case { address: "/?{nine_moved}", sheets: 10, slivers: [10], limit: "9.9", cost: "£6,350" },
   Case {
     address: "/?sheet=25000,18000,portrait",
     sheets: 12,

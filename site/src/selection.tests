@@ -1,5 +1,5 @@
-import test_tabs { BrowserTab, css, open_blank_tab, open_tab }
-import ./helpers { badge, drawn_frame, drawn_frames, pull, selected_number }
+import test_tabs { BrowserTab, open_tab }
+import ./helpers { badge, drawn_frame, drawn_frames, open_on_phone, pull, selected_number }
 
 with test_tabs
 
@@ -38,10 +38,7 @@ test "the keyboard can select, and Escape ends that wherever the focus is" {
 
 test "either of two numbers on one centre can be tapped on a phone, and the map stays put" {
   set_time_limit(120s)
-  tab = open_blank_tab()
-  tab.add_touch_screen()
-  tab.resize(360, 800)
-  tab.visit("/?sheet=25000,18000,portrait")
+  tab = open_on_phone("/?sheet=25000,18000,portrait", width: 360)
   map = tab.bounding_box("Sheet grid")
   for sheet in [5, 6] {
     tab.tap(badge(sheet))

@@ -2,8 +2,8 @@
 import test_tabs { BrowserTab, css, open_tab }
 import ./ground { Point }
 import ./helpers {
-  added_by, badge, drawn_frame, drawn_frames, placed_numbers, pull, selected_number, sliver_numbers,
-  text_of, totals,
+  added_by, badge, drawn_frame, drawn_frames, nine_moved, placed_numbers, pull, selected_number,
+  sliver_numbers, text_of, totals,
 }
 
 with test_tabs
@@ -21,7 +21,7 @@ test "sliding sheet 9 east saves a sheet, outlasts a reload, and can be released
   expect totals(tab) == (10, "£63,500") and text_of(tab, "#verdict b") == "8,467 copies"
   expect placed_numbers(tab) == "9" and added_by(tab, 9) == "95.2 km²"
   expect sliver_numbers(tab) == "10" and added_by(tab, 10) == "7.4 km²"
-  expect tab.address().ends_with("&x=25000&y=18000&sheet=44525,30850,landscape")
+  expect tab.address().ends_with("&x=25000&y=18000&{nine_moved}")
   frames = drawn_frames(tab)
   tab.reload()
   expect drawn_frames(tab) == frames
@@ -47,7 +47,7 @@ test "after Escape the arrows move the grid, and the placed sheet stays" {
   tab = after_moving_nine()
   tab.press("escape")
   for _ in 0..6 { tab.press("down") }
-  expect tab.address().ends_with("&x=25000&y=21000&sheet=44525,30850,landscape")
+  expect tab.address().ends_with("&x=25000&y=21000&{nine_moved}")
   expect totals(tab) == (9, "£57,150")
     and sliver_numbers(tab) == "7"
     and added_by(tab, 7) == "8.2 km²"

@@ -1,13 +1,12 @@
+import ./budget { usual_terms }
 import ./carrow
 import ./outline { areas_added, encloses_some, is_all_on }
 import ./placing { Placed }
 import ./sheet_design { a1_at_25k }
 
-const terms = Terms { run: 1500, price: 750, discount: 0, making_cost: 320_000, print_rate: 300 }
-
 test "a park 21 km by 10 km spills onto a sliver, which costs as much as the full sheet" {
   park = Park(210, List.filled(100, List.filled(210, true)))
-  series = Series(park, a1_at_25k, Point { x: 10_012, y: 6925 }, terms)
+  series = Series(park, a1_at_25k, Point { x: 10_012, y: 6925 }, usual_terms)
 
   // The first sheet ends at 20,025 m, and the second begins at 19,025 m.
   expect series.sheets.map(sheet => sheet.park_area) == [200_250_000, 19_750_000]
@@ -19,16 +18,16 @@ test "a park 21 km by 10 km spills onto a sliver, which costs as much as the ful
 test "a sheet that adds exactly a tenth of an even share isn't a sliver, and a metre less is" {
   // Two sheets share 200 km². The first ends at 19 km, which leaves the second 10 km² to add.
   park = Park(200, List.filled(100, List.filled(200, true)))
-  exact = Series(park, a1_at_25k, Point { x: 8987, y: 6925 }, terms)
+  exact = Series(park, a1_at_25k, Point { x: 8987, y: 6925 }, usual_terms)
   expect exact.sheets[1].own_area == 10_000_000 and exact.sliver_limit() == 10_000_000
   expect exact.slivers().is_empty()
-  under = Series(park, a1_at_25k, Point { x: 8988, y: 6925 }, terms)
+  under = Series(park, a1_at_25k, Point { x: 8988, y: 6925 }, usual_terms)
   expect under.slivers().map(sheet => sheet.number) == [2]
 }
 
 test "of two sheets that both read as 3.7 km², only the one under the limit is a sliver" {
   design = SheetDesign { ..a1_at_25k, scale: 20_000, paper: :b2, margin: 27, overlap: 2600 }
-  series = Series(carrow.survey(), design, Point { x: 29_400, y: 19_920 }, terms)
+  series = Series(carrow.survey(), design, Point { x: 29_400, y: 19_920 }, usual_terms)
   expect series.sliver_limit() == 3_677_370
   expect series.sheets[10].own_area == 3_677_000 and series.sheets[10].is_sliver
   expect series.sheets[2].own_area == 3_710_400 and not series.sheets[2].is_sliver
@@ -39,7 +38,7 @@ type Metres = Int where -100_000 <= it <= 100_000
 test "Carrow Fells is covered, with no sheet to spare" (plans: [(SheetDesign, Metres, Metres)]) {
   park = carrow.survey()
   for (design, x, y) in plans {
-    sheets = Series(park, design, Point { x, y }, terms).sheets
+    sheets = Series(park, design, Point { x, y }, usual_terms).sheets
     frames = sheets.map(sheet => sheet.frame)
     expect is_all_on(carrow.boundary, frames)
     for frame in frames {
@@ -56,7 +55,7 @@ test "each sheet adds what the boundary says that it does" (
   x: Metres,
   y: Metres,
 ) {
-  sheets = Series(carrow.survey(), design, Point { x, y }, terms).sheets
+  sheets = Series(carrow.survey(), design, Point { x, y }, usual_terms).sheets
   added = areas_added(carrow.boundary, sheets.map(sheet => sheet.frame))
   expect sheets.map(sheet => sheet.own_area) == added
   expect sheets.map(sheet => sheet.is_sliver) == added.map(area => area * sheets.size < 99_289_000)
@@ -65,7 +64,13 @@ test "each sheet adds what the boundary says that it does" (
 // The opening plan, with landscape sheets placed on these centres.
 fn opening_with(centres: [(Int, Int)]) -> List<Sheet> {
   placed = centres.map(((x, y)) => Placed { x, y, orientation: :landscape })
-  Series(carrow.survey(), a1_at_25k, Point { x: 25_000, y: 18_000 }, terms, placed: placed).sheets
+  Series(
+    carrow.survey(),
+    a1_at_25k,
+    Point { x: 25_000, y: 18_000 },
+    usual_terms,
+    placed: placed,
+  ).sheets
 }
 
 // The placed sheets' numbers, in the order that they were placed.
@@ -102,7 +107,8 @@ test "two sheets in one place are both kept and costed, and neither adds anythin
 type Near = Int where -5000 <= it <= 55_000
 type Scattered = List<(Near, Near, Bool)> where it.size <= 20
 
-// The ticket's rule for the grid's sheets, with no short cut.
+// The grid's sheets, with no short cut. From the emptiest up, one is left out if the others, placed
+// or not, show all the park that it would.
 fn plain_filling(park: Park, design: SheetDesign, anchor: Point, placed: [Rect]) -> List<Rect> {
   var kept = grid.whole_grid(park.bounds(), design, anchor)
   for frame in kept.sorted_by(it => park.area_in(it)) {
@@ -125,7 +131,7 @@ test "wherever sheets are placed, they're all kept, and the grid fills in just t
     orientation: if is_tall { :portrait } else { :landscape },
   })
 
-  sheets = Series(park, design, anchor, terms, placed: placed).sheets
+  sheets = Series(park, design, anchor, usual_terms, placed: placed).sheets
   frames = sheets.map(sheet => sheet.frame)
   singles = sheets.filter(sheet => sheet.is_placed()).map(sheet => sheet.frame)
   expect singles.map(it => (it.centre().x, it.centre().y, it.height() > it.width())).sorted()

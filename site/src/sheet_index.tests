@@ -1,6 +1,6 @@
 import test_tabs { BrowserTab, css, open_tab }
 import ./carrow
-import ./helpers { drawn_frame, drawn_frames, drawn_outline, text_of }
+import ./helpers { drawn_frames, drawn_outline, is_inside, nine_moved, text_of }
 import ./outline { encloses_some, is_all_on }
 
 with test_tabs
@@ -71,15 +71,14 @@ test "no sheet's label runs into another's, or off the index" {
     boxes = tab.bounding_boxes(css(".badge, .adds"))
     for box in boxes {
       expect boxes.count(other => other.overlaps(box)) == 1
-      expect box.x >= edge.x and box.x + box.width <= edge.x + edge.width
-      expect box.y >= edge.y and box.y + box.height <= edge.y + edge.height
+      expect is_inside(box, edge)
     }
   }
 }
 
 test "sheets on one centre each say that they add nothing, on a phone too" {
   set_time_limit(120s)
-  tab = open_tab("/?sheet=44525,30850,landscape&sheet=44525,30850,landscape")
+  tab = open_tab("/?{nine_moved}&{nine_moved}")
   tab.resize(each(360, 1280), 800)
   expect text_of(tab, ".adds") == "adds nothing | adds nothing | adds 7.4 km²"
   expect tab.bounding_boxes(css(".leader")).size == 1

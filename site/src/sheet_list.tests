@@ -1,5 +1,5 @@
 import test_tabs { BrowserTab, css, open_tab }
-import ./helpers { text_of }
+import ./helpers { nine_moved, text_of }
 
 with test_tabs
 
@@ -62,7 +62,7 @@ test "each cost can be read whole, on a phone and on a small laptop" {
   (address, sheets, cost) = each(
     ("/", 11, "£6,350"),
     ("/?paper=a0&rate=500", 6, "£11,600"),
-    ("/?scale=20000&paper=a2&run=6000&sheet=44525,30850,landscape", 24, "£11,300"),
+    ("/?scale=20000&paper=a2&run=6000&{nine_moved}", 24, "£11,300"),
   )
   tab = open_tab(address)
   for width in [1024, 320, 390, 1000, 1100, 1180, 1400] {

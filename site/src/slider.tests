@@ -1,18 +1,10 @@
 // What a finger or the mouse does to a slider.
-import test_tabs { BrowserTab, css, open_blank_tab, open_tab }
-import ./helpers { selected_number, sliders, text_of }
+import test_tabs { BrowserTab, css, open_tab }
+import ./helpers { open_on_phone, selected_number, sliders, text_of }
 
 with test_tabs
 
 const discount = "Shops' discount"
-
-fn open_on_phone(address: Str) -> BrowserTab {
-  tab = open_blank_tab()
-  tab.add_touch_screen()
-  tab.resize(390, 800)
-  tab.visit(address)
-  tab
-}
 
 // How far the page is scrolled.
 fn scrolled(tab: BrowserTab) -> F64 { -tab.bounding_box(css("html")).y }
