@@ -30,7 +30,9 @@ test "a swipe from the shops' discount scrolls the page, and leaves the profit a
   x = land(tab, discount, 0.8)
   before = scrolled(tab)
 
-  // It's near the foot of the page, so this is as far as the screen goes.
+  // On a busy machine, the move that starts a scroll isn't followed exactly, so it's a short one.
+  // The next goes as far as the screen does, since the slider is near the foot of the page.
+  tab.finger_move(discount, x, 39.0)
   tab.finger_move(discount, x, 799.0 - tab.bounding_box(discount).y)
   tab.finger_up()
   expect scrolled(tab) < before - 100.0
