@@ -1,5 +1,5 @@
 import test_tabs { BrowserTab, css, open_tab }
-import ./helpers { drawn_frames, nine_moved, text_of, totals }
+import ./helpers { drawn_frames, nine_moved, reading_of, text_of, totals }
 
 with test_tabs
 
@@ -24,7 +24,7 @@ test "the costs can be changed, as far as a loss" {
   expect text_of(tab, "#verdict") == "The print run is too short to break even."
 }
 
-fn discount_reading(tab: BrowserTab) -> Text { tab.texts(css("#accounts .control b"))[2] }
+fn discount_reading(tab: BrowserTab) -> Text { reading_of(tab, "Shops' discount") }
 
 test "the discount opens at 0%, and goes up to 60% in steps of 5" {
   tab = open_tab("/")

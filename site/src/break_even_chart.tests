@@ -1,5 +1,5 @@
 import test_tabs { BrowserTab, css, open_tab }
-import ./helpers { number_in, text_of }
+import ./helpers { number_in, sum_of, text_of }
 
 with test_tabs
 
@@ -103,7 +103,7 @@ test "a discount can make the run too short, and the run that's named breaks eve
 
 test "the price that's named is the cover price that would do at this discount" {
   tab = open_tab("/?discount=45&price=450")
-  expect tab.texts(css("#accounts small"))[4] == "16,500 × £2.47"
+  expect sum_of(tab, "Takings if all sell") == "16,500 × £2.47 £40,755"
   expect text_of(tab, "#verdict") == "The price is too low to break even."
   expect text_of(tab, "#explanation").ends_with("It takes £4.80, with a run of 6,000 a sheet.")
   tab.type("Price", "480")

@@ -2,7 +2,7 @@
 // screenshots, and have another program read them. A plain `stet test` may not start one, so
 // `browser_only` leaves them for ../test/colours.sh to run.
 import test_tabs { BoundingBox, BrowserTab, browser_only, css, open_tab }
-import ./helpers { badge, seven }
+import ./helpers { badge, column_under, seven }
 
 type Colour = (Int, Int, Int)
 
@@ -77,8 +77,8 @@ test "before anything is pointed at, slivers are red wherever they're shown, and
   frames = tab.bounding_boxes(css(".frame"))
   numbers = tab.bounding_boxes(css(".sheet-label circle"))
   bands = tab.bounding_boxes(css(".band"))
-  park_on_it = tab.bounding_boxes(css("#sheet-list td:nth-child(3)"))
-  on_no_other = tab.bounding_boxes(css("#sheet-list td:nth-child(4)"))
+  park_on_it = tab.bounding_boxes(css(column_under(tab, "Park on it")))
+  on_no_other = tab.bounding_boxes(css(column_under(tab, "On no other")))
   are_slivers = List.filled(9, false) + [true, true]
   expect numbers.map(number => is_red(picture.fill(number))) == are_slivers
   expect bands.map(band => is_red(picture.fill(band))) == are_slivers

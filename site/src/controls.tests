@@ -1,5 +1,5 @@
 import test_tabs { css, open_tab }
-import ./helpers { drawn_frame, drawn_frames, text_of }
+import ./helpers { drawn_frame, drawn_frames, sum_of, text_of }
 
 with test_tabs
 
@@ -21,7 +21,7 @@ test "the scale and the paper set the size of the sheets that are drawn" {
   tab.click("Portrait")
   expect (drawn_frame(tab, 1).width(), drawn_frame(tab, 1).height()) == (667 * 40, 960 * 40)
   expect text_of(tab, ".paper b") == "707 × 1000 mm"
-  expect tab.texts(css("#count b"))[0] == "{drawn_frames(tab).size} sheets"
+  expect text_of(tab, "#count b:not(.loss)") == "{drawn_frames(tab).size} sheets"
 }
 
 // ISO 216's sides, and a copy's cost at £3 a square metre, rounded up, with 60p for finishing.
@@ -42,7 +42,7 @@ test "each paper is named, drawn and charged for at its standard size" {
     expect tab.texts(css(".paper [aria-pressed='true']"))[0] == name
     frame = drawn_frame(tab, 1)
     expect (frame.width(), frame.height()) == ((width - 40) * 25, (height - 40) * 25)
-    expect tab.texts(css("#accounts small"))[1].ends_with(" × {cost}")
+    expect sum_of(tab, "Printing").contains(" × {cost} ")
   }
 }
 

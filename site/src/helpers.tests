@@ -61,10 +61,38 @@ pub const seven =
     + "&sheet=10400,22100,landscape&sheet=18600,9500,landscape&sheet=25600,22200,landscape"
     + "&sheet=41300,19600,portrait"
 
+// A selector for the table's cells under this heading.
+pub fn column_under(tab: BrowserTab, heading: Str) -> Text {
+  for at in 1..=tab.count(css("th")) {
+    if text_of(tab, "th:nth-child({at})") == heading { return "td:nth-child({at})" }
+  }
+
+  panic("the table shows no such column")
+}
+
+// What the cells under this heading say, from the top down, in the rows that match `rows`.
+pub fn cells(tab: BrowserTab, heading: Str, rows: Str = "tr") -> List<Text> {
+  tab.texts(css("#sheet-list {rows} > {column_under(tab, heading)}"))
+}
+
+// A selector for a sheet's row of the table, however that's sorted.
+pub fn sheet_row(sheet: Int) -> Text { "tr:has([aria-label='Select sheet {sheet}'])" }
+
+// What follows this label in the sums, which is any working and then the amount.
+pub fn sum_of(tab: BrowserTab, label: Str) -> Text {
+  line = tab.texts(css("#accounts dl > div")).first_where(it => it.starts_with("{label} "))
+  (line else panic("the sums have no such line"))[label.size + 1..]
+}
+
+// The amount that's written above a slider.
+pub fn reading_of(tab: BrowserTab, slider: Str) -> Text {
+  text_of(tab, ".control:has([aria-label=\"{slider}\"]) b")
+}
+
 // The numbers of the sheets that are shown as placed, which the index and the table must agree on.
 pub fn placed_numbers(tab: BrowserTab) -> Text {
   numbers = text_of(tab, ".sheet-label:has(rect.badge) .sheet-number")
-  expect text_of(tab, "#sheet-list tr:has(.placed) > :first-child") == numbers
+  expect cells(tab, "Sheet", rows: "tr:has(.placed)").join(" | ") == numbers
   expect tab.count(css(".sheet.placed")) == tab.count(css("rect.badge"))
   numbers
 }
@@ -73,13 +101,11 @@ pub fn sliver_numbers(tab: BrowserTab) -> Text { text_of(tab, ".sliver .sheet-nu
 
 // What the table says that a sheet adds.
 pub fn added_by(tab: BrowserTab, sheet: Int) -> Text {
-  tab.texts(css("#sheet-list td:nth-child(4)"))[sheet - 1]
+  text_of(tab, "{sheet_row(sheet)} > {column_under(tab, "On no other")}")
 }
 
 // The number of sheets that are drawn, and the outlay.
-pub fn totals(tab: BrowserTab) -> (Int, Text) {
-  (tab.count(css(".frame")), tab.texts(css("#accounts dd"))[2])
-}
+pub fn totals(tab: BrowserTab) -> (Int, Text) { (tab.count(css(".frame")), sum_of(tab, "Outlay")) }
 
 // A sheet's number on the index.
 pub fn badge(sheet: Int) -> Text { css(":nth-child({sheet} of .sheet-label) .badge") }

@@ -1,9 +1,6 @@
 // Plans with placed sheets, as their links open them.
 import test_tabs { css, open_tab }
-import ./helpers {
-  added_by, drawn_frame, drawn_frames, is_inside, nine_moved, placed_numbers, selected_number,
-  seven, sliver_numbers, text_of, totals,
-}
+import ./helpers { added_by, drawn_frame, drawn_frames, is_inside, nine_moved, placed_numbers, selected_number, seven, sheet_row, sliver_numbers, text_of, totals }
 
 with test_tabs
 
@@ -53,7 +50,7 @@ test "a sheet that's clear of the park is kept, and is in view" {
     "/?sheet=1,2&sheet=100001,0,portrait&sheet=0,0,sideways&sheet=100000,90000,landscape"
   )
   expect tab.count(css(".frame")) == 12 and placed_numbers(tab) == "12"
-  expect tab.texts(css("#sheet-list tbody tr"))[11] == "12 Far Howe placed sliver 0% nothing £6,350"
+  expect text_of(tab, sheet_row(12)) == "12 Far Howe placed sliver 0% nothing £6,350"
   expect is_inside(tab.bounding_box(css(".placed .frame")), tab.bounding_box("Sheet grid"))
 }
 

@@ -3,7 +3,7 @@
 import random
 import test_tabs { BrowserTab, css, open_tab }
 import ./ground { Point, Rect }
-import ./helpers { badge, drawn_frame, drawn_frames, drawn_outline, nine_moved, pull, text_of }
+import ./helpers { badge, cells, column_under, drawn_frame, drawn_frames, drawn_outline, nine_moved, pull, reading_of, sum_of, text_of }
 import ./outline { areas_added, is_all_on }
 
 with test_tabs
@@ -180,7 +180,7 @@ fn Model.expect_cover(self, tab: BrowserTab, frames: [Rect], added: [Int]) {
 fn expect_count(tab: BrowserTab, sheets: Int) {
   numbers = List.filled_by(sheets, at => "{at + 1}")
   expect tab.texts(css(".sheet-number")) == numbers
-  expect tab.texts(css("#sheet-list tbody tr > :first-child")) == numbers
+  expect cells(tab, "Sheet") == numbers
   expect tab.count(css(".band")) == sheets
   count = if sheets == 1 { "1 sheet" } else { "{sheets} sheets" }
   expect text_of(tab, "#count b:not(.loss)") == count and text_of(tab, ".marker") == count
@@ -191,8 +191,8 @@ fn expect_count(tab: BrowserTab, sheets: Int) {
 fn expect_slivers(tab: BrowserTab, slivers: [Int], limit: Str) {
   numbers = slivers.map(sheet => "{sheet}")
   expect tab.texts(css(".sliver .sheet-number")) == numbers
-  for mark in ["em.loss", "td:nth-child(4) .loss"] {
-    expect tab.texts(css("#sheet-list tr:has({mark}) > :first-child")) == numbers
+  for heading in ["Near", "On no other"] {
+    expect cells(tab, "Sheet", rows: "tr:has({column_under(tab, heading)} .loss)") == numbers
   }
 
   for marked in [".sheet.sliver .frame", ".band.sliver"] {
@@ -207,12 +207,12 @@ fn expect_slivers(tab: BrowserTab, slivers: [Int], limit: Str) {
 fn Model.expect_sums(self, tab: BrowserTab, sheets: Int, slivers: Int) {
   (making, printing) = (sheets * @making, sheets * @run * @copy_cost())
   net = @gets(@price)
-  expect tab.texts(css("#accounts .control b"))[2].starts_with("{@discount}%, ")
-  expect pence(tab.texts(css("#accounts .control b"))[2].cut(',').1 else "") == net
+  expect reading_of(tab, "Shops' discount").starts_with("{@discount}%, ")
+  expect pence(reading_of(tab, "Shops' discount").cut(',').1 else "") == net
   (outlay, takings) = (making + printing, sheets * @run * net)
   expect tab.texts(css("#accounts dd")).map(it => pence(it))
     == [making, printing, outlay, outlay / sheets * slivers, takings, (takings - outlay).abs()]
-  expect tab.texts(css("#sheet-list tbody tr > :last-child")).sum(it => pence(it)) == outlay
+  expect cells(tab, "Cost").sum(it => pence(it)) == outlay
   expect sheets * pence(text_of(tab, "#break-even .legend")) == outlay
   expect pence(text_of(tab, ".outlay")) == outlay
   expect tab.has_text(css("#accounts dl"), if takings < outlay { "Loss" } else { "Profit" })
@@ -375,5 +375,5 @@ test "a sliver is judged by what it adds, however full its map is" {
   tab = open_tab(plan.address)
   expect_count(tab, plan.sheets)
   expect_slivers(tab, plan.slivers, plan.limit)
-  expect tab.texts(css("#accounts dd"))[3] == plan.cost
+  expect sum_of(tab, "Of that, on slivers").ends_with(" {plan.cost}")
 }

@@ -1,17 +1,17 @@
 import test_tabs { BrowserTab, css, open_tab }
-import ./helpers { nine_moved, text_of }
+import ./helpers { cells, nine_moved, sheet_row, text_of }
 
 with test_tabs
 
 test "each sheet has a row, and the slivers cost as much as the rest" {
   tab = open_tab("/")
   rows = tab.texts(css("#sheet-list tbody tr"))
-  expect rows.size == 11 and rows.all(row => row.ends_with("£6,350"))
+  expect rows.size == 11 and rows.all(it => it.ends_with("£6,350"))
 
   // Sheet 5 is all park, and has 18.025 by 11.85 km inside its overlaps.
-  expect rows[4] == "5 High Carrow 100% 213.6 km² £6,350"
-  expect rows[9].starts_with("10 Far Howe sliver 1% ")
-    and rows[10].starts_with("11 Kelder sliver 4% ")
+  expect text_of(tab, sheet_row(5)) == "5 High Carrow 100% 213.6 km² £6,350"
+  expect text_of(tab, sheet_row(10)).starts_with("10 Far Howe sliver 1% ")
+  expect text_of(tab, sheet_row(11)).starts_with("11 Kelder sliver 4% ")
 }
 
 test "a sliver's red figure is what it adds, on a phone too" {
@@ -23,14 +23,14 @@ test "a sliver's red figure is what it adds, on a phone too" {
 
 test "a large sheet that's mostly blank isn't a sliver if it adds plenty" {
   tab = open_tab("/?scale=53500&paper=a0&margin=4&overlap=1600&x=16400&y=4400")
-  row = tab.texts(css("#sheet-list tbody tr"))[1]
-  expect row.ends_with(" 189.8 km² £8,600") and not row.contains("sliver")
+  second = text_of(tab, sheet_row(2))
+  expect second.ends_with(" 189.8 km² £8,600") and not second.contains("sliver")
 }
 
 test "the emptiest sheets can be brought to the top" {
   tab = open_tab("/")
   tab.click("Park on it")
-  expect tab.texts(css("#sheet-list tbody tr > :first-child"))[..2] == ["10", "11"]
+  expect cells(tab, "Sheet")[..2] == ["10", "11"]
 }
 
 test "pointing at a sheet picks it out on the map, in the outlay and in the table" {
@@ -47,9 +47,9 @@ test "pointing at a sheet picks it out on the map, in the outlay and in the tabl
 
 test "a sheet that's all park fills its gauge" {
   tab = open_tab("/")
-  gauges = tab.bounding_boxes(css(".gauge i"))
-  expect gauges[4].width == tab.bounding_boxes(css(".gauge"))[4].width
-  expect gauges[10].width.is_near(0.04 * gauges[4].width, 0.1)
+  full = tab.bounding_box(css("{sheet_row(5)} .gauge i")).width
+  expect full == tab.bounding_box(css("{sheet_row(5)} .gauge")).width
+  expect tab.bounding_box(css("{sheet_row(11)} .gauge i")).width.is_near(0.04 * full, 0.1)
 }
 
 // Nothing in the table is cut off, and neither it nor the page scrolls sideways.
@@ -68,7 +68,7 @@ test "each cost can be read whole, on a phone and on a small laptop" {
   for width in [1024, 320, 390, 1000, 1100, 1180, 1400] {
     tab.resize(width, 800)
     expect_whole(tab)
-    expect tab.texts(css("#sheet-list td:last-child")) == List<Text>.filled(sheets, cost)
+    expect cells(tab, "Cost") == List<Text>.filled(sheets, cost)
     expect tab.is_visible("Park on it") == (width > 390)
   }
 }

@@ -1,6 +1,6 @@
 // What a finger or the mouse does to a slider.
 import test_tabs { BrowserTab, css, open_tab }
-import ./helpers { open_on_phone, selected_number, sliders, text_of }
+import ./helpers { open_on_phone, selected_number, sliders, sum_of, text_of }
 
 with test_tabs
 
@@ -21,8 +21,6 @@ fn land(tab: BrowserTab, slider: Str, share: F64) -> F64 {
   x
 }
 
-fn bottom_line(tab: BrowserTab) -> Text { text_of(tab, "#accounts dl > :last-child") }
-
 test "a swipe from the shops' discount scrolls the page, and leaves the profit as it was" {
   set_time_limit(120s)
   tab = open_on_phone("/")
@@ -36,7 +34,7 @@ test "a swipe from the shops' discount scrolls the page, and leaves the profit a
   tab.finger_move(discount, x, 799.0 - tab.bounding_box(discount).y)
   tab.finger_up()
   expect scrolled(tab) < before - 100.0
-  expect tab.value(discount) == "0" and bottom_line(tab) == "Profit if all sell £53,900"
+  expect tab.value(discount) == "0" and sum_of(tab, "Profit if all sell") == "£53,900"
 }
 
 test "a tap on a slider sets it, and so does a drag along it" {
@@ -44,7 +42,7 @@ test "a tap on a slider sets it, and so does a drag along it" {
   tab = open_on_phone("/")
   x = land(tab, discount, 0.82)
   tab.finger_up()
-  expect tab.value(discount) == "50" and bottom_line(tab) == "Loss if all sell £7,975"
+  expect tab.value(discount) == "50" and sum_of(tab, "Loss if all sell") == "£7,975"
 
   // The page follows the finger before it lifts.
   tab.finger_down(discount, x, 14.0)

@@ -22,7 +22,7 @@ test "on every step, the sheets plotted are those drawn, counted and costed" {
     expect sheets_at(tab, number_in(tab, "{chosen} line", "y1")) == drawn
     expect sheets_at(tab, number_in(tab, "#staircase .marker circle", "cy")) == drawn
     expect tab.name_of(css(chosen)).starts_with("{drawn} sheets ")
-    expect tab.texts(css("#count b"))[0] == "{drawn} sheets"
+    expect text_of(tab, "#count b:not(.loss)") == "{drawn} sheets"
     expect text_of(tab, "#verdict b") == "{(drawn * 635_000).ceil_div(750).with_commas()} copies"
     visited.add(tab.value("Scale"))
     tab.press_in("Steps", "right")
