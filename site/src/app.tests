@@ -1,5 +1,5 @@
 import test_tabs { BrowserTab, css, open_tab, wait }
-import ./helpers { drawn_frames, is_inside, nine_moved, text_of }
+import ./helpers { drawn_frames, is_inside, nine_moved, outcome, placed_numbers, text_of }
 
 with test_tabs
 
@@ -167,4 +167,28 @@ test "whichever entry of a link that the page wrote is spoilt, the page says so"
 
   tab.reload()
   expect damage_notices(tab) == 0
+}
+
+test "Undo of Best fit brings back the placed sheet, and drops a change that was made since" {
+  set_time_limit(120s)
+  tab = open_tab("/?discount=40&{nine_moved}")
+  tab.click("Best fit")
+  expect tab.is_visible("Best fit released 1 placed sheet.")
+  tab.click("B1")
+  expect outcome(tab) == "6 sheets | too short to break even"
+  tab.click("Undo")
+  expect tab.attribute("A1", "aria-pressed") == "true"
+  expect outcome(tab) == "10 sheets | 14,112 copies" and placed_numbers(tab) == "9"
+}
+
+test "Undo is on offer for ten seconds" {
+  set_time_limit(120s)
+  tab = open_tab("/?discount=40&{nine_moved}")
+  tab.set_frame_rate(4)
+  tab.click("Start over")
+  tab.point_at(css("html"), 1.0, 1.0)
+  wait(8s)
+  expect tab.is_visible("Undo")
+  wait(4s)
+  expect not tab.is_visible("Undo") and outcome(tab) == "11 sheets | 9,314 copies"
 }

@@ -1,7 +1,10 @@
 import test_tabs { BrowserTab, css, open_tab, wait }
 import ./carrow
 import ./ground { Point }
-import ./helpers { badge, drawn_frame, drawn_frames, is_inside, nine_moved, placed_numbers, pull, selected_number, text_of }
+import ./helpers {
+  badge, drawn_frame, drawn_frames, is_inside, nine_moved, outcome, placed_numbers, pull,
+  selected_number, text_of,
+}
 import ./outline { is_all_on }
 
 with test_tabs
@@ -237,7 +240,7 @@ test "Undo during a drag brings the placed sheet back for good, and a new drag k
   undo(tab)
   if each(false, true) { tab.press("escape") } else { tab.point_at("Sheet grid", 380.0, 250.0) }
   tab.pointer_up()
-  expect text_of(tab, "#count b:not(.loss), #verdict b") == "10 sheets | 14,112 copies"
+  expect outcome(tab) == "10 sheets | 14,112 copies"
   expect placed_numbers(tab) == "9"
   expect tab.address().ends_with("&x=25000&y=18000&{nine_moved}")
 
@@ -256,7 +259,7 @@ test "Best fit stays on when it's turned on during a drag" {
   tab.point_at("Sheet grid", 380.0, 250.0)
   tab.pointer_up()
   expect tab.is_checked("Best fit") and placed_numbers(tab) == ""
-  expect text_of(tab, "#count b:not(.loss), #verdict b") == "9 sheets | 12,700 copies"
+  expect outcome(tab) == "9 sheets | 12,700 copies"
 }
 
 type Hold = grid | sheet | unmoved | number | slider | slider_by_finger

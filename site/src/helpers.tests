@@ -107,6 +107,9 @@ pub fn added_by(tab: BrowserTab, sheet: Int) -> Text {
 // The number of sheets that are drawn, and the outlay.
 pub fn totals(tab: BrowserTab) -> (Int, Text) { (tab.count(css(".frame")), sum_of(tab, "Outlay")) }
 
+// The headline's sheets and its verdict, as in "11 sheets | 9,314 copies".
+pub fn outcome(tab: BrowserTab) -> Text { text_of(tab, "#count b:not(.loss), #verdict b") }
+
 // A sheet's number on the index.
 pub fn badge(sheet: Int) -> Text { css(":nth-child({sheet} of .sheet-label) .badge") }
 

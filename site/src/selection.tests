@@ -118,3 +118,11 @@ test "Best fit takes a selected grid sheet with it, and Start over ends the sele
   tab.click("Start over")
   expect selected_number(tab) == ""
 }
+
+test "with nothing selected, Shift and Enter select the last sheet, and Enter then the first" {
+  tab = open_tab("/")
+  tab.press_in("Sheet grid", "shift+enter")
+  expect selected_number(tab) == "11"
+  tab.press("enter")
+  expect selected_number(tab) == "1"
+}

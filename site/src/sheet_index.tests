@@ -133,3 +133,13 @@ test "a place's name makes way for a sliver's caption" {
     expect not names.any(name => name.overlaps(caption))
   }
 }
+
+test "from far away the index names no place, and still numbers every sheet" {
+  set_time_limit(120s)
+  tab = open_tab("/")
+  tab.resize(1400, 800)
+  expect tab.texts(css(".place text")).size == 11
+  tab.visit("/?sheet=100000,90000,landscape")
+  expect tab.count(css(".place")) == 0
+  expect tab.texts(css(".sheet-number")) == List.filled_by(12, at => "{at + 1}")
+}

@@ -1,5 +1,5 @@
 import test_tabs { BrowserTab, css, open_tab }
-import ./helpers { cells, nine_moved, sheet_row, text_of }
+import ./helpers { added_by, cells, nine_moved, selected_number, sheet_row, text_of }
 
 with test_tabs
 
@@ -96,4 +96,17 @@ test "the widest rows are whole at any width, down to the last of them" {
 
     expect tab.is_visible("Select sheet {tab.count(css(".frame"))}")
   }
+}
+
+test "in a sorted table, a number selects its own sheet, and the order outlasts a move" {
+  set_time_limit(120s)
+  tab = open_tab("/")
+  tab.click("On no other")
+  order = "10 11 7 1 3 9 2 4 6 8 5"
+  expect cells(tab, "Sheet").join(" ") == order
+  tab.click(css("#sheet-list tbody tr:first-of-type button"))
+  expect selected_number(tab) == "10"
+  tab.press("left")
+  expect tab.address().ends_with("&sheet=62550,30850,landscape")
+  expect cells(tab, "Sheet").join(" ") == order and added_by(tab, 9) == "90.3 km²"
 }

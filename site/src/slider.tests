@@ -1,6 +1,6 @@
 // What a finger or the mouse does to a slider.
 import test_tabs { BrowserTab, css, open_tab }
-import ./helpers { open_on_phone, selected_number, sliders, sum_of, text_of }
+import ./helpers { open_on_phone, outcome, reading_of, selected_number, sliders, sum_of, text_of }
 
 with test_tabs
 
@@ -128,4 +128,21 @@ test "a slider whose press is never released still answers to the keys after Sta
   tab.click("Start over")
   tab.press_in("Price", "right")
   expect tab.value("Price") == "760"
+}
+
+test "the mouse sets a slider as it's pressed, drags it from beyond its end, and then lets go" {
+  set_time_limit(120s)
+  tab = open_tab("/")
+  track = tab.bounding_box("Scale")
+  tab.point_at("Scale", track.width / 2.0, track.height / 2.0)
+  tab.pointer_down()
+  expect reading_of(tab, "Scale") == "1:40,000" and tab.count(css(".frame")) == 6
+  tab.point_at("Scale", track.width + 80.0, track.height + 200.0)
+  tab.pointer_up()
+  expect reading_of(tab, "Scale") == "1:60,000" and outcome(tab) == "4 sheets | 3,387 copies"
+  address = tab.address()
+  tab.hover("Scale")
+  expect reading_of(tab, "Scale") == "1:60,000" and tab.address() == address
+  tab.press("left")
+  expect reading_of(tab, "Scale") == "1:59,500"
 }

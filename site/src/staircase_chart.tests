@@ -1,5 +1,5 @@
 import test_tabs { BrowserTab, css, open_tab }
-import ./helpers { number_in, pull, text_of }
+import ./helpers { number_in, outcome, pull, reading_of, text_of }
 
 with test_tabs
 
@@ -144,4 +144,25 @@ test "each step is picked by a click anywhere above or below its own tread" {
 test "the count isn't cut off when it's at the top of the axis" {
   tab = open_tab("/?scale=20000&paper=a0&x=22300&y=22800")
   expect tab.bounding_box(css(".marker text")).y >= tab.bounding_box("Steps").y
+}
+
+test "the key names both lines, and just the one once Best fit is on" {
+  tab = open_tab("/")
+  expect text_of(tab, "#staircase .key text") == "Grid where it is now | Best fit at each scale"
+  tab.click("Best fit")
+  expect tab.is_visible("Best fit now places the grid.")
+  expect outcome(tab) == "9 sheets | 7,620 copies"
+  expect text_of(tab, "#staircase .key text") == "Best fit at each scale"
+}
+
+test "where the staircase goes up before it goes down, the saving is the step beyond" {
+  set_time_limit(120s)
+  tab = open_tab("/?scale=44000&x=30000&y=14000")
+  expect tab.count(css(".frame")) == 6
+  expect text_of(tab, "#saving") == "Pick a step. Going to 1:46,000 saves 1 sheet and £6,350."
+  tab.press_in("Steps", "right")
+  expect reading_of(tab, "Scale") == "1:45,500" and tab.count(css(".frame")) == 7
+  expect text_of(tab, "#saving") == "Pick a step. Going to 1:46,000 saves 2 sheets and £12,700."
+  tab.press_in("Steps", "right")
+  expect reading_of(tab, "Scale") == "1:46,000" and outcome(tab) == "5 sheets | 4,234 copies"
 }
