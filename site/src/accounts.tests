@@ -90,12 +90,6 @@ test "taking the staircase's saving keeps the discount" {
   expect text_of(tab, "#verdict") == "The series breaks even at 12,700 copies."
 }
 
-test "a link with a discount that isn't offered gives the opening plan" {
-  tab = open_tab("/?discount={each("33", "65", "-5", "half")}")
-  expect discount_reading(tab) == "0%, leaving £7.50 a copy" and tab.is_disabled("Start over")
-  expect text_of(tab, "#verdict") == "The series breaks even at 9,314 copies."
-}
-
 test "the discount's reading fits, and its slider stays put as the verdict changes" {
   set_time_limit(120s)
   tab = open_tab("/?price=1390&rate=1000&run=6000&making=1000000")

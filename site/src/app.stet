@@ -1,8 +1,7 @@
-import browser
-import router
 import widgets/toasts { ToastList }
 import widgets/tooltips { Tooltips }
 import ./accounts { Accounts }
+import ./address
 import ./break_even_chart { BreakEvenChart }
 import ./controls { Controls }
 import ./dragging
@@ -20,7 +19,7 @@ view Page() {
   >
     <header class="masthead">
       <h1>"Map Series Sheet Planner"</h1>
-      <button class="ghost small" on.click={copy_link()}>"Copy link"</button>
+      <button class="ghost small" on.click={address.copy_link()}>"Copy link"</button>
       <button class="ghost small" disabled={not planner.is_changed} on.click={planner.start_over()}>
         "Start over"
       </button>
@@ -40,14 +39,4 @@ view Page() {
     <Tooltips/>
     <ToastList/>
   </main>
-}
-
-action copy_link() {
-  skip if running
-
-  if await Clipboard.write("{window.origin}{router.url}") {
-    toasts.show("Copied a link to this plan.")
-  } else {
-    toasts.show("This browser wouldn't copy it. The address bar has the same link.", kind: :error)
-  }
 }

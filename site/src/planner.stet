@@ -1,5 +1,4 @@
 // The page's state: the plan, and what follows from it.
-import router
 import widgets/toasts
 import ./budget { Terms }
 import ./carrow
@@ -17,10 +16,7 @@ import ./words
 // What a move starts from, and what calling it off goes back to.
 pub data Arrangement { placement: Placement, anchor: Point, selected: Sheet? }
 
-// The address as it came, before the page rewrote it.
-var opened_at = Window.address()
-
-var current = link.read_plan(@opened_at)
+pub var current = link.read_plan(Window.address())
 var selected_id: SheetId? = none
 
 // The number of the sheet that the pointer is on, which is picked out wherever it's shown.
@@ -56,28 +52,8 @@ tested claim any step in @steps {
   step.has(@design.scale) and step.sheets == @series.sheets.size
 }
 
-// A reload, or a link that's copied, gives the plan that's on the page, with no notice of damage.
-tested claim link.read_plan(router.url) == @current and not link.is_damaged(router.url)
-
 // A selection ends with its sheet, so it can't come back on another.
 tested claim @selected?.id == @selected_id
-
-task warn_of_damage {
-  if link.is_damaged(@opened_at) {
-    toasts.show(words.damaged_link, kind: :warning, duration: 0s)
-  }
-}
-
-task keep_in_address {
-  restart on @current, router.url
-
-  // A path that began with two slashes would be read as another site's name.
-  var path: Text = Window.address().cut('#').0.cut('?').0
-  while path.starts_with("//") { path = path.replace("//", "/") }
-
-  query = if @is_changed { link.to_plan(@current) } else { "" }
-  router.replace(Href.on_this_site("{path}{query}") else panic("the path begins with one slash"))
-}
 
 pub fn start_over() {
   offer_undo("Back to the opening plan.", @current)
