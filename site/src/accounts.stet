@@ -1,6 +1,7 @@
 // The sums behind the break-even, and the costs that they start from.
 import ./budget { Terms, deepest_discount, discount_step, finishing_cost }
 import ./planner
+import ./settings
 import ./slider { Slider }
 import ./words { money }
 
@@ -16,7 +17,7 @@ pub view Accounts() {
       min="20000"
       max="1000000"
       step="10000"
-      on.slide={planner.set_terms(Terms { ..planner.terms, making_cost: value })}
+      on.slide={settings.set_terms(Terms { ..planner.terms, making_cost: value })}
     />
     <Slider
       label="Paper and ink"
@@ -25,7 +26,7 @@ pub view Accounts() {
       min="100"
       max="1000"
       step="10"
-      on.slide={planner.set_terms(Terms { ..planner.terms, print_rate: value })}
+      on.slide={settings.set_terms(Terms { ..planner.terms, print_rate: value })}
     />
     <Slider
       label="Shops' discount"
@@ -35,7 +36,7 @@ pub view Accounts() {
       min="0"
       max={deepest_discount}
       step={discount_step}
-      on.slide={planner.set_terms(Terms { ..planner.terms, discount: value })}
+      on.slide={settings.set_terms(Terms { ..planner.terms, discount: value })}
     />
     <p>
       "Making is the survey, cartography and plates. "

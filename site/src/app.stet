@@ -8,13 +8,14 @@ import ./dragging
 import ./headline { Headline }
 import ./paper_diagram { PaperDiagram }
 import ./planner
+import ./pointing
 import ./sheet_index { SheetIndex }
 import ./sheet_list { SheetList }
 import ./staircase_chart { StaircaseChart }
 
 view Page() {
   <main
-    on.pointerout={planner.point_at(none)}
+    on.pointerout={pointing.point_at(none)}
     on.keydown={if event.key == "Escape" { dragging.escape() }}
   >
     <header class="masthead">

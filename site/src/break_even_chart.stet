@@ -3,6 +3,7 @@ import ./budget { highest_price, longest_run }
 import ./grid_lines { Level, Tick }
 import ./planner
 import ./plot { Axis }
+import ./pointing
 import ./series { Sheet }
 import ./words
 
@@ -90,8 +91,8 @@ view Band(sheet: Sheet, below: Int) {
   <rect
     class="band"
     class.sliver={sheet.is_sliver}
-    class.pointed={planner.pointed_sheet == sheet.number}
-    on.pointerover={planner.point_at(sheet.number)}
+    class.pointed={pointing.number == sheet.number}
+    on.pointerover={pointing.point_at(sheet.number)}
     data-sheet={sheet.number}
     x={plot.left}
     y={head}

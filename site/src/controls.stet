@@ -4,6 +4,7 @@ import ./budget {
   Terms, highest_price, longest_run, lowest_price, price_step, run_step, shortest_run,
 }
 import ./planner
+import ./settings
 import ./sheet_design { Orientation, Paper, SheetDesign, first_scale, last_scale, scale_step }
 import ./slider { Slider }
 import ./words
@@ -17,7 +18,7 @@ pub view Controls() {
       min={first_scale}
       max={last_scale}
       step={scale_step}
-      on.slide={planner.set_scale(value)}
+      on.slide={settings.set_scale(value)}
     />
     <PaperPicker/>
     <Slider
@@ -27,7 +28,7 @@ pub view Controls() {
       min="0"
       max="3000"
       step="100"
-      on.slide={planner.set_design(SheetDesign { ..planner.design, overlap: value })}
+      on.slide={settings.set_design(SheetDesign { ..planner.design, overlap: value })}
     />
     <Slider
       label="Print run"
@@ -37,7 +38,7 @@ pub view Controls() {
       min={shortest_run}
       max={longest_run}
       step={run_step}
-      on.slide={planner.set_terms(Terms { ..planner.terms, run: value })}
+      on.slide={settings.set_terms(Terms { ..planner.terms, run: value })}
     />
     <Slider
       label="Price"
@@ -47,7 +48,7 @@ pub view Controls() {
       min={lowest_price}
       max={highest_price}
       step={price_step}
-      on.slide={planner.set_terms(Terms { ..planner.terms, price: value })}
+      on.slide={settings.set_terms(Terms { ..planner.terms, price: value })}
     />
   </section>
 }
@@ -62,7 +63,7 @@ view PaperPicker() {
         <button
           class="plain"
           aria-pressed={paper == planner.design.paper}
-          on.click={planner.set_design(SheetDesign { ..planner.design, paper })}
+          on.click={settings.set_design(SheetDesign { ..planner.design, paper })}
         >
           {paper.label}
         </button>
@@ -79,7 +80,7 @@ view TurnButton(orientation: Orientation, label: Str) {
     aria-label={label}
     data-tip={label}
     aria-pressed={orientation == planner.design.orientation}
-    on.click={planner.set_design(SheetDesign { ..planner.design, orientation })}
+    on.click={settings.set_design(SheetDesign { ..planner.design, orientation })}
   >
     <Icon
       name={

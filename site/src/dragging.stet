@@ -4,6 +4,7 @@ import ./camera { Camera }
 import ./ground { Point }
 import ./numbering { SheetId }
 import ./planner { Arrangement }
+import ./selection
 
 // The grid and the sheets move by whole steps of this many metres, so the keys reach wherever a
 // drag does.
@@ -38,7 +39,7 @@ pub fn press(event: PointerEvent) {
 
 // A sheet's number is part of it, even where that stands aside.
 fn is_on_selected(event: PointerEvent) -> Bool {
-  sheet = planner.selected else return false
+  sheet = selection.sheet else return false
   Point { x, y } = @shot.ground_at(event.x / event.width, event.y / event.height)
   sheet.frame.has(x, y) or @pressed_number == sheet.id
 }
@@ -68,30 +69,24 @@ fn in_steps(metres: F64) -> Int {
 
 pub fn lift(event: PointerEvent) {
   is_tap = @pointers.lift(event)
-  if @pressed_number.take() is some(id) and is_tap { planner.select(id) }
+  if @pressed_number.take() is some(id) and is_tap { selection.select(id) }
   if @pointers.count() == 0 { @drag = none }
-}
-
-// For a button outside the index. The index takes the focus, so that the arrow keys work.
-pub fn pick(id: SheetId?) {
-  planner.select(id)
-  Window.focus("index")
 }
 
 // Selects the next sheet, or with Shift the one before.
 fn select_next(event: KeyEvent) {
   sheets = planner.series.sheets
   number = if event.shift {
-    (planner.selected?.number else 1) - 1
+    (selection.sheet?.number else 1) - 1
   } else {
-    (planner.selected?.number else 0) + 1
+    (selection.sheet?.number else 0) + 1
   }
 
-  planner.select(sheets[(number - 1).floor_mod(sheets.size)].id)
+  selection.select(sheets[(number - 1).floor_mod(sheets.size)].id)
 }
 
 pub fn escape() {
-  if @pointers.count() > 0 { cancel() } else { planner.select(none) }
+  if @pointers.count() > 0 { cancel() } else { selection.select(none) }
 }
 
 // Puts the grid or the sheet back where the drag found it.
@@ -129,7 +124,7 @@ pub fn press_key(event: KeyEvent) {
   (east, south) = direction(event.key) else return
   event.prevent_default()
   metres = if event.shift { grid_step } else { 5 * grid_step }
-  if planner.selected is none {
+  if selection.sheet is none {
     planner.move_grid(planner.arrangement, east * metres, south * metres)
   } else {
     planner.move_sheet(planner.arrangement, east * metres, south * metres)

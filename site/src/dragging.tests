@@ -1,7 +1,10 @@
 import test_tabs { BrowserTab, css, open_tab, wait }
 import ./carrow
 import ./ground { Point }
-import ./helpers { badge, drawn_frame, drawn_frames, is_inside, nine_moved, outcome, placed_numbers, pull, selected_number, text_of }
+import ./helpers {
+  badge, drawn_frame, drawn_frames, is_inside, nine_moved, outcome, placed_numbers, pull,
+  selected_number, text_of,
+}
 import ./outline { is_all_on }
 
 with test_tabs

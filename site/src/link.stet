@@ -31,11 +31,11 @@ pub fn is_damaged(address: Str) -> Bool {
   plan = read_plan(address)
   (given, kept) = (web.query_pairs(address), Query { pairs: web.query_pairs(to_plan(plan)) })
   given.count(pair => pair.0 == "sheet") > plan.placement.placed().size
-    or given.any(((name, value)) => settings.has(name) and not kept.has(name, value))
+    or given.any(((name, value)) => setting_names.has(name) and not kept.has(name, value))
 }
 
 // The opening plan's link has every setting but Best fit.
-const settings: List<Text> = web.query_pairs(to_plan(opening)).map(pair => pair.0) + ["grid"]
+const setting_names: List<Text> = web.query_pairs(to_plan(opening)).map(pair => pair.0) + ["grid"]
 
 type Query { pairs: List<(Text, Text)> }
 

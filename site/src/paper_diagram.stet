@@ -1,5 +1,6 @@
 // One sheet of paper, to show how much of it is map. The drawing's units are millimetres.
 import ./planner
+import ./settings
 import ./sheet_design { SheetDesign }
 import ./slider { Slider }
 import ./words { km }
@@ -34,7 +35,7 @@ pub view PaperDiagram() {
       amount={design.margin}
       min="0"
       max="40"
-      on.slide={planner.set_design(SheetDesign { ..planner.design, margin: value })}
+      on.slide={settings.set_design(SheetDesign { ..planner.design, margin: value })}
     />
     <p>
       "Sheets that you place stay where you put them, and a regular grid covers the rest of the park. "

@@ -1,14 +1,15 @@
 // The page's state: the plan, and what follows from it.
 import widgets/toasts
-import ./budget { Terms }
 import ./carrow
+import ./following
 import ./ground { Point }
 import ./link
 import ./numbering { SheetId }
 import ./placing { Refusal }
 import ./plan { Placement, Plan, opening }
-import ./selection { Grid }
+import ./selection
 import ./series { Series, Sheet }
+import ./settings
 import ./sheet_design { Orientation, Scale, SheetDesign, first_scale }
 import ./staircase
 import ./words
@@ -17,10 +18,6 @@ import ./words
 pub data Arrangement { placement: Placement, anchor: Point, selected: Sheet? }
 
 pub var current = link.read_plan(Window.address())
-var selected_id: SheetId? = none
-
-// The number of the sheet that the pointer is on, which is picked out wherever it's shown.
-pub var pointed_sheet: Int? = none
 
 // How often Undo, Start over and Best fit have been used. Each use ends any drag, whose next move
 // would otherwise take back what it did.
@@ -34,8 +31,12 @@ pub live placement = @current.placement
 
 pub live anchor = @placement.anchor(@park, @design)
 pub live series = Series(@park, @design, @anchor, @terms, placed: @placement.placed())
-pub live selected: Sheet? = @series.sheets.first_where(sheet => sheet.id == @selected_id)
-pub live arrangement = Arrangement { placement: @placement, anchor: @anchor, selected: @selected }
+
+pub live arrangement = Arrangement {
+  placement: @placement,
+  anchor: @anchor,
+  selected: selection.sheet,
+}
 
 // A staircase has every scale, so leaving the chosen one out saves searching again when it changes.
 live unscaled = SheetDesign { ..@design, scale: first_scale }
@@ -52,8 +53,7 @@ tested claim any step in @steps {
   step.has(@design.scale) and step.sheets == @series.sheets.size
 }
 
-// A selection ends with its sheet, so it can't come back on another.
-tested claim @selected?.id == @selected_id
+pub fn set_plan(changed: Plan) { @current = changed }
 
 pub fn start_over() {
   offer_undo("Back to the opening plan.", @current)
@@ -69,22 +69,8 @@ action offer_undo(notice: Text, before: Plan) {
 fn reset_to(to: Plan) {
   @current = to
   @resets += 1
-  select(none)
+  selection.select(none)
 }
-
-pub fn point_at(sheet: Int?) { @pointed_sheet = sheet }
-
-// This ends the selection if the series has no such sheet.
-pub fn select(id: SheetId?) {
-  @selected_id = id
-  if @selected is none { @selected_id = none }
-}
-
-pub fn set_design(design: SheetDesign) { regrid(design, @placement) }
-
-pub fn set_scale(scale: Scale) { set_design(SheetDesign { ..@design, scale }) }
-
-pub fn set_terms(terms: Terms) { @current.terms = terms }
 
 // Turning the fit off leaves the grid where it is.
 pub fn set_fitted(is_fitted: Bool) {
@@ -93,22 +79,14 @@ pub fn set_fitted(is_fitted: Bool) {
   }
 
   @resets += 1
-  regrid(@design, if is_fitted { :fitted } else { :by_hand(@anchor, @placement.placed()) })
-}
-
-fn regrid(design: SheetDesign, placement: Placement) {
-  before = Grid { anchor: @anchor, design: @design }
-  @current = Plan { ..@current, design, placement }
-  select(@selected_id.map(id => selection.after_change(id, before, Grid {
-    anchor: @anchor,
-    design,
-  })))
+  chosen: Placement = if is_fitted { :fitted } else { :by_hand(@anchor, @placement.placed()) }
+  settings.change_to(Plan { ..@current, placement: chosen })
 }
 
 pub fn move_grid(from: Arrangement, east: Int, south: Int) {
   moved = plan.recentre(from.anchor.moved(east, south), @park.bounds().centre(), @design)
   @current.placement = :by_hand(moved, from.placement.placed())
-  select(from.selected.map(sheet => selection.after_move(sheet.id, east, south)))
+  selection.select(from.selected.map(sheet => following.after_move(sheet.id, east, south)))
 }
 
 // A drag that comes back to where it began places nothing.
@@ -119,7 +97,7 @@ pub fn move_sheet(from: Arrangement, east: Int, south: Int) {
 }
 
 pub fn turn_sheet() {
-  sheet = @selected else return
+  sheet = selection.sheet else return
   place(@arrangement, sheet.id, sheet.frame.centre(), sheet.orientation().turned())
 }
 
@@ -134,7 +112,7 @@ fn place(from: Arrangement, id: SheetId, centre: Point, orientation: Orientation
   }
 
   @current.placement = :by_hand(from.anchor, placed)
-  select(:placed(at))
+  selection.select(:placed(at))
 }
 
 // A held key or a drag is refused many times a second, and one notice at a time is enough.
@@ -145,12 +123,12 @@ action explain(refusal: Refusal) {
 }
 
 pub fn release_sheet() {
-  some(:placed(at)) = @selected_id else return
+  some(:placed(at)) = selection.id else return
   @current.placement = :by_hand(@anchor, placing.release(@placement.placed(), at))
-  select(none)
+  selection.select(none)
 }
 
 pub fn go_back(to: Arrangement) {
   @current.placement = to.placement
-  select(to.selected?.id)
+  selection.select(to.selected?.id)
 }

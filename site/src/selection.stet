@@ -1,23 +1,23 @@
-// Follows a selected sheet while the grid changes. A placed sheet's id doesn't depend on the grid.
-import ./ground { Point }
+// Which sheet is selected.
 import ./numbering { SheetId }
-import ./plan
-import ./sheet_design { SheetDesign }
+import ./planner
+import ./series { Sheet }
 
-pub data Grid { anchor: Point, design: SheetDesign }
+pub var id: SheetId? = none
 
-pub fn after_move(id: SheetId, east: Int, south: Int) -> SheetId {
-  :on_grid(centre) = id else return id
-  :on_grid(centre.moved(east, south))
+pub live sheet: Sheet? = planner.series.sheets.first_where(it => it.id == @id)
+
+// A selection ends with its sheet, so it can't come back on another.
+tested claim @sheet?.id == @id
+
+// This ends the selection if the series has no such sheet.
+pub fn select(wanted: SheetId?) {
+  @id = wanted
+  if @sheet is none { @id = none }
 }
 
-// The sheet stays as many columns and rows from the old anchor. If the grid has been fitted afresh,
-// it then goes to the nearest place on that.
-pub fn after_change(id: SheetId, from: Grid, to: Grid) -> SheetId {
-  :on_grid(centre) = id else return id
-  (before, after) = (from.design.pitch(), to.design.pitch())
-  column = (centre.x - from.anchor.x) / before.width
-  row = (centre.y - from.anchor.y) / before.height
-  carried = from.anchor.moved(column * after.width, row * after.height)
-  :on_grid(plan.recentre(to.anchor, carried, to.design))
+// For a button outside the index. The index takes the focus, so that the arrow keys work.
+pub fn pick(wanted: SheetId?) {
+  select(wanted)
+  Window.focus("index")
 }

@@ -1,5 +1,6 @@
 import test_tabs { BrowserTab, open_tab }
 import ./helpers { badge, drawn_frame, drawn_frames, open_on_phone, pull, selected_number }
+import ./ground { Point }
 
 with test_tabs
 

@@ -1,25 +1,26 @@
 // Says how to select a sheet, and has the buttons for the one that's selected.
 import ./dragging
 import ./planner
+import ./selection
 
 pub view SelectionBar() {
   <div id="selection" on.keydown={dragging.press_key(event)}>
     <p role="status">
-      if planner.selected is some(sheet) {
+      if selection.sheet is some(sheet) {
         <b>"Sheet {sheet.number} is selected."</b>
         <span class="wide-only">" Drag it, or use the arrow keys."</span>
       } else {
         "Click or tap a sheet's number to select it, or press Enter on the index."
       }
     </p>
-    if planner.selected is some(sheet) {
+    if selection.sheet is some(sheet) {
       // A drag works from the plan that it began with, so it would undo what these did meanwhile.
       <fieldset aria-label="Selected sheet" disabled={dragging.is_held}>
         <button class="small" on.click={planner.turn_sheet()}>"Turn"</button>
         <button class="small" disabled={not sheet.is_placed()} on.click={planner.release_sheet()}>
           "Release"
         </button>
-        <button class="small" on.click={dragging.pick(none)}>"Done"</button>
+        <button class="small" on.click={selection.pick(none)}>"Done"</button>
       </fieldset>
     }
   </div>

@@ -5,6 +5,8 @@ import ./ground { Point, Rect }
 import ./labels { Labels }
 import ./park_map { ParkMap, PlaceNames }
 import ./planner
+import ./pointing
+import ./selection
 import ./selection_bar { SelectionBar }
 import ./series { Sheet }
 import ./words
@@ -93,10 +95,10 @@ view SheetFrame(sheet: Sheet) {
   <g
     class="sheet"
     class.placed={sheet.is_placed()}
-    class.selected={planner.selected?.id == sheet.id}
+    class.selected={selection.sheet?.id == sheet.id}
     class.sliver={sheet.is_sliver}
-    class.pointed={planner.pointed_sheet == sheet.number}
-    on.pointerover={planner.point_at(sheet.number)}
+    class.pointed={pointing.number == sheet.number}
+    on.pointerover={pointing.point_at(sheet.number)}
   >
     if sheet.is_sliver {
       <Box rect={sheet.frame} fill="url(#hatch)"/>
@@ -131,7 +133,7 @@ view Reach(sheet: Sheet, at: Point) {
     cy={at.y}
     r={32 * dragging.shot.unit}
     on.pointerdown={dragging.press_number(sheet.id)}
-    on.pointerover={planner.point_at(sheet.number)}
+    on.pointerover={pointing.point_at(sheet.number)}
   />
 }
 
@@ -148,9 +150,9 @@ view SheetLabel(
   <g
     class="sheet-label"
     class.sliver={sheet.is_sliver}
-    class.selected={planner.selected?.id == sheet.id}
+    class.selected={selection.sheet?.id == sheet.id}
     on.pointerdown={dragging.press_number(sheet.id)}
-    on.pointerover={planner.point_at(sheet.number)}
+    on.pointerover={pointing.point_at(sheet.number)}
     transform="translate({wide.x} {wide.y}) scale({unit})"
     style.--phone-shift="{F64(phone.x - wide.x) / unit}px {F64(phone.y - wide.y) / unit}px"
   >

@@ -2,8 +2,9 @@
 import fields
 import extra/data_table { TableRow, column }
 import ./carrow
-import ./dragging
 import ./planner
+import ./pointing
+import ./selection
 import ./series { Sheet }
 import ./words
 
@@ -40,9 +41,9 @@ pub view SheetList() {
           index={index}
           row={row}
           cell={Cell}
-          class.pointed={planner.pointed_sheet == row.record.sheet.number}
-          class.picked={planner.selected?.id == row.record.sheet.id}
-          on.pointerover={planner.point_at(row.record.sheet.number)}
+          class.pointed={pointing.number == row.record.sheet.number}
+          class.picked={selection.sheet?.id == row.record.sheet.id}
+          on.pointerover={pointing.point_at(row.record.sheet.number)}
         />
       }
     </data_table.Table>
@@ -70,8 +71,8 @@ view Number(sheet: Sheet) {
     class="plain pick"
     class.square={sheet.is_placed()}
     aria-label="Select sheet {sheet.number}"
-    aria-pressed={planner.selected?.id == sheet.id}
-    on.click={dragging.pick(sheet.id)}
+    aria-pressed={selection.sheet?.id == sheet.id}
+    on.click={selection.pick(sheet.id)}
   >
     "{sheet.number}"
   </button>

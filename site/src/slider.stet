@@ -1,6 +1,7 @@
 import browser
 import ./numbering { SheetId }
 import ./planner
+import ./selection
 
 // How far a press on a slider has got. The browser sets a slider as soon as a finger lands, before
 // it knows whether that's to scroll. So that amount is kept back, and used only for a tap.
@@ -41,7 +42,7 @@ pub view Slider(label: Str, reading: Str, amount: Int, unit: Str = "", on.slide:
     if @press is :idle | :pressed { return }
     if @press is :sliding(from, selected) {
       on.slide(from)
-      planner.select(selected)
+      selection.select(selected)
     }
 
     @press = :ended
@@ -59,7 +60,7 @@ pub view Slider(label: Str, reading: Str, amount: Int, unit: Str = "", on.slide:
   }
 
   fn begin_sliding() {
-    if @press is :touched(_) { @press = :sliding(amount, planner.selected?.id) }
+    if @press is :touched(_) { @press = :sliding(amount, selection.sheet?.id) }
   }
 
   <div class="control">

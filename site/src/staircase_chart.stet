@@ -2,6 +2,7 @@
 import ./grid_lines { Level, Tick }
 import ./planner
 import ./plot { Axis }
+import ./settings
 import ./sheet_design { first_scale, last_scale, scale_step }
 import ./staircase { Step }
 import ./words
@@ -47,7 +48,7 @@ fn walk(event: KeyEvent, offset: Int) {
   if event.ctrl or event.alt or event.meta { return }
   event.prevent_default()
   step = staircase.neighbour(planner.steps, planner.design.scale, offset) else return
-  planner.set_scale(step.first)
+  settings.set_scale(step.first)
 }
 
 view Saving() {
@@ -55,7 +56,7 @@ view Saving() {
 
   if staircase.next_saving(planner.steps, planner.design.scale, budget.sheets) is some(step) {
     saved = budget.sheets - step.sheets
-    <button class="link" on.click={planner.set_scale(step.first)}>
+    <button class="link" on.click={settings.set_scale(step.first)}>
       "Going to {words.scale(step.first)}"
     </button>
     " saves {words.sheets(saved)} and {words.money(saved * budget.sheet_cost())}."
@@ -75,7 +76,7 @@ view Tread(step: Step) {
     aria-label={describe(step)}
     aria-selected={step.has(planner.design.scale)}
     data-tip={describe(step)}
-    on.click={planner.set_scale(step.first)}
+    on.click={settings.set_scale(step.first)}
   >
     <rect class="target" x={from} y={plot.top} width={to - from} height={plot.bottom - plot.top}/>
     <rect class="riser" x={from} y={y} width={to - from} height={plot.bottom - y}/>
