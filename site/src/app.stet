@@ -4,8 +4,8 @@ import ./accounts { Accounts }
 import ./address
 import ./break_even_chart { BreakEvenChart }
 import ./controls { Controls }
-import ./dragging
 import ./headline { Headline }
+import ./keyboard
 import ./paper_diagram { PaperDiagram }
 import ./planner
 import ./pointing
@@ -16,7 +16,7 @@ import ./staircase_chart { StaircaseChart }
 view Page() {
   <main
     on.pointerout={pointing.point_at(none)}
-    on.keydown={if event.key == "Escape" { dragging.escape() }}
+    on.keydown={if event.key == "Escape" { keyboard.escape() }}
   >
     <header class="masthead">
       <h1>"Map Series Sheet Planner"</h1>

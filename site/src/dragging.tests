@@ -1,9 +1,8 @@
 import test_tabs { BrowserTab, css, open_tab, wait }
 import ./carrow
-import ./ground { Point }
 import ./helpers {
-  badge, drawn_frame, drawn_frames, is_inside, nine_moved, outcome, placed_numbers, pull,
-  selected_number, text_of,
+  badge, drawn_frames, is_inside, nine_moved, outcome, placed_numbers, pull, selected_number,
+  text_of,
 }
 import ./outline { is_all_on }
 
@@ -84,12 +83,6 @@ test "a click on the map isn't a drag" {
   expect tab.is_checked("Best fit")
 }
 
-test "the arrows move the grid by 500 metres, or by 100 with Shift" {
-  tab = open_tab("/")
-  for key in ["right", "down", "down", "shift+left", "shift+up"] { tab.press_in("Sheet grid", key) }
-  expect drawn_frame(tab, 5).centre() == Point { x: 25_400, y: 18_900 }
-}
-
 test "the best fit follows the scale, and stays put when it's turned off" {
   tab = open_tab("/")
   tab.click("Best fit")
@@ -131,21 +124,6 @@ test "a drag that ends outside the map leaves the park covered, and every sheet 
   expect is_all_on(carrow.boundary, frames)
   map = tab.bounding_box("Sheet grid")
   for sheet in tab.bounding_boxes(css(".frame")) { expect is_inside(sheet, map) }
-}
-
-test "a grid that's moved a long way is anchored again near the park's centre" {
-  tab = open_tab("/?x=36000&y=18000")
-  for _ in 0..3 { tab.press_in("Sheet grid", "right") }
-
-  // That's 37,500 less one pitch of 19,025.
-  expect tab.address().ends_with("&x=18475&y=18000")
-}
-
-test "an arrow and then its opposite leave the series as it was" {
-  tab = open_tab("/?x=21600&y=13800")
-  before = drawn_frames(tab)
-  for key in ["up", "down"] { tab.press_in("Sheet grid", key) }
-  expect tab.count(css(".frame")) == 10 and drawn_frames(tab) == before
 }
 
 // `pull` begins inside this sheet of the opening plan.
@@ -329,4 +307,13 @@ test "whatever is held, and however that ends, what Undo, Start over or Best fit
     tab.press_in(target, "right")
     expect tab.address() != done.0
   }
+}
+
+test "a drag that begins on a number moves the grid, and selects nothing" {
+  tab = open_tab("/")
+  tab.hover(badge(5))
+  tab.pointer_down()
+  tab.point_at("Sheet grid", 350.0, 300.0)
+  tab.pointer_up()
+  expect tab.address() != "/" and selected_number(tab) == ""
 }

@@ -1,9 +1,6 @@
 // Plans with placed sheets, as their links open them.
 import test_tabs { css, open_tab }
-import ./helpers {
-  added_by, drawn_frame, drawn_frames, is_inside, nine_moved, placed_numbers, selected_number,
-  seven, sheet_row, sliver_numbers, text_of, totals,
-}
+import ./helpers { added_by, drawn_frame, drawn_frames, is_inside, nine_moved, placed_numbers, selected_number, seven, sheet_row, sliver_numbers, text_of, totals }
 
 with test_tabs
 

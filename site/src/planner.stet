@@ -1,21 +1,14 @@
 // The page's state: the plan, and what follows from it.
 import widgets/toasts
 import ./carrow
-import ./following
-import ./ground { Point }
 import ./link
-import ./numbering { SheetId }
-import ./placing { Refusal }
 import ./plan { Placement, Plan, opening }
 import ./selection
-import ./series { Series, Sheet }
+import ./series { Series }
 import ./settings
-import ./sheet_design { Orientation, Scale, SheetDesign, first_scale }
+import ./sheet_design { SheetDesign, first_scale }
 import ./staircase
 import ./words
-
-// What a move starts from, and what calling it off goes back to.
-pub data Arrangement { placement: Placement, anchor: Point, selected: Sheet? }
 
 pub var current = link.read_plan(Window.address())
 
@@ -31,12 +24,6 @@ pub live placement = @current.placement
 
 pub live anchor = @placement.anchor(@park, @design)
 pub live series = Series(@park, @design, @anchor, @terms, placed: @placement.placed())
-
-pub live arrangement = Arrangement {
-  placement: @placement,
-  anchor: @anchor,
-  selected: selection.sheet,
-}
 
 // A staircase has every scale, so leaving the chosen one out saves searching again when it changes.
 live unscaled = SheetDesign { ..@design, scale: first_scale }
@@ -54,6 +41,8 @@ tested claim any step in @steps {
 }
 
 pub fn set_plan(changed: Plan) { @current = changed }
+
+pub fn set_placement(changed: Placement) { @current.placement = changed }
 
 pub fn start_over() {
   offer_undo("Back to the opening plan.", @current)
@@ -81,54 +70,4 @@ pub fn set_fitted(is_fitted: Bool) {
   @resets += 1
   chosen: Placement = if is_fitted { :fitted } else { :by_hand(@anchor, @placement.placed()) }
   settings.change_to(Plan { ..@current, placement: chosen })
-}
-
-pub fn move_grid(from: Arrangement, east: Int, south: Int) {
-  moved = plan.recentre(from.anchor.moved(east, south), @park.bounds().centre(), @design)
-  @current.placement = :by_hand(moved, from.placement.placed())
-  selection.select(from.selected.map(sheet => following.after_move(sheet.id, east, south)))
-}
-
-// A drag that comes back to where it began places nothing.
-pub fn move_sheet(from: Arrangement, east: Int, south: Int) {
-  sheet = from.selected else return
-  if east == 0 and south == 0 { return go_back(from) }
-  place(from, sheet.id, sheet.frame.centre().moved(east, south), sheet.orientation())
-}
-
-pub fn turn_sheet() {
-  sheet = selection.sheet else return
-  place(@arrangement, sheet.id, sheet.frame.centre(), sheet.orientation().turned())
-}
-
-// This turns Best fit off, and leaves the grid where it is.
-fn place(from: Arrangement, id: SheetId, centre: Point, orientation: Orientation) {
-  before = from.placement.placed()
-  at = if id is :placed(known) { known } else { before.size }
-  placed = placing.put(before, at, centre, orientation) catch refusal {
-    go_back(from)
-    explain(refusal)
-    return
-  }
-
-  @current.placement = :by_hand(from.anchor, placed)
-  selection.select(:placed(at))
-}
-
-// A held key or a drag is refused many times a second, and one notice at a time is enough.
-action explain(refusal: Refusal) {
-  skip if running for refusal
-
-  _ = await toasts.show_with_button(words.refusal(refusal), "OK", kind: :warning, duration: 5s)
-}
-
-pub fn release_sheet() {
-  some(:placed(at)) = selection.id else return
-  @current.placement = :by_hand(@anchor, placing.release(@placement.placed(), at))
-  selection.select(none)
-}
-
-pub fn go_back(to: Arrangement) {
-  @current.placement = to.placement
-  selection.select(to.selected?.id)
 }

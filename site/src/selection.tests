@@ -21,22 +21,6 @@ test "a number selects its sheet, on the index or in the table, and changes no p
   expect tab.address().ends_with("&x=25000&y=18500")
 }
 
-test "the keyboard can select, and Escape ends that wherever the focus is" {
-  set_time_limit(120s)
-  tab = open_tab("/?grid=fitted")
-  for (key, number) in [
-    ("enter", "1"), ("shift+enter", "9"), ("shift+enter", "8"), ("escape", ""),
-  ] {
-    tab.press_in("Sheet grid", key)
-    expect selected_number(tab) == number
-  }
-
-  tab.press_in("Select sheet 3", "enter")
-  expect selected_number(tab) == "3" and tab.is_checked("Best fit")
-  tab.press_in("Price", "escape")
-  expect selected_number(tab) == ""
-}
-
 test "either of two numbers on one centre can be tapped on a phone, and the map stays put" {
   set_time_limit(120s)
   tab = open_on_phone("/?sheet=25000,18000,portrait", width: 360)
@@ -56,15 +40,6 @@ test "either of two numbers on one centre can be tapped on a phone, and the map 
   )
   tab.finger_up()
   expect selected_number(tab) == "2" and tab.is_focused("Sheet grid")
-}
-
-test "a drag that begins on a number moves the grid, and selects nothing" {
-  tab = open_tab("/")
-  tab.hover(badge(5))
-  tab.pointer_down()
-  tab.point_at("Sheet grid", 350.0, 300.0)
-  tab.pointer_up()
-  expect tab.address() != "/" and selected_number(tab) == ""
 }
 
 test "the selection follows a grid sheet through a change of design, and ends if it goes" {
@@ -118,12 +93,4 @@ test "Best fit takes a selected grid sheet with it, and Start over ends the sele
 
   tab.click("Start over")
   expect selected_number(tab) == ""
-}
-
-test "with nothing selected, Shift and Enter select the last sheet, and Enter then the first" {
-  tab = open_tab("/")
-  tab.press_in("Sheet grid", "shift+enter")
-  expect selected_number(tab) == "11"
-  tab.press("enter")
-  expect selected_number(tab) == "1"
 }

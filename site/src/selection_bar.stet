@@ -1,10 +1,11 @@
 // Says how to select a sheet, and has the buttons for the one that's selected.
 import ./dragging
-import ./planner
+import ./keyboard
+import ./moves
 import ./selection
 
 pub view SelectionBar() {
-  <div id="selection" on.keydown={dragging.press_key(event)}>
+  <div id="selection" on.keydown={keyboard.press_key(event)}>
     <p role="status">
       if selection.sheet is some(sheet) {
         <b>"Sheet {sheet.number} is selected."</b>
@@ -16,8 +17,8 @@ pub view SelectionBar() {
     if selection.sheet is some(sheet) {
       // A drag works from the plan that it began with, so it would undo what these did meanwhile.
       <fieldset aria-label="Selected sheet" disabled={dragging.is_held}>
-        <button class="small" on.click={planner.turn_sheet()}>"Turn"</button>
-        <button class="small" disabled={not sheet.is_placed()} on.click={planner.release_sheet()}>
+        <button class="small" on.click={moves.turn_sheet()}>"Turn"</button>
+        <button class="small" disabled={not sheet.is_placed()} on.click={moves.release_sheet()}>
           "Release"
         </button>
         <button class="small" on.click={selection.pick(none)}>"Done"</button>

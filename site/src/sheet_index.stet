@@ -2,6 +2,7 @@
 import ./camera { Camera }
 import ./dragging
 import ./ground { Point, Rect }
+import ./keyboard
 import ./labels { Labels }
 import ./park_map { ParkMap, PlaceNames }
 import ./planner
@@ -44,7 +45,7 @@ pub view SheetIndex() {
       on.pointerup={dragging.lift(event)}
       on.pointercancel={dragging.cancel()}
       on.contextmenu={dragging.open_menu(event)}
-      on.keydown={dragging.press_key(event)}
+      on.keydown={keyboard.press_key(event)}
     >
       <defs>
         <pattern
