@@ -65,21 +65,6 @@ test "a discount lowers the takings, and leaves the sheets, the staircase and th
   expect discount_reading(tab) == "45%, leaving £4.12 a copy"
 }
 
-test "the discount outlasts a reload, goes with Start over and comes back with Undo" {
-  set_time_limit(120s)
-  tab = open_tab("/")
-  tab.type("Shops' discount", "35")
-  expect tab.address().contains("&discount=35&")
-  shown = (tab.value("Shops' discount"), text_of(tab, "#verdict, #accounts"))
-  tab.reload()
-  expect (tab.value("Shops' discount"), text_of(tab, "#verdict, #accounts")) == shown
-  tab.click("Start over")
-  expect tab.value("Shops' discount") == "0"
-  expect text_of(tab, "#verdict") == "The series breaks even at 9,314 copies."
-  tab.click("Undo")
-  expect (tab.value("Shops' discount"), text_of(tab, "#verdict, #accounts")) == shown
-}
-
 test "taking the staircase's saving keeps the discount" {
   tab = open_tab("/?discount=40&{nine_moved}")
   expect totals(tab) == (10, "£63,500")

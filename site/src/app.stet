@@ -12,6 +12,7 @@ import ./pointing
 import ./sheet_index { SheetIndex }
 import ./sheet_list { SheetList }
 import ./staircase_chart { StaircaseChart }
+import ./undoable
 
 view Page() {
   <main
@@ -21,7 +22,11 @@ view Page() {
     <header class="masthead">
       <h1>"Map Series Sheet Planner"</h1>
       <button class="ghost small" on.click={address.copy_link()}>"Copy link"</button>
-      <button class="ghost small" disabled={not planner.is_changed} on.click={planner.start_over()}>
+      <button
+        class="ghost small"
+        disabled={not planner.is_changed}
+        on.click={undoable.start_over()}
+      >
         "Start over"
       </button>
     </header>

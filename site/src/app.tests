@@ -1,17 +1,7 @@
-import test_tabs { css, open_tab, wait }
-import ./helpers { is_inside, nine_moved, outcome, placed_numbers, text_of }
+import test_tabs { css, open_tab }
+import ./helpers { is_inside, text_of }
 
 with test_tabs
-
-test "starting over can be undone" {
-  tab = open_tab("/?scale=40000&grid=fitted")
-  expect tab.count(css(".frame")) == 4
-  tab.click("Start over")
-  expect tab.count(css(".frame")) == 11 and tab.value("Scale") == "25000"
-  expect tab.address() == "/" and tab.is_disabled("Start over")
-  tab.click("Undo")
-  expect tab.count(css(".frame")) == 4 and tab.is_checked("Best fit")
-}
 
 test "neither chart changes the plan for an arrow that's part of a shortcut" {
   set_time_limit(120s)
@@ -69,28 +59,4 @@ test "whatever is pressed, the sheets drawn are the sheets counted and costed" {
       and tab.count(css(".band")) == drawn
     expect text_of(tab, "#accounts small").starts_with("{drawn} × ")
   }
-}
-
-test "Undo of Best fit brings back the placed sheet, and drops a change that was made since" {
-  set_time_limit(120s)
-  tab = open_tab("/?discount=40&{nine_moved}")
-  tab.click("Best fit")
-  expect tab.is_visible("Best fit released 1 placed sheet.")
-  tab.click("B1")
-  expect outcome(tab) == "6 sheets | too short to break even"
-  tab.click("Undo")
-  expect tab.attribute("A1", "aria-pressed") == "true"
-  expect outcome(tab) == "10 sheets | 14,112 copies" and placed_numbers(tab) == "9"
-}
-
-test "Undo is on offer for ten seconds" {
-  set_time_limit(120s)
-  tab = open_tab("/?discount=40&{nine_moved}")
-  tab.set_frame_rate(4)
-  tab.click("Start over")
-  tab.point_at(css("html"), 1.0, 1.0)
-  wait(8s)
-  expect tab.is_visible("Undo")
-  wait(4s)
-  expect not tab.is_visible("Undo") and outcome(tab) == "11 sheets | 9,314 copies"
 }

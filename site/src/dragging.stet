@@ -77,14 +77,8 @@ pub fn cancel() {
   let_go()
 }
 
-task end_at_reset {
-  restart on planner.resets
-
-  let_go()
-}
-
 // Leaves the plan as it is, and the rest of the press moves nothing.
-fn let_go() {
+pub fn let_go() {
   @drag = none
   @pointers = Pointers()
   @pressed_number = none

@@ -1,8 +1,7 @@
-import test_tabs { BrowserTab, css, open_tab, wait }
+import test_tabs { css, open_tab, wait }
 import ./carrow
 import ./helpers {
-  badge, drawn_frames, is_inside, nine_moved, outcome, placed_numbers, pull, selected_number,
-  text_of,
+  badge, drawn_frames, is_inside, placed_numbers, pull, selected_number, text_of, under_pull,
 }
 import ./outline { is_all_on }
 
@@ -83,26 +82,6 @@ test "a click on the map isn't a drag" {
   expect tab.is_checked("Best fit")
 }
 
-test "the best fit follows the scale, and stays put when it's turned off" {
-  tab = open_tab("/")
-  tab.click("Best fit")
-  expect drawn_frames(tab).size == 9
-  tab.type("Scale", "30000")
-  fitted = drawn_frames(tab)
-  expect fitted.size == 6
-  tab.click("Best fit")
-  expect drawn_frames(tab) == fitted and not tab.is_checked("Best fit")
-}
-
-test "turning on the best fit doesn't add a sheet to a grid that was placed by hand" {
-  tab = open_tab("/?scale=60000&overlap=1500&x=38700&y=7800")
-  tab.press_in("Sheet grid", "right")
-  tab.type("Scale", "25500")
-  expect tab.count(css(".frame")) == 8
-  tab.click("Best fit")
-  expect tab.count(css(".frame")) == 8
-}
-
 test "a drag goes on when the sheet that it began on is no longer needed" {
   tab = open_tab("/")
   tab.finger_down("Sheet grid", 300.0, 550.0)
@@ -125,9 +104,6 @@ test "a drag that ends outside the map leaves the park covered, and every sheet 
   map = tab.bounding_box("Sheet grid")
   for sheet in tab.bounding_boxes(css(".frame")) { expect is_inside(sheet, map) }
 }
-
-// `pull` begins inside this sheet of the opening plan.
-const under_pull = 5
 
 test "a drag inside the selected sheet moves it alone, in steps of 100 metres" {
   set_time_limit(120s)
@@ -201,112 +177,6 @@ test "a drag beyond the limit changes nothing, and the page says why" {
   tab.pointer_up()
   expect tab.address() == "/" and selected_number(tab) == "5"
   expect tab.count(css(".toast")) == 1 and tab.has_text(css(".toast"), "can't go that far")
-}
-
-const one_placed = "/?discount=40&{nine_moved}"
-
-// Undo, by the keys that its notice offers.
-fn undo(tab: BrowserTab) {
-  for key in ["f8", "enter"] { tab.press(key) }
-}
-
-test "Undo during a drag brings the placed sheet back for good, and a new drag keeps it" {
-  set_time_limit(120s)
-  tab = open_tab(one_placed)
-  tab.click("Start over")
-  pull(tab, 40.0, 0.0)
-  undo(tab)
-  if each(false, true) { tab.press("escape") } else { tab.point_at("Sheet grid", 380.0, 250.0) }
-  tab.pointer_up()
-  expect outcome(tab) == "10 sheets | 14,112 copies"
-  expect placed_numbers(tab) == "9"
-  expect tab.address().ends_with("&x=25000&y=18000&{nine_moved}")
-
-  // A unit is 96 m here.
-  wait(1s)
-  pull(tab, 40.0, 0.0)
-  tab.pointer_up()
-  expect tab.address().ends_with("&x=28800&y=18000&{nine_moved}")
-}
-
-test "Best fit stays on when it's turned on during a drag" {
-  set_time_limit(120s)
-  tab = open_tab(one_placed)
-  pull(tab, 40.0, 0.0)
-  for key in ["shift+tab", "space"] { tab.press(key) }
-  tab.point_at("Sheet grid", 380.0, 250.0)
-  tab.pointer_up()
-  expect tab.is_checked("Best fit") and placed_numbers(tab) == ""
-  expect outcome(tab) == "9 sheets | 12,700 copies"
-}
-
-type Hold = grid | sheet | unmoved | number | slider | slider_by_finger
-type Ending = release | escape | interruption
-
-// Presses something, and gives the element that has the press.
-fn Hold.begin(self, tab: BrowserTab) -> Text {
-  match self {
-    :grid => pull(tab, 40.0, 0.0)
-    :sheet => {
-      tab.click(badge(under_pull))
-      pull(tab, 40.0, 0.0)
-    }
-    :unmoved => pull(tab, 0.0, 0.0)
-    :number => {
-      tab.hover(badge(1))
-      tab.pointer_down()
-    }
-    :slider => {
-      tab.point_at("Price", 30.0, 14.0)
-      tab.pointer_down()
-    }
-    :slider_by_finger => {
-      tab.finger_down("Price", 30.0, 14.0)
-      tab.finger_move("Price", 70.0, 14.0)
-    }
-  }
-
-  if self is :slider | :slider_by_finger { "Price" } else { "Sheet grid" }
-}
-
-fn Hold.finish(self, tab: BrowserTab, target: Str) {
-  if self == :slider_by_finger {
-    tab.finger_move(target, 140.0, 14.0)
-    tab.finger_up()
-  } else {
-    // A number is selected by a press that goes nowhere.
-    if self != :number { tab.point_at(target, 140.0, 14.0) }
-    tab.pointer_up()
-  }
-}
-
-test "whatever is held, and however that ends, what Undo, Start over or Best fit did stands" {
-  set_time_limit(5m)
-  (hold, control) = (Hold.all[each(0..Hold.all.size)], each("Undo", "Start over", "Best fit"))
-  tab = open_tab(one_placed)
-  for ending in Ending.all {
-    tab.visit(one_placed)
-    tab.click("Start over")
-    tab.press_in("Overlap", "right")
-    target = hold.begin(tab)
-    held = tab.address()
-    tab.press_in(control, "space")
-    done = (tab.address(), tab.value("Price"))
-    expect done.0 != held and tab.count(css(".held")) == 0
-    match ending {
-      :release => {}
-      :escape => tab.press("escape")
-      :interruption => tab.fire_event(target, "pointercancel")
-    }
-
-    selected = selected_number(tab)
-    hold.finish(tab, target)
-    expect (tab.address(), tab.value("Price")) == done and selected_number(tab) == selected
-
-    // The keys work again.
-    tab.press_in(target, "right")
-    expect tab.address() != done.0
-  }
 }
 
 test "a drag that begins on a number moves the grid, and selects nothing" {

@@ -43,6 +43,9 @@ pub fn pull(tab: BrowserTab, across: F64, down: F64) {
   tab.point_at("Sheet grid", 300.0 + across, 250.0 + down)
 }
 
+// `pull` begins inside this sheet of the opening plan.
+pub const under_pull = 5
+
 // The ground at each corner of a polygon in the index.
 pub fn drawn_outline(tab: BrowserTab, selector: Str) -> List<Point> {
   points = tab.attribute(css(selector), "points") else panic("it isn't a polygon")

@@ -1,6 +1,9 @@
 // Plans with placed sheets, as their links open them.
 import test_tabs { css, open_tab }
-import ./helpers { added_by, drawn_frame, drawn_frames, is_inside, nine_moved, placed_numbers, selected_number, seven, sheet_row, sliver_numbers, text_of, totals }
+import ./helpers {
+  added_by, drawn_frame, drawn_frames, is_inside, nine_moved, placed_numbers, seven, sheet_row,
+  sliver_numbers, text_of, totals,
+}
 
 with test_tabs
 
@@ -72,43 +75,4 @@ test "the table has room for a placed sliver on a phone" {
   tab = open_tab("/?sheet=25000,18000,portrait")
   tab.resize(360, 800)
   expect tab.is_visible("Placed singly") and not tab.overflows_horizontally(css("html, .sheets"))
-}
-
-test "Best fit releases every placed sheet, and Undo brings them back" {
-  set_time_limit(120s)
-  tab = open_tab(seven)
-  frames = drawn_frames(tab)
-  tab.click("Select sheet 2")
-  tab.click("Best fit")
-  expect tab.count(css(".frame")) == 9 and placed_numbers(tab) == "" and selected_number(tab) == ""
-  expect not tab.address().contains("sheet")
-    and tab.is_visible("Best fit released 7 placed sheets.")
-  tab.click("Undo")
-  expect drawn_frames(tab) == frames and not tab.is_checked("Best fit")
-
-  // The grid's rows change, so the numbers do.
-  tab.click("Portrait")
-  expect drawn_frames(tab).sorted_by(it => it.left) == frames.sorted_by(it => it.left)
-}
-
-test "Best fit offers Undo for a grid that was placed by hand, and none when it's turned off" {
-  set_time_limit(120s)
-  tab = open_tab("/?grid=fitted")
-  tab.click("Best fit")
-  expect not tab.is_visible("Undo")
-  tab.press_in("Sheet grid", "left")
-  address = tab.address()
-  tab.click("Best fit")
-  tab.click("Undo")
-  expect tab.address() == address
-}
-
-test "Start over releases every placed sheet, and Undo brings them back" {
-  set_time_limit(120s)
-  tab = open_tab(seven)
-  address = tab.address()
-  tab.click("Start over")
-  expect tab.address() == "/" and placed_numbers(tab) == ""
-  tab.click("Undo")
-  expect tab.address() == address and totals(tab) == (7, "£44,450")
 }

@@ -1,20 +1,12 @@
-// The page's state: the plan, and what follows from it.
-import widgets/toasts
+// The plan that's on the page, and what's worked out from it.
 import ./carrow
 import ./link
 import ./plan { Placement, Plan, opening }
-import ./selection
 import ./series { Series }
-import ./settings
 import ./sheet_design { SheetDesign, first_scale }
 import ./staircase
-import ./words
 
 pub var current = link.read_plan(Window.address())
-
-// How often Undo, Start over and Best fit have been used. Each use ends any drag, whose next move
-// would otherwise take back what it did.
-pub var resets = 0
 
 pub live park = carrow.survey()
 pub live is_changed = @current != opening
@@ -40,34 +32,7 @@ tested claim any step in @steps {
   step.has(@design.scale) and step.sheets == @series.sheets.size
 }
 
+// These two leave the selection behind, so controls go through settings.stet or moves.stet.
 pub fn set_plan(changed: Plan) { @current = changed }
 
 pub fn set_placement(changed: Placement) { @current.placement = changed }
-
-pub fn start_over() {
-  offer_undo("Back to the opening plan.", @current)
-  reset_to(opening)
-}
-
-action offer_undo(notice: Text, before: Plan) {
-  overlap if running
-
-  if await toasts.show_with_button(notice, "Undo") { reset_to(before) }
-}
-
-fn reset_to(to: Plan) {
-  @current = to
-  @resets += 1
-  selection.select(none)
-}
-
-// Turning the fit off leaves the grid where it is.
-pub fn set_fitted(is_fitted: Bool) {
-  if is_fitted {
-    offer_undo(words.refitted(@placement.placed().size), @current)
-  }
-
-  @resets += 1
-  chosen: Placement = if is_fitted { :fitted } else { :by_hand(@anchor, @placement.placed()) }
-  settings.change_to(Plan { ..@current, placement: chosen })
-}

@@ -10,6 +10,7 @@ import ./pointing
 import ./selection
 import ./selection_bar { SelectionBar }
 import ./series { Sheet }
+import ./undoable
 import ./words
 
 pub view SheetIndex() {
@@ -26,7 +27,7 @@ pub view SheetIndex() {
           type="checkbox"
           role="switch"
           checked={planner.placement == :fitted}
-          on.change={planner.set_fitted(checked)}
+          on.change={undoable.set_fitted(checked)}
         />
         "Best fit"
       </label>

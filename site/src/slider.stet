@@ -1,6 +1,5 @@
 import browser
 import ./numbering { SheetId }
-import ./planner
 import ./selection
 
 // How far a press on a slider has got. The browser sets a slider as soon as a finger lands, before
@@ -12,28 +11,34 @@ type Press =
   | sliding(from: Int, selected: SheetId?)  // These are what calling it off goes back to.
   | ended                                   // The rest of this press sets nothing.
 
+// Each slider's press, by its label.
+var presses = Map<Text, Press>()
+
+// Ends the press on every slider, and leaves the plan as it is.
+pub fn let_go() {
+  for _, edit press in @presses {
+    if press != :idle { press = :ended }
+  }
+}
+
 // A slider under its name and its `reading`, which is its amount in words. A phone has no room for
 // the `unit`.
 pub view Slider(label: Str, reading: Str, amount: Int, unit: Str = "", on.slide: Int, ...input) {
-  var press = Press.idle
+  live press = @presses.get(label) else Press.idle
 
-  task end_at_reset {
-    restart on planner.resets
-
-    if @press != :idle { @press = :ended }
-  }
+  fn set_press(to: Press) { @presses[label] = to }
 
   fn slide(to: Int) {
     match @press {
       :idle | :pressed | :sliding(_, _) => on.slide(to)
-      :touched(_) => @press = :touched(to)
+      :touched(_) => set_press(:touched(to))
       :ended => {}
     }
   }
 
   fn lift() {
     if @press is :touched(some(tapped)) { on.slide(tapped) }
-    @press = :idle
+    set_press(:idle)
   }
 
   // The browser has taken the finger, as it does to scroll. On a slant it may have slid first, and
@@ -45,7 +50,7 @@ pub view Slider(label: Str, reading: Str, amount: Int, unit: Str = "", on.slide:
       selection.select(selected)
     }
 
-    @press = :ended
+    set_press(:ended)
   }
 
   // Handlers in the markup aren't passive, and would keep a slanting swipe from scrolling.
@@ -56,11 +61,11 @@ pub view Slider(label: Str, reading: Str, amount: Int, unit: Str = "", on.slide:
 
   // A finger that joins a scroll has had no `pointerdown`.
   fn land() {
-    @press = if @press == :pressed { :touched(none) } else { :ended }
+    set_press(if @press == :pressed { :touched(none) } else { :ended })
   }
 
   fn begin_sliding() {
-    if @press is :touched(_) { @press = :sliding(amount, selection.sheet?.id) }
+    if @press is :touched(_) { set_press(:sliding(amount, selection.sheet?.id)) }
   }
 
   <div class="control">
@@ -74,13 +79,13 @@ pub view Slider(label: Str, reading: Str, amount: Int, unit: Str = "", on.slide:
       value={amount}
       on.input={slide(value)}
       on.mount={watch_touches(element)}
-      on.pointerdown={@press = :pressed}
+      on.pointerdown={set_press(:pressed)}
       on.pointerup={lift()}
       on.pointercancel={call_off()}
       // The mouse can't leave during a drag, so it's been released, even if that wasn't heard.
-      on.pointerleave={if not event.touch and not event.pen { @press = :idle }}
-      on.touchend={@press = :idle}
-      on.touchcancel={@press = :idle}
+      on.pointerleave={if not event.touch and not event.pen { set_press(:idle) }}
+      on.touchend={set_press(:idle)}
+      on.touchcancel={set_press(:idle)}
       ...
     />
   </div>

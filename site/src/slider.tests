@@ -118,18 +118,6 @@ test "a second finger that lands on a slider during a scroll sets nothing" {
   expect tab.value("Price") == "750" and tab.address() == "/"
 }
 
-test "a slider whose press is never released still answers to the keys after Start over" {
-  set_time_limit(120s)
-  tab = open_tab("/?price=800")
-
-  // The browser's menu takes a button's release like this.
-  tab.hover("Price")
-  tab.fire_event("Price", "pointerdown")
-  tab.click("Start over")
-  tab.press_in("Price", "right")
-  expect tab.value("Price") == "760"
-}
-
 test "the mouse sets a slider as it's pressed, drags it from beyond its end, and then lets go" {
   set_time_limit(120s)
   tab = open_tab("/")
