@@ -187,3 +187,30 @@ test "a drag that begins on a number moves the grid, and selects nothing" {
   tab.pointer_up()
   expect tab.address() != "/" and selected_number(tab) == ""
 }
+
+test "Escape in a press that hasn't moved ends the press, and only then the selection" {
+  tab = open_tab("/")
+  tab.click(badge(under_pull))
+  pull(tab, 0.0, 0.0)
+  tab.press("escape")
+  tab.point_at("Sheet grid", 360.0, 290.0)
+  expect tab.address() == "/" and selected_number(tab) == "5"
+  tab.press("escape")
+  expect selected_number(tab) == ""
+}
+
+test "a second finger keeps hold of what the first took, until the last one lifts" {
+  set_time_limit(120s)
+  tab = open_tab("/")
+  tab.click(badge(under_pull))
+  tab.finger_down("Sheet grid", 300.0, 250.0)
+  tab.finger_move("Sheet grid", 315.0, 250.0)
+  tab.finger_down("Sheet grid", 100.0, 100.0, finger: 2)
+  tab.finger_up(finger: 1)
+  expect tab.address().ends_with("&x=25000&y=18000&sheet=26600,18000,landscape")
+  tab.finger_move("Sheet grid", 100.0, 76.0, finger: 2)
+  expect tab.count(css(".held")) == 1
+  tab.finger_up(finger: 2)
+  expect tab.address().ends_with("&x=25000&y=18000&sheet=26600,15500,landscape")
+  expect tab.count(css(".held")) == 0
+}

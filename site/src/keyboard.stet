@@ -5,7 +5,7 @@ import ./planner
 import ./selection
 
 pub fn press_key(event: KeyEvent) {
-  if dragging.is_held or event.ctrl or event.alt or event.meta { return }
+  if dragging.is_dragging or event.ctrl or event.alt or event.meta { return }
 
   // Enter on one of the selected sheet's buttons is for that button.
   if event.key == "Enter" and event.target_is_self { select_next(event) }
@@ -41,5 +41,5 @@ fn select_next(event: KeyEvent) {
 
 // This is heard wherever the focus is.
 pub fn escape() {
-  if dragging.is_pressed { dragging.cancel() } else { selection.select(none) }
+  if dragging.is_idle { selection.select(none) } else { dragging.cancel() }
 }

@@ -16,7 +16,7 @@ pub view SelectionBar() {
     </p>
     if selection.sheet is some(sheet) {
       // A drag works from the plan that it began with, so it would undo what these did meanwhile.
-      <fieldset aria-label="Selected sheet" disabled={dragging.is_held}>
+      <fieldset aria-label="Selected sheet" disabled={dragging.is_dragging}>
         <button class="small" on.click={moves.turn_sheet()}>"Turn"</button>
         <button class="small" disabled={not sheet.is_placed()} on.click={moves.release_sheet()}>
           "Release"

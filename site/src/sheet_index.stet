@@ -36,7 +36,7 @@ pub view SheetIndex() {
     <svg
       id="index"
       viewBox="0 0 {camera.width} {camera.height}"
-      class.held={dragging.is_held}
+      class.held={dragging.is_dragging}
       tabindex="0"
       role="application"
       aria-label="Sheet grid"
