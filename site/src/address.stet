@@ -25,7 +25,7 @@ task keep_in_address {
   var path: Text = Window.address().cut('#').0.cut('?').0
   while path.starts_with("//") { path = path.replace("//", "/") }
 
-  query = if planner.is_changed { link.to_plan(planner.current) } else { "" }
+  query = if planner.is_changed { link.address_of(planner.current) } else { "" }
   router.replace(Href.on_this_site("{path}{query}") else panic("the path begins with one slash"))
 }
 

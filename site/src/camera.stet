@@ -29,7 +29,7 @@ pub fn Camera.new(park_centre: Point, frames: [Rect]) -> Camera {
 
 pub fn Camera.ground(self) -> Rect {
   drawing = Rect { left: -width / 2, top: -height / 2, right: width / 2, bottom: height / 2 }
-  drawing.placed(@centre, @unit)
+  drawing.on_ground(@centre, @unit)
 }
 
 // The ground under a point that's this far across and down the drawing, from 0 to 1.

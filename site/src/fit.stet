@@ -27,7 +27,7 @@ pub fn best_anchor(park: Park, design: SheetDesign) -> Point {
   best
 }
 
-// The anchors to try are each x with each y. A block of them is a range of places in each list.
+// The anchors to try are each x with each y. A block of them is a stretch of each list.
 type Anchors { xs: List<Int>, ys: List<Int> }
 
 // Sheets that cover the park can slide east until the west edge of one is on a hectare's side, and

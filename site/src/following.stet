@@ -12,7 +12,7 @@ pub fn after_move(id: SheetId, east: Int, south: Int) -> SheetId {
 }
 
 // The sheet stays as many columns and rows from the old anchor. If the grid has been fitted afresh,
-// it then goes to the nearest place on that.
+// it then goes to the nearest sheet of that.
 pub fn after_change(id: SheetId, from: Grid, to: Grid) -> SheetId {
   :on_grid(centre) = id else return id
   (before, after) = (from.design.pitch(), to.design.pitch())

@@ -1,22 +1,22 @@
 // Lays a grid of sheets over a park, and keeps those that are needed. A sheet's frame is the ground
-// that it shows. The grid's anchor is a point that one of its sheets is centred on. `placed` has
-// the frames of the sheets that aren't the grid's, which it only has to fill in around.
+// that it shows. The grid's anchor is a point that one of its sheets is centred on. The
+// `placed_frames` are those of the placed sheets, which the grid only has to fill in around.
 import ./ground { Point, Rect, is_covered }
 import ./park { Park }
 import ./sheet_design { Extent, Overlap, SheetDesign }
 
-pub spec fn covers(frames: [Rect], placed: [Rect], park: Park) -> Bool {
+pub spec fn covers(frames: [Rect], placed_frames: [Rect], park: Park) -> Bool {
   every x: Int, y: Int {
-    if park.has(x, y) { is_covered(frames, x, y) or is_covered(placed, x, y) }
+    if park.has(x, y) { is_covered(frames, x, y) or is_covered(placed_frames, x, y) }
   }
 }
 
 // Whether some of the park is in this frame and in none of the others, placed or not.
-pub spec fn is_needed(frame: Rect, frames: [Rect], placed: [Rect], park: Park) -> Bool {
+pub spec fn is_needed(frame: Rect, frames: [Rect], placed_frames: [Rect], park: Park) -> Bool {
   any x: Int, y: Int {
     park.has(x, y)
       and frame.has(x, y)
-      and not is_covered(placed, x, y)
+      and not is_covered(placed_frames, x, y)
       and every other in frames { other == frame or not other.has(x, y) }
   }
 }
@@ -35,15 +35,20 @@ spec fn precedes(first: Rect, second: Rect, overlap: Int) -> Bool {
 }
 
 // The frames of the grid's sheets to publish, in reading order.
-pub fn lay_out(park: Park, design: SheetDesign, anchor: Point, placed: [Rect] = []) -> List<Rect> {
-  claim covers(result, placed, park)
+pub fn lay_out(
+  park: Park,
+  design: SheetDesign,
+  anchor: Point,
+  placed_frames: [Rect] = [],
+) -> List<Rect> {
+  claim covers(result, placed_frames, park)
   claim every frame in result { has_size(frame, design) and park.touches(frame) }
-  claim every frame in result { is_needed(frame, result, placed, park) }
+  claim every frame in result { is_needed(frame, result, placed_frames, park) }
   claim every frame in result { is_on_grid(frame, design, anchor) }
   claim is_in_reading_order(result, design.overlap)
 
   frames = whole_grid(park.bounds(), design, anchor).filter(frame => park.touches(frame))
-  without_spares(park, frames, placed, design.overlap)
+  without_spares(park, frames, placed_frames, design.overlap)
 }
 
 pub spec fn has_size(frame: Rect, design: SheetDesign) -> Bool {
@@ -123,72 +128,82 @@ fn edges(from: Int, to: Int, through: Int, pitch: Int) -> List<Int> {
 // A sheet is spare if the others show all of its park. That can only be so if the placed ones show
 // all that it has outside the overlaps. The emptiest go first, since dropping one may make another
 // necessary.
-fn without_spares(park: Park, frames: [Rect], placed: [Rect], overlap: Overlap) -> List<Rect> {
-  proved require covers(frames, placed, park) and is_in_reading_order(frames, overlap)
-  claim covers(result, placed, park)
+fn without_spares(
+  park: Park,
+  frames: [Rect],
+  placed_frames: [Rect],
+  overlap: Overlap,
+) -> List<Rect> {
+  proved require covers(frames, placed_frames, park) and is_in_reading_order(frames, overlap)
+  claim covers(result, placed_frames, park)
   claim every frame in result { frames.has(frame) }
-  claim every frame in result { is_needed(frame, result, placed, park) }
+  claim every frame in result { is_needed(frame, result, placed_frames, park) }
   claim is_in_reading_order(result, overlap)
 
-  doubtful = frames.filter(frame => is_all_shown(park, frame.inset(overlap, overlap), placed))
+  doubtful =
+    frames.filter(frame => is_all_shown(park, frame.inset(overlap, overlap), placed_frames))
   emptiest_first = doubtful.sorted_by(frame => park.area_in(frame))
   prove every frame in frames {
-    is_needed(frame, frames, placed, park) or emptiest_first.has(frame)
+    is_needed(frame, frames, placed_frames, park) or emptiest_first.has(frame)
   } by {
-    middle_is_its_own(park, frames, placed, frame, overlap)
+    middle_is_its_own(park, frames, placed_frames, frame, overlap)
   }
 
   var kept = frames.list()
   for at, frame in emptiest_first {
     invariant every one in kept {
-      is_needed(one, kept, placed, park) or emptiest_first[at..].has(one)
+      is_needed(one, kept, placed_frames, park) or emptiest_first[at..].has(one)
     }
 
     others = kept.filter(other => other != frame)
     prove every one in others {
-      if is_needed(one, kept, placed, park) { is_needed(one, others, placed, park) }
+      if is_needed(one, kept, placed_frames, park) { is_needed(one, others, placed_frames, park) }
     }
 
     prove every one in others {
-      is_needed(one, others, placed, park) or emptiest_first[at + 1..].has(one)
+      is_needed(one, others, placed_frames, park) or emptiest_first[at + 1..].has(one)
     }
 
-    if is_spare(park, frame, others, placed) { kept = others }
+    if is_spare(park, frame, others, placed_frames) { kept = others }
   }
 
   kept
 }
 
-fn is_spare(park: Park, frame: Rect, others: [Rect], placed: [Rect]) -> Bool {
+fn is_spare(park: Park, frame: Rect, others: [Rect], placed_frames: [Rect]) -> Bool {
   claim result == every x: Int, y: Int {
-    if park.has(x, y) and frame.has(x, y) { is_covered(others, x, y) or is_covered(placed, x, y) }
+    if park.has(x, y) and frame.has(x, y) {
+      is_covered(others, x, y) or is_covered(placed_frames, x, y)
+    }
   }
 
-  frame.without(others).all(piece => is_all_shown(park, piece, placed))
+  frame.without(others).all(piece => is_all_shown(park, piece, placed_frames))
 }
 
-fn is_all_shown(park: Park, ground: Rect, placed: [Rect]) -> Bool {
+fn is_all_shown(park: Park, ground: Rect, placed_frames: [Rect]) -> Bool {
   claim result == every x: Int, y: Int {
-    if park.has(x, y) and ground.has(x, y) { is_covered(placed, x, y) }
+    if park.has(x, y) and ground.has(x, y) { is_covered(placed_frames, x, y) }
   }
 
   // Best fit asks this very often, with nothing placed.
-  if placed.is_empty() { return not park.touches(ground) }
-  not ground.without(placed).any(piece => park.touches(piece))
+  if placed_frames.is_empty() { return not park.touches(ground) }
+  not ground.without(placed_frames).any(piece => park.touches(piece))
 }
 
 // Inside a frame's overlaps, no other frame of the grid reaches.
 proof fn middle_is_its_own(
   park: Park,
   frames: [Rect],
-  placed: [Rect],
+  placed_frames: [Rect],
   frame: Rect,
   overlap: Overlap,
 ) {
   require frames.has(frame) and is_in_reading_order(frames, overlap)
   claim every x in frame.left + overlap..frame.right - overlap {
     every y in frame.top + overlap..frame.bottom - overlap {
-      if park.has(x, y) and not is_covered(placed, x, y) { is_needed(frame, frames, placed, park) }
+      if park.has(x, y) and not is_covered(placed_frames, x, y) {
+        is_needed(frame, frames, placed_frames, park)
+      }
     }
   }
 }

@@ -14,8 +14,8 @@ fn park_of(blocks: [(Int, Int, Int, Int)]) -> Park {
 }
 
 // The north-west corners of the sheets, when the first is in the survey's corner.
-fn corners(park: Park, placed: [Rect] = []) -> List<(Int, Int)> {
-  lay_out(park, design, Point { x: 10_000, y: 7070 }, placed: placed)
+fn corners(park: Park, placed_frames: [Rect] = []) -> List<(Int, Int)> {
+  lay_out(park, design, Point { x: 10_000, y: 7070 }, placed_frames: placed_frames)
     .map(frame => (frame.left, frame.top))
 }
 
@@ -43,18 +43,19 @@ test "where either of two sheets could go, the emptier does" {
 test "a placed sheet stands in for the grid's, until it leaves a metre of park uncovered" {
   park = park_of([(0, 0, 250, 50)])
   sheet = Rect { left: 0, top: 0, right: 20_000, bottom: 14_140 }
-  expect corners(park, placed: [sheet]) == [(19_000, 0)]
-  expect corners(park, placed: [Rect { ..sheet, left: 1, right: 20_001 }]) == [(0, 0), (19_000, 0)]
+  expect corners(park, placed_frames: [sheet]) == [(19_000, 0)]
+  expect corners(park, placed_frames: [Rect { ..sheet, left: 1, right: 20_001 }])
+    == [(0, 0), (19_000, 0)]
 }
 
 test "where a placed sheet lets either of two sheets go, the emptier does" {
   // The placed sheet shows all but the park in the overlap.
-  placed = [Rect { left: 5000, top: 5000, right: 25_000, bottom: 19_140 }]
+  placed_frames = [Rect { left: 5000, top: 5000, right: 25_000, bottom: 19_140 }]
   shared: List<(Int, Int, Int, Int)> = [(192, 10, 198, 20)]
   west = park_of(shared + [(100, 60, 120, 70), (220, 60, 230, 70)])
   east = park_of(shared + [(100, 60, 110, 70), (220, 60, 240, 70)])
-  expect corners(west, placed: placed) == [(0, 0)]
-    and corners(east, placed: placed) == [(19_000, 0)]
+  expect corners(west, placed_frames: placed_frames) == [(0, 0)]
+    and corners(east, placed_frames: placed_frames) == [(19_000, 0)]
 }
 
 test "no park needs no sheets" { expect corners(park_of([])).is_empty() }

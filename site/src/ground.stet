@@ -37,7 +37,7 @@ pub fn Rect.intersection(self, other: Rect) -> Rect {
 pub fn Rect.meets(self, other: Rect) -> Bool { not @intersection(other).is_empty() }
 
 // The ground under a box that's drawn about `origin`, in units of this many metres.
-pub fn Rect.placed(self, origin: Point, unit: Int) -> Rect {
+pub fn Rect.on_ground(self, origin: Point, unit: Int) -> Rect {
   Rect {
     left: origin.x + @left * unit,
     top: origin.y + @top * unit,

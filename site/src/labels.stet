@@ -66,7 +66,7 @@ fn Labels.nearest_room(self, sheet: Sheet, boxes: [Rect], taken: [Rect], steps: 
       across = distance - down
       for (east, south) in [(-across, -down), (across, -down), (-across, down), (across, down)] {
         spot = Point { x: centre.x + east * step * unit, y: centre.y + south * step * unit }
-        if boxes.all(box => @has_room(box.placed(spot, unit), taken)) { return spot }
+        if boxes.all(box => @has_room(box.on_ground(spot, unit), taken)) { return spot }
       }
     }
   }
@@ -96,7 +96,7 @@ fn Labels.number(self, sheet: Sheet) -> Rect { @under(number_box, sheet) }
 
 pub fn Labels.caption(self, sheet: Sheet) -> Rect { @under(caption_box, sheet) }
 
-fn Labels.under(self, box: Rect, sheet: Sheet) -> Rect { box.placed(@spot(sheet), @unit()) }
+fn Labels.under(self, box: Rect, sheet: Sheet) -> Rect { box.on_ground(@spot(sheet), @unit()) }
 
 // The metres under one unit of the lettering.
 fn Labels.unit(self) -> Int { (@shot.unit * @screen.percent).ceil_div(100) }

@@ -1,6 +1,6 @@
 import ./carrow
 import ./ground { Point }
-import ./placing { Placed, PlacedSheets }
+import ./placing { PlacedSheet, PlacedSheets }
 import ./plan { opening }
 import ./series { Series }
 import ./sheet_design { SheetDesign }
@@ -62,11 +62,11 @@ test "nor do they wherever sheets are placed, even on one centre" (
 test "nor for the most sheets, seen from furthest away" {
   design = SheetDesign { ..opening.design, scale: 20_000, paper: :a2, margin: 40, overlap: 3000 }
   corner = each(-100_000, 100_000)
-  far = List.filled(19, Placed { x: corner, y: corner, orientation: :landscape })
+  far = List.filled(19, PlacedSheet { x: corner, y: corner, orientation: :landscape })
   expect_apart(
     design,
     plan.opening_anchor,
-    far + [Placed { x: -corner, y: -corner, orientation: :landscape }],
+    far + [PlacedSheet { x: -corner, y: -corner, orientation: :landscape }],
   )
 }
 

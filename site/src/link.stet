@@ -2,13 +2,14 @@
 import web
 import ./budget { Discount, MakingCost, Price, PrintRate, PrintRun, Terms }
 import ./ground { Point }
-import ./placing { Placed, PlacedSheets, Position, most_placed }
-import ./plan { Placement, Plan, opening, opening_anchor }
+import ./placing { PlacedSheet, PlacedSheets, Position, most_placed }
+import ./plan { Layout, Plan, opening, opening_anchor }
 import ./sheet_design { Margin, Orientation, Overlap, Paper, Scale, SheetDesign }
 
-pub fn to_plan(plan: Plan) -> Text {
-  Plan { design, terms, placement } = plan
-  grid = match placement {
+// This is just the query, which is all of an address that a plan has a say in.
+pub fn address_of(plan: Plan) -> Text {
+  Plan { design, terms, layout } = plan
+  grid = match layout {
     :by_hand(anchor, _) => "x={anchor.x}&y={anchor.y}"
     :fitted => "grid=fitted"
   }
@@ -16,26 +17,27 @@ pub fn to_plan(plan: Plan) -> Text {
   "?scale={design.scale}&paper={design.paper.name}&orientation={design.orientation.name}"
     + "&margin={design.margin}&overlap={design.overlap}&run={terms.run}&price={terms.price}"
     + "&discount={terms.discount}&making={terms.making_cost}&rate={terms.print_rate}&{grid}"
-    + placement.placed().map(it => "&sheet={it.x},{it.y},{it.orientation.name}").join("")
+    + layout.placed().map(it => "&sheet={it.x},{it.y},{it.orientation.name}").join("")
 }
 
 // Whatever is missing, or is something that the controls don't offer, is as in the opening plan.
 pub fn read_plan(address: Str) -> Plan {
   query = Query { pairs: web.query_pairs(address) }
-  Plan { design: query.design(), terms: query.terms(), placement: query.placement() }
+  Plan { design: query.design(), terms: query.terms(), layout: query.layout() }
 }
 
 // Whether the address gives a setting or a placed sheet that `read_plan` replaces or skips. This
 // goes by the plan that comes out, so it needn't know why.
 pub fn is_damaged(address: Str) -> Bool {
   plan = read_plan(address)
-  (given, kept) = (web.query_pairs(address), Query { pairs: web.query_pairs(to_plan(plan)) })
-  given.count(pair => pair.0 == "sheet") > plan.placement.placed().size
+  (given, kept) = (web.query_pairs(address), Query { pairs: web.query_pairs(address_of(plan)) })
+  given.count(pair => pair.0 == "sheet") > plan.layout.placed().size
     or given.any(((name, value)) => setting_names.has(name) and not kept.has(name, value))
 }
 
 // The opening plan's link has every setting but Best fit.
-const setting_names: List<Text> = web.query_pairs(to_plan(opening)).map(pair => pair.0) + ["grid"]
+const setting_names: List<Text> =
+  web.query_pairs(address_of(opening)).map(pair => pair.0) + ["grid"]
 
 type Query { pairs: List<(Text, Text)> }
 
@@ -61,7 +63,7 @@ fn Query.terms(self) -> Terms {
   }
 }
 
-fn Query.placement(self) -> Placement {
+fn Query.layout(self) -> Layout {
   if @text("grid") == "fitted" { return :fitted }
   :by_hand(@anchor() else opening_anchor, @placed())
 }
@@ -77,9 +79,9 @@ fn Query.placed(self) -> PlacedSheets {
   good
 }
 
-fn read_sheet(entry: Str) -> Placed? {
+fn read_sheet(entry: Str) -> PlacedSheet? {
   [x, y, way_up] = entry.split(',').list() else return none
-  Placed {
+  PlacedSheet {
     x: try Position.of(try x.to_int()),
     y: try Position.of(try y.to_int()),
     orientation: try Orientation.from_name(way_up),

@@ -4,14 +4,10 @@ test "a link gives back its plan" (
   at: (Position, Position)?,
   placed: PlacedSheets,
 ) {
-  placement = if at is some((x, y)) {
-    Placement.by_hand(Point { x, y }, placed)
-  } else {
-    Placement.fitted
-  }
+  layout = if at is some((x, y)) { Layout.by_hand(Point { x, y }, placed) } else { Layout.fitted }
 
-  expect read_plan(to_plan(Plan { design, terms, placement })) == Plan { design, terms, placement }
-  expect not is_damaged(to_plan(Plan { design, terms, placement }))
+  expect read_plan(address_of(Plan { design, terms, layout })) == Plan { design, terms, layout }
+  expect not is_damaged(address_of(Plan { design, terms, layout }))
 }
 
 test "what can't be used is left as it opens, and the rest is kept" {
@@ -32,12 +28,12 @@ test "a link's bad sheets are skipped, and its first 20 good ones kept" {
     "",
   )
   entries = List.filled_by(25, at => "sheet={bad}&sheet={at},-100000,portrait")
-  kept = List.filled_by(20, at => Placed { x: at, y: -100_000, orientation: :portrait })
-  expect read_plan("/?{entries.join("&")}").placement == :by_hand(opening_anchor, kept)
+  kept = List.filled_by(20, at => PlacedSheet { x: at, y: -100_000, orientation: :portrait })
+  expect read_plan("/?{entries.join("&")}").layout == :by_hand(opening_anchor, kept)
 }
 
-expect read_plan("/?sheet=1,2,portrait&grid=fitted").placement == :fitted
-expect read_plan("/?sheet=1%2C2%2Cportrait&x=far").placement.placed().size == 1
+expect read_plan("/?sheet=1,2,portrait&grid=fitted").layout == :fitted
+expect read_plan("/?sheet=1%2C2%2Cportrait&x=far").layout.placed().size == 1
 expect read_plan("/?price=800&price=900").terms.price == 900
 
 test "a link without a discount, or with one that the slider doesn't offer, has 0%" {

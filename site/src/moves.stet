@@ -4,7 +4,7 @@ import ./following
 import ./ground { Point }
 import ./numbering { SheetId }
 import ./placing { Refusal }
-import ./plan { Placement }
+import ./plan { Layout }
 import ./planner
 import ./selection
 import ./series { Sheet }
@@ -16,10 +16,10 @@ import ./words
 pub const step = 100
 
 // What a move starts from, and what calling it off goes back to.
-pub data Arrangement { placement: Placement, anchor: Point, selected: Sheet? }
+pub data Arrangement { layout: Layout, anchor: Point, selected: Sheet? }
 
 pub live arrangement = Arrangement {
-  placement: planner.placement,
+  layout: planner.layout,
   anchor: planner.anchor,
   selected: selection.sheet,
 }
@@ -27,7 +27,7 @@ pub live arrangement = Arrangement {
 pub fn move_grid(from: Arrangement, east: Int, south: Int) {
   moved =
     plan.recentre(from.anchor.moved(east, south), planner.park.bounds().centre(), planner.design)
-  planner.set_placement(:by_hand(moved, from.placement.placed()))
+  planner.set_layout(:by_hand(moved, from.layout.placed()))
   selection.select(from.selected.map(sheet => following.after_move(sheet.id, east, south)))
 }
 
@@ -45,7 +45,7 @@ pub fn turn_sheet() {
 
 // This turns Best fit off, and leaves the grid where it is.
 fn place(from: Arrangement, id: SheetId, centre: Point, orientation: Orientation) {
-  before = from.placement.placed()
+  before = from.layout.placed()
   at = if id is :placed(known) { known } else { before.size }
   placed = placing.put(before, at, centre, orientation) catch refusal {
     go_back(from)
@@ -53,7 +53,7 @@ fn place(from: Arrangement, id: SheetId, centre: Point, orientation: Orientation
     return
   }
 
-  planner.set_placement(:by_hand(from.anchor, placed))
+  planner.set_layout(:by_hand(from.anchor, placed))
   selection.select(:placed(at))
 }
 
@@ -66,11 +66,11 @@ action explain(refusal: Refusal) {
 
 pub fn release_sheet() {
   some(:placed(at)) = selection.id else return
-  planner.set_placement(:by_hand(planner.anchor, placing.release(planner.placement.placed(), at)))
+  planner.set_layout(:by_hand(planner.anchor, placing.release(planner.layout.placed(), at)))
   selection.select(none)
 }
 
 pub fn go_back(to: Arrangement) {
-  planner.set_placement(to.placement)
+  planner.set_layout(to.layout)
   selection.select(to.selected?.id)
 }

@@ -5,21 +5,27 @@ import ./placing { most_placed }
 import ./plan
 import ./sheet_design { SheetDesign }
 
-// Tells a sheet from the rest, however they're numbered. `at` is a place among the placed sheets.
+// Tells a sheet from the rest, however they're numbered. `at` counts the placed sheets from 0.
 pub type SheetId = placed(at: Int) | on_grid(centre: Point)
 
 pub data Slot { id: SheetId, frame: Rect }
 
 // `filling` has the frames of the grid's sheets.
-pub fn in_order(placed: [Rect], filling: [Rect], design: SheetDesign, anchor: Point) -> List<Slot> {
-  proved require placed.size <= most_placed and grid.is_in_reading_order(filling, design.overlap)
+pub fn in_order(
+  placed_frames: [Rect],
+  filling: [Rect],
+  design: SheetDesign,
+  anchor: Point,
+) -> List<Slot> {
+  proved require placed_frames.size <= most_placed
+    and grid.is_in_reading_order(filling, design.overlap)
   proved require every frame in filling { grid.has_size(frame, design) }
-  claim result.size == placed.size + filling.size
-  claim every at, frame in placed { result.has(Slot { id: :placed(at), frame }) }
+  claim result.size == placed_frames.size + filling.size
+  claim every at, frame in placed_frames { result.has(Slot { id: :placed(at), frame }) }
   claim every frame in filling { result.has(Slot { id: :on_grid(frame.centre()), frame }) }
   claim every slot in result {
     match slot.id {
-      :placed(at) => 0 <= at < placed.size and slot.frame == placed[at]
+      :placed(at) => 0 <= at < placed_frames.size and slot.frame == placed_frames[at]
       :on_grid(centre) => filling.has(slot.frame) and centre == slot.frame.centre()
     }
   }
@@ -32,8 +38,9 @@ pub fn in_order(placed: [Rect], filling: [Rect], design: SheetDesign, anchor: Po
     every earlier in 0..later { comes_before(result[earlier], result[later], design, anchor) }
   }
 
-  slots = List.filled_by(placed.size, at => Slot { id: :placed(at), frame: placed[at] })
-    + filling.map(frame => Slot { id: :on_grid(frame.centre()), frame })
+  slots =
+    List.filled_by(placed_frames.size, at => Slot { id: :placed(at), frame: placed_frames[at] })
+      + filling.map(frame => Slot { id: :on_grid(frame.centre()), frame })
   slots.sorted_by(slot => rank(slot, design, anchor))
 }
 

@@ -3,7 +3,10 @@
 import random
 import test_tabs { BrowserTab, css, open_tab }
 import ./ground { Point, Rect }
-import ./helpers { badge, cells, column_under, drawn_frame, drawn_frames, drawn_outline, nine_moved, pull, reading_of, sum_of, text_of }
+import ./helpers {
+  badge, cells, column_under, drawn_frame, drawn_frames, drawn_outline, nine_moved, pull,
+  reading_of, sum_of, text_of,
+}
 import ./outline { areas_added, is_all_on }
 
 with test_tabs
@@ -16,7 +19,7 @@ table Stock | label: Str | long: Int | short: Int {
   a0        | "A0"       | 1189      | 841
 }
 
-data Single { centre: Point, is_portrait: Bool }
+data PlacedSheet { centre: Point, is_portrait: Bool }
 
 data Model {
   scale: Int = 25_000,
@@ -29,7 +32,7 @@ data Model {
   discount: Int = 0,
   making: Int = 320_000,
   rate: Int = 300,
-  placed: List<Single> = [],
+  placed: List<PlacedSheet> = [],
 }
 
 type Move =
@@ -116,14 +119,14 @@ fn Model.make(edit self, tab: BrowserTab, move: Move, luck: Int) {
   }
 }
 
-// Selects a sheet that's about to be placed, and gives its place among those that are.
+// Selects a sheet that's about to be placed, and gives its position among those that are.
 fn Model.select(edit self, tab: BrowserTab, luck: Int) -> Int {
   sheet = 1 + luck % tab.count(css(".frame"))
   tab.click(badge(sheet))
   frame = drawn_frame(tab, sheet)
-  single = Single { centre: frame.centre(), is_portrait: frame.height() > frame.width() }
-  if not @placed.has(single) { @placed.push(single) }
-  @placed.find(single) else panic("it's just been added")
+  as_placed = PlacedSheet { centre: frame.centre(), is_portrait: frame.height() > frame.width() }
+  if not @placed.has(as_placed) { @placed.push(as_placed) }
+  @placed.find(as_placed) else panic("it's just been added")
 }
 
 fn slide(tab: BrowserTab, slider: Str, to: Int) -> Int {
@@ -161,9 +164,9 @@ fn Model.expect_cover(self, tab: BrowserTab, frames: [Rect], added: [Int]) {
       continue
     }
 
-    single = Single { centre: frame.centre(), is_portrait: frame.height() > frame.width() }
-    expect (frame.width(), frame.height()) == @sheet_size(single.is_portrait)
-    _ = unseen.remove(unseen.find(single) else panic("no sheet was placed there"))
+    as_placed = PlacedSheet { centre: frame.centre(), is_portrait: frame.height() > frame.width() }
+    expect (frame.width(), frame.height()) == @sheet_size(as_placed.is_portrait)
+    _ = unseen.remove(unseen.find(as_placed) else panic("no sheet was placed there"))
   }
 
   expect unseen.is_empty()
@@ -292,7 +295,7 @@ test "the page agrees with the model for dozens of the smallest sheets" {
 
 test "the page agrees with the model when 20 more are placed beside those" {
   set_time_limit(120s)
-  placed = List.filled_by(20, at => Single {
+  placed = List.filled_by(20, at => PlacedSheet {
     centre: Point { x: 5000 * at, y: 44_000 },
     is_portrait: at % 2 == 0,
   })

@@ -22,7 +22,7 @@ pub view ParkMap() {
 // `captions`, and they all are from so far away that they'd run together.
 pub view PlaceNames(unit: Int, numbers: List<Point>, captions: List<Rect>) {
   for place in carrow.places if unit < 150 and is_clear(place.at, numbers, unit) {
-    if captions.any(caption => caption.meets(name_box.placed(place.at, unit))) { continue }
+    if captions.any(caption => caption.meets(name_box.on_ground(place.at, unit))) { continue }
     <g
       class="place {place.kind.name}"
       transform="translate({place.at.x} {place.at.y}) scale({unit})"

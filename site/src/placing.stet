@@ -1,4 +1,4 @@
-// Sheets that the owner has placed singly, off the grid.
+// Sheets that the owner has placed singly, off the grid. Only a sheet is ever called "placed".
 import ./grid
 import ./ground { Point, Rect }
 import ./sheet_design { Orientation, SheetDesign }
@@ -9,12 +9,12 @@ pub const farthest = 100_000
 pub type Position = Int where -farthest <= it <= farthest
 
 // A sheet's centre, and its own way up.
-pub data Placed { x: Position, y: Position, orientation: Orientation }
+pub data PlacedSheet { x: Position, y: Position, orientation: Orientation }
 
 // They're in the order that they were first placed.
-pub type PlacedSheets = List<Placed> where it.size <= most_placed
+pub type PlacedSheets = List<PlacedSheet> where it.size <= most_placed
 
-pub fn Placed.frame(self, design: SheetDesign) -> Rect {
+pub fn PlacedSheet.frame(self, design: SheetDesign) -> Rect {
   claim @is_shown_by(result, design)
 
   size = SheetDesign { ..design, orientation: @orientation }.ground_size()
@@ -24,12 +24,12 @@ pub fn Placed.frame(self, design: SheetDesign) -> Rect {
 
 // Whether a frame is just where the sheet was put, the way up that it was left, at the design's
 // scale, paper and margin.
-pub spec fn Placed.is_shown_by(self, frame: Rect, design: SheetDesign) -> Bool {
+pub spec fn PlacedSheet.is_shown_by(self, frame: Rect, design: SheetDesign) -> Bool {
   frame.centre() == Point { x: @x, y: @y }
     and grid.has_size(frame, SheetDesign { ..design, orientation: @orientation })
 }
 
-pub fn frames(placed: [Placed], design: SheetDesign) -> List<Rect> {
+pub fn frames(placed: [PlacedSheet], design: SheetDesign) -> List<Rect> {
   placed.map(sheet => sheet.frame(design))
 }
 
@@ -49,8 +49,8 @@ pub fn put(placed: PlacedSheets, at: Int, centre: Point, orientation: Orientatio
   if at == most_placed { fail Refusal.too_many }
   x = Position.of(centre.x) else fail Refusal.too_far
   y = Position.of(centre.y) else fail Refusal.too_far
-  var sheets: List<Placed> = placed
-  sheet = Placed { x, y, orientation }
+  var sheets: List<PlacedSheet> = placed
+  sheet = PlacedSheet { x, y, orientation }
   if at == sheets.size { sheets.push(sheet) } else { sheets[at] = sheet }
   sheets
 }

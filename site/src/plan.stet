@@ -8,23 +8,23 @@ import ./sheet_design { SheetDesign }
 
 // The grid either stays anchored where the owner left it, or is fitted afresh after each change.
 // Best fit means the grid alone, so it has no placed sheets.
-pub type Placement = by_hand(anchor: Point, placed: PlacedSheets) | fitted
+pub type Layout = by_hand(anchor: Point, placed: PlacedSheets) | fitted
 
-pub fn Placement.anchor(self, park: Park, design: SheetDesign) -> Point {
+pub fn Layout.anchor(self, park: Park, design: SheetDesign) -> Point {
   match self {
     :by_hand(point, _) => point
     :fitted => fit.best_anchor(park, design)
   }
 }
 
-pub fn Placement.placed(self) -> PlacedSheets {
+pub fn Layout.placed(self) -> PlacedSheets {
   match self {
     :by_hand(_, sheets) => sheets
     :fitted => []
   }
 }
 
-pub data Plan { design: SheetDesign, terms: Terms, placement: Placement }
+pub data Plan { design: SheetDesign, terms: Terms, layout: Layout }
 
 pub const opening_anchor = Point { x: 25_000, y: 18_000 }
 
@@ -38,7 +38,7 @@ pub const opening = Plan {
     overlap: 1000,
   },
   terms: Terms { run: 1500, price: 750, discount: 0, making_cost: 320_000, print_rate: 300 },
-  placement: :by_hand(opening_anchor, []),
+  layout: :by_hand(opening_anchor, []),
 }
 
 // The same grid, anchored on its sheet that's nearest to `centre`. A change of

@@ -1,7 +1,7 @@
 // The plan that's on the page, and what's worked out from it.
 import ./carrow
 import ./link
-import ./plan { Placement, Plan, opening }
+import ./plan { Layout, Plan, opening }
 import ./series { Series }
 import ./sheet_design { SheetDesign, first_scale }
 import ./staircase
@@ -12,19 +12,19 @@ pub live park = carrow.survey()
 pub live is_changed = @current != opening
 pub live design = @current.design
 pub live terms = @current.terms
-pub live placement = @current.placement
+pub live layout = @current.layout
 
-pub live anchor = @placement.anchor(@park, @design)
-pub live series = Series(@park, @design, @anchor, @terms, placed: @placement.placed())
+pub live anchor = @layout.anchor(@park, @design)
+pub live series = Series(@park, @design, @anchor, @terms, placed: @layout.placed())
 
 // A staircase has every scale, so leaving the chosen one out saves searching again when it changes.
 live unscaled = SheetDesign { ..@design, scale: first_scale }
 pub live fitted_steps = staircase.of(@park, @unscaled, :fitted)
 
-pub live steps = if @placement == :fitted {
+pub live steps = if @layout == :fitted {
   @fitted_steps
 } else {
-  staircase.of(@park, @unscaled, @placement)
+  staircase.of(@park, @unscaled, @layout)
 }
 
 // The staircase is worked out apart from the series, and the two have to agree after every event.
@@ -35,4 +35,4 @@ tested claim any step in @steps {
 // These two leave the selection behind, so controls go through settings.stet or moves.stet.
 pub fn set_plan(changed: Plan) { @current = changed }
 
-pub fn set_placement(changed: Placement) { @current.placement = changed }
+pub fn set_layout(changed: Layout) { @current.layout = changed }

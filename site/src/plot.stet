@@ -1,4 +1,4 @@
-// What the two line charts share: their size, and how numbers are placed on their axes.
+// What the two line charts share: their size, and where numbers fall on their axes.
 
 pub const width = 520
 pub const height = 244

@@ -48,7 +48,7 @@ pub fn Series.new(
   terms: Terms,
   placed: PlacedSheets = [],
 ) -> Series {
-  spec filling = grid.lay_out(park, design, anchor, placed: placing.frames(placed, design))
+  spec filling = grid.lay_out(park, design, anchor, placed_frames: placing.frames(placed, design))
 
   // No walker can stand in the park and be off every map.
   claim every x: Int, y: Int {
@@ -107,15 +107,15 @@ pub fn Series.new(
 
   claim result.whole_area == park.area_in(park.bounds())
 
-  singles = placing.frames(placed, design)
-  kept = grid.lay_out(park, design, anchor, placed: singles)
-  slots = numbering.in_order(singles, kept, design, anchor)
+  placed_frames = placing.frames(placed, design)
+  kept = grid.lay_out(park, design, anchor, placed_frames: placed_frames)
+  slots = numbering.in_order(placed_frames, kept, design, anchor)
   whole_area = park.area_in(park.bounds())
   sheets = measure(park, slots, whole_area)
 
   // Numbering only reorders the sheets, so each of the grid's is still needed.
   prove every sheet in sheets {
-    sheet.is_placed() or grid.is_needed(sheet.frame, kept, singles, park)
+    sheet.is_placed() or grid.is_needed(sheet.frame, kept, placed_frames, park)
   }
 
   Series { budget: Budget(sheets.size, design.paper, terms), sheets, whole_area }
@@ -153,11 +153,11 @@ fn measure(park: Park, slots: [Slot], whole_area: Int) -> List<Sheet> {
   sheets
 }
 
-// This goes by a frame's place in the list, since two placed sheets can have the same one.
+// This goes by a frame's position in the list, since two placed sheets can have the same one.
 fn on_no_other(at: Int, frames: [Rect]) -> List<Rect> {
   require 0 <= at < frames.size
   claim every x: Int, y: Int {
-    is_covered(result, x, y) == every place, frame in frames { frame.has(x, y) == (place == at) }
+    is_covered(result, x, y) == every other, frame in frames { frame.has(x, y) == (other == at) }
   }
 
   frames[at].without(frames[..at] + frames[at + 1..])

@@ -1,7 +1,7 @@
 import ./budget { usual_terms }
 import ./carrow
 import ./outline { areas_added, encloses_some, is_all_on }
-import ./placing { Placed }
+import ./placing { PlacedSheet }
 import ./sheet_design { a1_at_25k }
 
 test "a park 21 km by 10 km spills onto a sliver, which costs as much as the full sheet" {
@@ -63,7 +63,7 @@ test "each sheet adds what the boundary says that it does" (
 
 // The opening plan, with landscape sheets placed on these centres.
 fn opening_with(centres: [(Int, Int)]) -> List<Sheet> {
-  placed = centres.map(((x, y)) => Placed { x, y, orientation: :landscape })
+  placed = centres.map(((x, y)) => PlacedSheet { x, y, orientation: :landscape })
   Series(
     carrow.survey(),
     a1_at_25k,
@@ -109,11 +109,18 @@ type Scattered = List<(Near, Near, Bool)> where it.size <= 20
 
 // The grid's sheets, with no short cut. From the emptiest up, one is left out if the others, placed
 // or not, show all the park that it would.
-fn plain_filling(park: Park, design: SheetDesign, anchor: Point, placed: [Rect]) -> List<Rect> {
+fn plain_filling(
+  park: Park,
+  design: SheetDesign,
+  anchor: Point,
+  placed_frames: [Rect],
+) -> List<Rect> {
   var kept = grid.whole_grid(park.bounds(), design, anchor)
   for frame in kept.sorted_by(it => park.area_in(it)) {
     others = kept.filter(other => other != frame)
-    if frame.without(others + placed).sum(piece => park.area_in(piece)) == 0 { kept = others }
+    if frame.without(others + placed_frames).sum(piece => park.area_in(piece)) == 0 {
+      kept = others
+    }
   }
 
   kept
@@ -125,7 +132,7 @@ test "wherever sheets are placed, they're all kept, and the grid fills in just t
   scattered: Scattered,
 ) {
   (park, anchor) = (carrow.survey(), Point { x: at.0, y: at.1 })
-  placed = scattered.map(((x, y, is_tall)) => Placed {
+  placed = scattered.map(((x, y, is_tall)) => PlacedSheet {
     x,
     y,
     orientation: if is_tall { :portrait } else { :landscape },
@@ -133,11 +140,11 @@ test "wherever sheets are placed, they're all kept, and the grid fills in just t
 
   sheets = Series(park, design, anchor, usual_terms, placed: placed).sheets
   frames = sheets.map(sheet => sheet.frame)
-  singles = sheets.filter(sheet => sheet.is_placed()).map(sheet => sheet.frame)
-  expect singles.map(it => (it.centre().x, it.centre().y, it.height() > it.width())).sorted()
+  placed_frames = sheets.filter(sheet => sheet.is_placed()).map(sheet => sheet.frame)
+  expect placed_frames.map(it => (it.centre().x, it.centre().y, it.height() > it.width())).sorted()
     == scattered.map(((x, y, is_tall)) => (Int(x), Int(y), is_tall)).sorted()
   expect sheets.filter(sheet => not sheet.is_placed()).map(sheet => sheet.frame)
-    == plain_filling(park, design, anchor, singles)
+    == plain_filling(park, design, anchor, placed_frames)
   expect is_all_on(carrow.boundary, frames)
   expect sheets.map(sheet => sheet.own_area) == areas_added(carrow.boundary, frames)
   expect sheets.all(sheet => sheet.is_placed() or sheet.own_area > 0)

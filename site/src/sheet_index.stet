@@ -26,7 +26,7 @@ pub view SheetIndex() {
         <input
           type="checkbox"
           role="switch"
-          checked={planner.placement == :fitted}
+          checked={planner.layout == :fitted}
           on.change={undoable.set_fitted(checked)}
         />
         "Best fit"

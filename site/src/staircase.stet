@@ -3,7 +3,7 @@ import ./budget { Terms }
 import ./grid
 import ./park { Park }
 import ./placing
-import ./plan { Placement, Plan }
+import ./plan { Layout, Plan }
 import ./series { Series }
 import ./sheet_design { Scale, SheetDesign, first_scale, last_scale, scale_step }
 
@@ -12,12 +12,12 @@ pub data Step { key first: Scale, last: Scale, sheets: Int }
 
 pub fn Step.has(self, scale: Int) -> Bool { @first <= scale <= @last }
 
-pub fn of(park: Park, design: SheetDesign, placement: Placement) -> List<Step> {
+pub fn of(park: Park, design: SheetDesign, layout: Layout) -> List<Step> {
   claim runs_to(result, last_scale)
   claim every step in result {
     every scale: Scale {
       if step.has(scale) {
-        step.sheets == sheet_count(park, SheetDesign { ..design, scale }, placement)
+        step.sheets == sheet_count(park, SheetDesign { ..design, scale }, layout)
       }
     }
   }
@@ -30,7 +30,7 @@ pub fn of(park: Park, design: SheetDesign, placement: Placement) -> List<Step> {
       runs_to(steps, scale - scale_step)
     }
 
-    sheets = sheet_count(park, SheetDesign { ..design, scale }, placement)
+    sheets = sheet_count(park, SheetDesign { ..design, scale }, layout)
     if edit steps.last() is some(step) and step.sheets == sheets {
       step.last = scale
     } else {
@@ -41,9 +41,10 @@ pub fn of(park: Park, design: SheetDesign, placement: Placement) -> List<Step> {
   steps
 }
 
-fn sheet_count(park: Park, design: SheetDesign, placement: Placement) -> Int {
-  placed = placing.frames(placement.placed(), design)
-  placed.size + grid.lay_out(park, design, placement.anchor(park, design), placed: placed).size
+fn sheet_count(park: Park, design: SheetDesign, layout: Layout) -> Int {
+  placed_frames = placing.frames(layout.placed(), design)
+  anchor = layout.anchor(park, design)
+  placed_frames.size + grid.lay_out(park, design, anchor, placed_frames: placed_frames).size
 }
 
 // Whether the steps go from the first scale to this one with no gap, each at a new height.
@@ -61,26 +62,26 @@ spec fn runs_to(steps: [Step], scale: Int) -> Bool {
 // Whichever scale the staircase was drawn at, picking a step gives a series with just as many
 // sheets as the step promised.
 pub proof fn keeps_its_promise(park: Park, plan: Plan, drawn_at: Scale, step: Step) {
-  (design, placement) = (plan.design, plan.placement)
+  (design, layout) = (plan.design, plan.layout)
 
-  require of(park, SheetDesign { ..design, scale: drawn_at }, placement).has(step)
+  require of(park, SheetDesign { ..design, scale: drawn_at }, layout).has(step)
   require step.first <= design.scale <= step.last
 
   claim if Series(
     park,
     design,
-    placement.anchor(park, design),
+    layout.anchor(park, design),
     plan.terms,
-    placed: placement.placed(),
+    placed: layout.placed(),
   ) returns series {
     series.sheets.size == step.sheets
   }
 
-  prove step.sheets == sheet_count(park, design, placement)
+  prove step.sheets == sheet_count(park, design, layout)
 }
 
 // The nearest step at a smaller scale that has fewer sheets. It may not be the next one, since a
-// grid that's placed by hand can need more sheets as they grow.
+// grid that's anchored by hand can need more sheets as they grow.
 pub fn next_saving(steps: [Step], scale: Scale, sheets: Int) -> Step? {
   claim if result is some(step) {
     steps.has(step) and step.first > scale and step.sheets < sheets
@@ -100,7 +101,7 @@ pub fn next_saving(steps: [Step], scale: Scale, sheets: Int) -> Step? {
   steps.first_where(step => step.first > scale and step.sheets < sheets)
 }
 
-// The step that's `offset` places along from the one that has this scale.
+// The step that's `offset` steps along from the one that has this scale.
 pub fn neighbour(steps: [Step], scale: Scale, offset: Int) -> Step? {
   at = try steps.find_where(step => step.has(scale))
   steps.get(at + offset)

@@ -1,5 +1,5 @@
 import ./ground { Point }
-import ./placing { Placed }
+import ./placing { PlacedSheet }
 import ./sheet_design { a1_at_25k }
 
 test "a strip 45 km long, worked by hand" {
@@ -16,9 +16,9 @@ test "a strip 45 km long, worked by hand" {
 test "placed sheets are counted at every scale, and grow with it" {
   // The portrait sheet's 554 mm span the 20 km strip from 1:36,102. The other is nowhere near.
   strip = Park(200, List.filled(10, List.filled(200, true)))
-  placed: List<Placed> = [
-    Placed { x: 10_000, y: 0, orientation: :portrait },
-    Placed { x: 0, y: 100_000, orientation: :landscape },
+  placed: List<PlacedSheet> = [
+    PlacedSheet { x: 10_000, y: 0, orientation: :portrait },
+    PlacedSheet { x: 0, y: 100_000, orientation: :landscape },
   ]
   expect of(strip, a1_at_25k, :by_hand(Point { x: 0, y: 0 }, placed)) == [
     Step { first: 20_000, last: 36_000, sheets: 4 },

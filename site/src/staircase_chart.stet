@@ -35,7 +35,7 @@ pub view StaircaseChart() {
         for count in @axis.ticks() { <Level y={@axis.y(count)} label="{count}"/> }
         for scale in labelled_scales { <Tick x={x_of(scale)} label={words.scale(scale)}/> }
       </g>
-      if planner.placement != :fitted { <path class="best" d={path(planner.fitted_steps, @axis)}/> }
+      if planner.layout != :fitted { <path class="best" d={path(planner.fitted_steps, @axis)}/> }
       <path class="stairs" d={path(planner.steps, @axis)}/>
       for step in planner.steps { <Tread step={step}/> }
       <Key/>
@@ -103,11 +103,11 @@ view Marker() {
 view Key() {
   <g class="key" aria-hidden="true" transform="translate({plot.right} {plot.top})">
     <path class="stairs" d="M-22 11H0"/>
-    if planner.placement == :fitted {
+    if planner.layout == :fitted {
       <text class="halo" x="-28" y="15">"Best fit at each scale"</text>
     } else {
       <text class="halo" x="-28" y="15">
-        if planner.placement.placed().is_empty() {
+        if planner.layout.placed().is_empty() {
           "Grid where it is now"
         } else {
           "Placed sheets and the grid"

@@ -1,7 +1,7 @@
 // Start over and Best fit, which are the changes that can be undone, and Undo itself.
 import widgets/toasts
 import ./dragging
-import ./plan { Placement, Plan, opening }
+import ./plan { Layout, Plan, opening }
 import ./planner
 import ./selection
 import ./settings
@@ -15,10 +15,10 @@ pub fn start_over() {
 
 // Turning the fit off leaves the grid where it is.
 pub fn set_fitted(is_fitted: Bool) {
-  placed = planner.placement.placed()
+  placed = planner.layout.placed()
   if is_fitted { offer_undo(words.refitted(placed.size), planner.current) }
-  placement: Placement = if is_fitted { :fitted } else { :by_hand(planner.anchor, placed) }
-  overrule(Plan { ..planner.current, placement })
+  layout: Layout = if is_fitted { :fitted } else { :by_hand(planner.anchor, placed) }
+  overrule(Plan { ..planner.current, layout })
 }
 
 action offer_undo(notice: Text, before: Plan) {

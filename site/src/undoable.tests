@@ -66,7 +66,7 @@ test "the best fit follows the scale, and stays put when it's turned off" {
   expect drawn_frames(tab) == fitted and not tab.is_checked("Best fit")
 }
 
-test "turning on the best fit doesn't add a sheet to a grid that was placed by hand" {
+test "turning on the best fit doesn't add a sheet to a grid that was anchored by hand" {
   tab = open_tab("/?scale=60000&overlap=1500&x=38700&y=7800")
   tab.press_in("Sheet grid", "right")
   tab.type("Scale", "25500")
@@ -92,7 +92,7 @@ test "Best fit releases every placed sheet, and Undo brings them back" {
   expect drawn_frames(tab).sorted_by(it => it.left) == frames.sorted_by(it => it.left)
 }
 
-test "Best fit offers Undo for a grid that was placed by hand, and none when it's turned off" {
+test "Best fit offers Undo for a grid that was anchored by hand, and none when it's turned off" {
   set_time_limit(120s)
   tab = open_tab("/?grid=fitted")
   tab.click("Best fit")
