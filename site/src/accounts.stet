@@ -1,5 +1,8 @@
 // The sums behind the break-even, and the costs that they start from.
-import ./budget { Terms, deepest_discount, discount_step, finishing_cost }
+import ./budget {
+  Terms, cheapest_making, dearest_making, deepest_discount, discount_step, finishing_cost,
+  highest_rate, lowest_rate, making_step, no_discount, rate_step,
+}
 import ./planner
 import ./settings
 import ./slider { Slider }
@@ -14,18 +17,18 @@ pub view Accounts() {
       label="Making a sheet"
       reading={money(planner.terms.making_cost)}
       amount={planner.terms.making_cost}
-      min="20000"
-      max="1000000"
-      step="10000"
+      min={cheapest_making}
+      max={dearest_making}
+      step={making_step}
       on.slide={settings.set_terms(Terms { ..planner.terms, making_cost: value })}
     />
     <Slider
       label="Paper and ink"
       reading="{money(planner.terms.print_rate)} a square metre"
       amount={planner.terms.print_rate}
-      min="100"
-      max="1000"
-      step="10"
+      min={lowest_rate}
+      max={highest_rate}
+      step={rate_step}
       on.slide={settings.set_terms(Terms { ..planner.terms, print_rate: value })}
     />
     <Slider
@@ -33,7 +36,7 @@ pub view Accounts() {
       reading="{planner.terms.discount}%, leaving {money(planner.series.budget.net_price())}"
       unit="a copy"
       amount={planner.terms.discount}
-      min="0"
+      min={no_discount}
       max={deepest_discount}
       step={discount_step}
       on.slide={settings.set_terms(Terms { ..planner.terms, discount: value })}

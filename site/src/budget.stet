@@ -19,17 +19,26 @@ pub const price_step = 10
 // What a copy sells for in a shop, which is its cover price.
 pub type Price = Int where lowest_price <= it <= highest_price and it % price_step == 0
 
+pub const no_discount = 0
 pub const deepest_discount = 60
 pub const discount_step = 5
 
 // The percentage of the cover price that the shops keep.
-pub type Discount = Int where 0 <= it <= deepest_discount and it % discount_step == 0
+pub type Discount = Int where no_discount <= it <= deepest_discount and it % discount_step == 0
+
+pub const cheapest_making = 20_000
+pub const dearest_making = 1_000_000
+pub const making_step = 10_000
 
 // The survey, cartography and plates for one sheet, however little park it holds.
-pub type MakingCost = Int where 20_000 <= it <= 1_000_000 and it % 10_000 == 0
+pub type MakingCost = Int where cheapest_making <= it <= dearest_making and it % making_step == 0
+
+pub const lowest_rate = 100
+pub const highest_rate = 1000
+pub const rate_step = 10
 
 // The paper and ink for a square metre.
-pub type PrintRate = Int where 100 <= it <= 1000 and it % 10 == 0
+pub type PrintRate = Int where lowest_rate <= it <= highest_rate and it % rate_step == 0
 
 pub data Terms {
   run: PrintRun,

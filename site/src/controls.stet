@@ -5,7 +5,10 @@ import ./budget {
 }
 import ./planner
 import ./settings
-import ./sheet_design { Orientation, Paper, SheetDesign, first_scale, last_scale, scale_step }
+import ./sheet_design {
+  Orientation, Paper, SheetDesign, first_scale, last_scale, least_overlap, most_overlap,
+  overlap_step, scale_step,
+}
 import ./slider { Slider }
 import ./words
 
@@ -25,9 +28,9 @@ pub view Controls() {
       label="Overlap"
       reading="{words.km(planner.design.overlap)} km"
       amount={planner.design.overlap}
-      min="0"
-      max="3000"
-      step="100"
+      min={least_overlap}
+      max={most_overlap}
+      step={overlap_step}
       on.slide={settings.set_design(SheetDesign { ..planner.design, overlap: value })}
     />
     <Slider

@@ -1,7 +1,7 @@
 // One sheet of paper, to show how much of it is map. The drawing's units are millimetres.
 import ./planner
 import ./settings
-import ./sheet_design { SheetDesign }
+import ./sheet_design { SheetDesign, narrowest_margin, widest_margin }
 import ./slider { Slider }
 import ./words { km }
 
@@ -33,8 +33,8 @@ pub view PaperDiagram() {
       label="Margin"
       reading="{design.margin} mm"
       amount={design.margin}
-      min="0"
-      max="40"
+      min={narrowest_margin}
+      max={widest_margin}
       on.slide={settings.set_design(SheetDesign { ..planner.design, margin: value })}
     />
     <p>

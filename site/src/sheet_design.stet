@@ -7,11 +7,18 @@ pub const scale_step = 500
 // The N of 1:N, so a greater number is a smaller scale.
 pub type Scale = Int where first_scale <= it <= last_scale and it % scale_step == 0
 
+pub const narrowest_margin = 0
+pub const widest_margin = 40
+
 // The blank paper on each of the four sides, in millimetres.
-pub type Margin = Int where 0 <= it <= 40
+pub type Margin = Int where narrowest_margin <= it <= widest_margin
+
+pub const least_overlap = 0
+pub const most_overlap = 3000
+pub const overlap_step = 100
 
 // The ground that two neighbours on the grid both show, in metres.
-pub type Overlap = Int where 0 <= it <= 3000 and it % 100 == 0
+pub type Overlap = Int where least_overlap <= it <= most_overlap and it % overlap_step == 0
 
 // The sides are in millimetres.
 pub table Paper | label: Str | long_side: Int | short_side: Int {

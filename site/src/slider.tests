@@ -1,10 +1,35 @@
-// What a finger or the mouse does to a slider.
+// What a slider offers, and what a finger or the mouse does to it.
 import test_tabs { BrowserTab, css, open_tab }
+import ./budget { Discount, MakingCost, Price, PrintRate, PrintRun }
 import ./helpers { open_on_phone, outcome, reading_of, selected_number, sliders, sum_of, text_of }
+import ./sheet_design { Margin, Overlap, Scale }
 
 with test_tabs
 
 const discount = "Shops' discount"
+
+fn expect_offers(tab: BrowserTab, slider: Str, is_allowed: fn(Int) -> Bool) {
+  [least, most, step] = ["min", "max", "step"].map(name => {
+    (tab.attribute(slider, name) else "1").to_int() else panic("it isn't a number")
+  }) else panic("there are three")
+
+  for amount in least - 2 * step..=most + 2 * step {
+    expect is_allowed(amount) == (least <= amount <= most and (amount - least) % step == 0)
+  }
+}
+
+test "each slider offers just the amounts that its setting's type allows" {
+  set_time_limit(120s)
+  tab = open_tab("/")
+  expect_offers(tab, "Scale", it => Scale.of(it) is not none)
+  expect_offers(tab, "Overlap", it => Overlap.of(it) is not none)
+  expect_offers(tab, "Print run", it => PrintRun.of(it) is not none)
+  expect_offers(tab, "Price", it => Price.of(it) is not none)
+  expect_offers(tab, "Margin", it => Margin.of(it) is not none)
+  expect_offers(tab, "Making a sheet", it => MakingCost.of(it) is not none)
+  expect_offers(tab, "Paper and ink", it => PrintRate.of(it) is not none)
+  expect_offers(tab, discount, it => Discount.of(it) is not none)
+}
 
 // How far the page is scrolled.
 fn scrolled(tab: BrowserTab) -> F64 { -tab.bounding_box(css("html")).y }
