@@ -1,10 +1,7 @@
 // The park, as it's drawn under the sheets. Units are metres.
-import ./carrow
-import ./ground { Point, Rect }
+import ./carrow { Place }
+import ./ground { Point }
 import ./scenery
-
-// A place's mark and the longest name, in the drawing's units.
-const name_box = Rect { left: -34, top: -18, right: 34, bottom: 3 }
 
 pub view ParkMap() {
   boundary = points(carrow.boundary)
@@ -18,11 +15,9 @@ pub view ParkMap() {
   </g>
 }
 
-// `unit` is the camera's. A name is left out if it's under one of the sheets' `numbers` or
-// `captions`, and they all are from so far away that they'd run together.
-pub view PlaceNames(unit: Int, numbers: List<Point>, captions: List<Rect>) {
-  for place in carrow.places if unit < 150 and is_clear(place.at, numbers, unit) {
-    if captions.any(caption => caption.meets(name_box.on_ground(place.at, unit))) { continue }
+// `unit` is the camera's.
+pub view PlaceNames(places: List<Place>, unit: Int) {
+  for place in places {
     <g
       class="place {place.kind.name}"
       transform="translate({place.at.x} {place.at.y}) scale({unit})"
@@ -34,12 +29,6 @@ pub view PlaceNames(unit: Int, numbers: List<Point>, captions: List<Rect>) {
       <text y="-7">{place.name}</text>
     </g>
   }
-}
-
-fn is_clear(place: Point, numbers: [Point], unit: Int) -> Bool {
-  numbers.all(
-    at => (at.x - place.x).abs() > 40 * unit or (at.y + 7 * unit - place.y).abs() > 20 * unit
-  )
 }
 
 fn points(line: [Point]) -> Text { line.map(point => "{point.x},{point.y}").join(" ") }

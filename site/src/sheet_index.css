@@ -46,7 +46,7 @@ svg:not(.held) .badge { cursor: pointer; }
   :is(.adds, .leader, .reach):not(.wide-screen) { display: none; }
 }
 
-/* labels.stet has this scale too, to find which captions have room. */
+/* lettering.stet has this scale too, to find which captions have room. */
 @media (width < 40rem) {
   .lettering { scale: 1.6; translate: var(--phone-shift); }
   :is(.adds, .leader):not(.phone-screen) { display: none; }

@@ -1,9 +1,10 @@
 // The first chart: the sheets, drawn over the park. Inside its `ground` group, units are metres.
 import ./camera { Camera }
+import ./carrow
 import ./dragging
 import ./ground { Point, Rect }
 import ./keyboard
-import ./labels { Labels }
+import ./lettering { Label, Lettering }
 import ./park_map { ParkMap, PlaceNames }
 import ./planner
 import ./pointing
@@ -14,10 +15,6 @@ import ./undoable
 import ./words
 
 pub view SheetIndex() {
-  sheets = planner.series.sheets
-  wide = Labels(sheets, dragging.shot, :wide)
-  phone = Labels(sheets, dragging.shot, :phone)
-
   <figure class="chart index">
     <figcaption>
       <h2>"Sheet index"</h2>
@@ -66,26 +63,8 @@ pub view SheetIndex() {
           style.transform="scale({1.0 / F64(unit)}) translate({-centre.x}px, {-centre.y}px)"
         >
           <ParkMap/>
-          for sheet in sheets { <SheetFrame sheet={sheet}/> }
-          <PlaceNames
-            unit={unit}
-            numbers={sheets.map(sheet => wide.spot(sheet))}
-            captions={sheets.filter(it => wide.has_caption(it)).map(it => wide.caption(it))}
-          />
-          for sheet in sheets {
-            <Leader from={sheet.frame.centre()} to={wide.spot(sheet)} class="wide-screen"/>
-            <Leader from={sheet.frame.centre()} to={phone.spot(sheet)} class="phone-screen"/>
-            <Reach sheet={sheet} at={phone.spot(sheet)}/>
-          }
-          for sheet in sheets {
-            <SheetLabel
-              sheet={sheet}
-              wide={wide.spot(sheet)}
-              phone={phone.spot(sheet)}
-              has_wide_caption={wide.has_caption(sheet)}
-              has_phone_caption={phone.has_caption(sheet)}
-            />
-          }
+          for sheet in planner.series.sheets { <SheetFrame sheet={sheet}/> }
+          <AllLettering/>
         </g>
       </g>
     </svg>
@@ -119,6 +98,20 @@ view Box(rect: Rect, ...rect) {
   <rect x={rect.left} y={rect.top} width={rect.width()} height={rect.height()} .../>
 }
 
+// The numbers are drawn last, so that nothing lies over one.
+view AllLettering() {
+  Lettering { labels, named } = Lettering(planner.series.sheets, carrow.places, dragging.shot)
+
+  <PlaceNames places={named} unit={dragging.shot.unit}/>
+  for label in labels key label.sheet.number {
+    centre = label.sheet.frame.centre()
+    <Leader from={centre} to={label.wide.at} class="wide-screen"/>
+    <Leader from={centre} to={label.phone.at} class="phone-screen"/>
+    <Reach sheet={label.sheet} at={label.phone.at}/>
+  }
+  for label in labels key label.sheet.number { <SheetLabel label={label}/> }
+}
+
 // Joins a number that stands aside to its sheet's centre.
 view Leader(from: Point, to: Point, ...path) {
   if from != to {
@@ -139,14 +132,8 @@ view Reach(sheet: Sheet, at: Point) {
   />
 }
 
-// `wide` and `phone` are the ground under the number, on each kind of screen.
-view SheetLabel(
-  sheet: Sheet,
-  wide: Point,
-  phone: Point,
-  has_wide_caption: Bool,
-  has_phone_caption: Bool,
-) {
+view SheetLabel(label: Label) {
+  Label { sheet, wide, phone } = label
   unit = F64(dragging.shot.unit)
 
   <g
@@ -155,8 +142,8 @@ view SheetLabel(
     class.selected={selection.sheet?.id == sheet.id}
     on.pointerdown={dragging.press_number(sheet.id)}
     on.pointerover={pointing.point_at(sheet.number)}
-    transform="translate({wide.x} {wide.y}) scale({unit})"
-    style.--phone-shift="{F64(phone.x - wide.x) / unit}px {F64(phone.y - wide.y) / unit}px"
+    transform="translate({wide.at.x} {wide.at.y}) scale({unit})"
+    style.--phone-shift="{F64(phone.at.x - wide.at.x) / unit}px {F64(phone.at.y - wide.at.y) / unit}px"
   >
     <g class="lettering">
       if sheet.is_placed() {
@@ -165,11 +152,11 @@ view SheetLabel(
         <circle class="badge" r="12"/>
       }
       <text class="sheet-number" y="4.5">"{sheet.number}"</text>
-      if has_wide_caption or has_phone_caption {
+      if wide.has_caption or phone.has_caption {
         <text
           class="adds halo"
-          class.wide-screen={has_wide_caption}
-          class.phone-screen={has_phone_caption}
+          class.wide-screen={wide.has_caption}
+          class.phone-screen={phone.has_caption}
           y="28"
         >
           "adds {words.area(sheet.own_area)}"
