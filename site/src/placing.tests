@@ -20,22 +20,6 @@ test "seven sheets that are placed singly cover the park, with no sliver" {
   expect placed_numbers(tab) == "1 | 2 | 3 | 4 | 5 | 6 | 9" and sliver_numbers(tab) == "7 | 8 | 9"
 }
 
-test "the solid line and its saving count a placed sheet, and the dotted line doesn't" {
-  set_time_limit(120s)
-  tab = open_tab("/")
-  dotted = tab.attribute(css("svg > .best"), "d")
-  tab.visit("/?{nine_moved}")
-  expect ["21500", "24500", "25000"].map(first => tab.name_of(css("#step-{first}"))) == [
-    "12 sheets from 1:21,500 to 1:24,000",
-    "11 sheets at 1:24,500",
-    "10 sheets from 1:25,000 to 1:27,500",
-  ]
-  expect text_of(tab, "#saving") == "Pick a step. Going to 1:28,000 saves 1 sheet and £6,350."
-  expect tab.attribute(css("svg > .best"), "d") == dotted
-  expect text_of(tab, "#staircase .key text")
-    == "Placed sheets and the grid | Best fit at each scale"
-}
-
 test "two sheets that are placed alike both cost, and each adds nothing" {
   tab = open_tab("/?{nine_moved}&{nine_moved}")
   expect totals(tab) == (11, "£69,850") and placed_numbers(tab) == "9 | 10"
@@ -69,10 +53,4 @@ test "a placed sheet keeps its centre and its way up, and its size follows the d
   frame = drawn_frame(tab, 1)
   expect frame.centre() == Point { x: -20_000, y: -20_000 }
   expect (frame.width(), frame.height()) == (30_195, 21_258)
-}
-
-test "the table has room for a placed sliver on a phone" {
-  tab = open_tab("/?sheet=25000,18000,portrait")
-  tab.resize(360, 800)
-  expect tab.is_visible("Placed singly") and not tab.overflows_horizontally(css("html, .sheets"))
 }

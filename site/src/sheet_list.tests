@@ -110,3 +110,9 @@ test "in a sorted table, a number selects its own sheet, and the order outlasts 
   expect tab.address().ends_with("&sheet=62550,30850,landscape")
   expect cells(tab, "Sheet").join(" ") == order and added_by(tab, 9) == "90.3 km²"
 }
+
+test "the table has room for a placed sliver on a phone" {
+  tab = open_tab("/?sheet=25000,18000,portrait")
+  tab.resize(360, 800)
+  expect tab.is_visible("Placed singly") and not tab.overflows_horizontally(css("html, .sheets"))
+}

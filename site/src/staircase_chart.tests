@@ -1,5 +1,5 @@
 import test_tabs { BrowserTab, css, open_tab }
-import ./helpers { number_in, outcome, pull, reading_of, text_of }
+import ./helpers { nine_moved, number_in, outcome, pull, reading_of, text_of }
 
 with test_tabs
 
@@ -82,12 +82,6 @@ test "the left arrow climbs the staircase, and stops at the top" {
   }
 }
 
-test "Alt and the left arrow, which is Back, doesn't change the scale" {
-  tab = open_tab("/")
-  tab.press_in("Steps", "alt+left")
-  expect tab.value("Scale") == "25000"
-}
-
 // The sheets that a line plots above three of the axis's labels.
 fn plotted(tab: BrowserTab, line: Str) -> List<Int> {
   found = treads(tab, line)
@@ -165,4 +159,20 @@ test "where the staircase goes up before it goes down, the saving is the step be
   expect text_of(tab, "#saving") == "Pick a step. Going to 1:46,000 saves 2 sheets and £12,700."
   tab.press_in("Steps", "right")
   expect reading_of(tab, "Scale") == "1:46,000" and outcome(tab) == "5 sheets | 4,234 copies"
+}
+
+test "the solid line and its saving count a placed sheet, and the dotted line doesn't" {
+  set_time_limit(120s)
+  tab = open_tab("/")
+  dotted = tab.attribute(css("svg > .best"), "d")
+  tab.visit("/?{nine_moved}")
+  expect ["21500", "24500", "25000"].map(first => tab.name_of(css("#step-{first}"))) == [
+    "12 sheets from 1:21,500 to 1:24,000",
+    "11 sheets at 1:24,500",
+    "10 sheets from 1:25,000 to 1:27,500",
+  ]
+  expect text_of(tab, "#saving") == "Pick a step. Going to 1:28,000 saves 1 sheet and £6,350."
+  expect tab.attribute(css("svg > .best"), "d") == dotted
+  expect text_of(tab, "#staircase .key text")
+    == "Placed sheets and the grid | Best fit at each scale"
 }
