@@ -125,35 +125,45 @@ pub fn Budget.break_even(self) -> BreakEven {
   spec price = @terms.price
   spec net = @gets(price)
   spec spent = @sheets * (@terms.making_cost + @terms.run * @copy_cost)
-  claim (result == :never_at_this_price) == (net <= @copy_cost)
-  claim match result {
-    :after(copies) => is_fewest(copies, net, spent) and copies <= @sheets * @terms.run
-    :run_too_short(run) => @no_shorter_run_pays(price, run)
-    :price_too_low(needed, run) =>
-      needed > price and @no_lower_price_pays(needed) and @no_shorter_run_pays(needed, run)
-    :no_price_pays => every other: Price, run: PrintRun { not @pays(other, run) }
-    :never_at_this_price => true
-  }
+  spec copy_earns = net > @copy_cost
+  spec run_pays = @pays(price, @terms.run)
 
   // Whatever the discount, a copy that sells for less than it costs to print never breaks even.
   claim if price < @copy_cost { result == :never_at_this_price }
 
-  // Only a discount can leave the owner with no price to choose.
-  claim if @terms.discount == 0 { result != :no_price_pays }
-
-  // The owner is told that the series breaks even just when selling every copy would pay for it.
-  claim (result is :after(_)) == (@sheets * @terms.run * net >= spent)
-
-  // What they're advised to choose passes the very test that the verdict goes by.
-  claim (result is :after(_)) == @pays(price, @terms.run)
-  claim if result is :run_too_short(run) { @pays(price, run) }
-  claim if result is :price_too_low(needed, run) { @pays(needed, run) }
-
-  // They aren't sent to a run that's no longer than the one that has just fallen short.
-  claim if result is :run_too_short(run) { run > @terms.run }
+  // What each verdict promises. Just the first is given when selling every copy would pay.
+  claim match result {
+    // These are the fewest copies that cover the outlay, and that many are printed.
+    :after(copies) =>
+      copy_earns and run_pays and is_fewest(copies, net, spent) and copies <= @sheets * @terms.run
+    // The owner is sent to a longer run, which is the shortest that pays at this price.
+    :run_too_short(run) => copy_earns
+      and not run_pays
+      and run > @terms.run
+      and @pays(price, run)
+      and @no_shorter_run_pays(price, run)
+    // They're sent to a higher price, which is the lowest that can pay, and to its shortest run.
+    :price_too_low(needed, run) => copy_earns
+      and not run_pays
+      and needed > price
+      and @pays(needed, run)
+      and @no_lower_price_pays(needed)
+      and @no_shorter_run_pays(needed, run)
+    // Only a discount can leave them with nothing to choose.
+    :no_price_pays => copy_earns
+      and not run_pays
+      and @terms.discount > 0
+      and every other: Price, run: PrintRun { not @pays(other, run) }
+    // The press gets no more for a copy than it costs to print.
+    :never_at_this_price => not copy_earns and not run_pays
+  }
 
   if @net_price() <= @copy_cost { return :never_at_this_price }
   copies = @outlay().ceil_div(@net_price())
+
+  // Every sheet is costed alike, so the series pays just when one sheet's run does.
+  prove (@sheets * @terms.run * net >= spent) == run_pays
+  prove (copies <= @copies_printed()) == run_pays
   if copies <= @copies_printed() { return :after(copies) }
   needed = @price_needed() else return :no_price_pays
   if @terms.price < needed { return :price_too_low(needed, @run_needed(needed)) }
