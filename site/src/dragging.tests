@@ -1,6 +1,8 @@
 import test_tabs { css, open_tab, wait }
 import ./carrow
-import ./helpers { badge, drawn_frames, is_inside, placed_numbers, pull, selected_number, text_of, under_pull }
+import ./helpers {
+  badge, drawn_frames, is_inside, placed_numbers, pull, selected_number, text_of, under_pull,
+}
 import ./outline { is_all_on }
 
 with test_tabs

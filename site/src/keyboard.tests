@@ -1,6 +1,9 @@
 import test_tabs { BrowserTab, css, open_tab }
 import ./ground { Point }
-import ./helpers { added_by, badge, drawn_frame, drawn_frames, nine_moved, placed_numbers, selected_number, sliver_numbers, text_of, totals }
+import ./helpers {
+  added_by, badge, drawn_frame, drawn_frames, nine_moved, placed_numbers, selected_number,
+  sliver_numbers, text_of, totals,
+}
 
 with test_tabs
 

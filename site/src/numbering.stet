@@ -38,9 +38,9 @@ pub fn in_order(
     every earlier in 0..later { comes_before(result[earlier], result[later], design, anchor) }
   }
 
-  slots =
+  placed_slots =
     List.filled_by(placed_frames.size, at => Slot { id: :placed(at), frame: placed_frames[at] })
-      + filling.map(frame => Slot { id: :on_grid(frame.centre()), frame })
+  slots = placed_slots + filling.map(frame => Slot { id: :on_grid(frame.centre()), frame })
   slots.sorted_by(slot => rank(slot, design, anchor))
 }
 

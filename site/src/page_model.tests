@@ -3,7 +3,10 @@
 import random
 import test_tabs { BrowserTab, css, open_tab }
 import ./ground { Point, Rect }
-import ./helpers { badge, cells, column_under, drawn_frame, drawn_frames, drawn_outline, nine_moved, pull, reading_of, sum_of, text_of }
+import ./helpers {
+  badge, cells, column_under, drawn_frame, drawn_frames, drawn_outline, nine_moved, pull,
+  reading_of, sum_of, text_of,
+}
 import ./outline { areas_added, is_all_on }
 
 with test_tabs

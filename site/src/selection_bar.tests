@@ -1,5 +1,8 @@
 import test_tabs { css, open_tab }
-import ./helpers { added_by, badge, drawn_frame, drawn_frames, placed_numbers, pull, selected_number, sliver_numbers, totals }
+import ./helpers {
+  added_by, badge, drawn_frame, drawn_frames, placed_numbers, pull, selected_number, sliver_numbers,
+  totals,
+}
 
 with test_tabs
 

@@ -1,5 +1,8 @@
 import test_tabs { BrowserTab, css, open_tab, wait }
-import ./helpers { badge, drawn_frames, nine_moved, outcome, placed_numbers, pull, selected_number, seven, text_of, totals, under_pull }
+import ./helpers {
+  badge, drawn_frames, nine_moved, outcome, placed_numbers, pull, selected_number, seven, text_of,
+  totals, under_pull,
+}
 
 with test_tabs
 
