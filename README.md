@@ -1,128 +1,140 @@
 # Map Series Sheet Planner
 
-A slightly smaller scale can save a map publisher a whole sheet. This page shows how scale, paper size and overlap change the number of sheets in a walking map series, and the sales needed to break even. The park, Carrow Fells, and the starting costs are invented.
+This page is for the owner of a small press who is planning a series of walking maps. Every sheet has to be made and printed, even one that holds only a sliver of park, so a slightly smaller scale or one well-placed sheet can save thousands of pounds. The page shows how the scale, paper and overlap change the number of sheets, and how many copies have to sell to break even. The park, Carrow Fells, and the starting costs are invented.
 
-It's written in Stet, whose pages are experimental. It has no server, and has been tried only in Chromium. You need Node 22.15 or later.
+## Start it
 
-    stet run --watch     # serves it at http://127.0.0.1:8080
-    stet test            # runs the tests, some of them in Chromium
-    stet test --scripts  # also checks colours, high contrast, other buttons and a long touch, with Python 3.10
-    stet prove           # proves the claims
-    stet release         # writes the site to site/dist
+The page is written in Stet, whose pages are experimental, and it has no server of its own. You need Stet and Node 22.15 or later. Run this in the project's folder, and open http://127.0.0.1:8080.
 
-## Using it
+    stet run --watch
 
-- **Set the scale, paper, overlap, print run and price** along the top. The price is the cover price. The margin, the costs and the **shops' discount** are further down.
-- **Drag the grid** across the sheet index, by the mouse's main button or a finger, which may rest first. The arrow keys move it by 500 m, or by 100 m with Shift, and Escape calls off a drag. **Best fit** keeps it wherever it takes the fewest sheets, until you move it again.
-- **Select a sheet** by its number, on the index or in the table. On the index, Enter selects the next sheet, and Shift and Enter the one before. Done ends the selection, as does Escape outside a drag.
-- **Place it** by the arrow keys, or by a drag that begins inside it. Other drags still move the grid. **Turn** swaps it between landscape and portrait, and **Release** removes a placed sheet.
-- **Pick a step** on the staircase, by a click or the arrow keys, to get the most detailed scale on that step. The dotted line shows what Best fit would give.
-- **Read the break-even** where the takings climb past the outlay. Each band there is one sheet.
-- Slivers are red. Point at a sheet, a band or a row to pick it out in all three.
-- The address holds the plan, so you can reload it or send it to someone.
+## Save a sheet
 
-## The rules that it keeps
+1. The page opens with "At 1:25,000 the park takes 11 sheets, including 2 slivers. The series breaks even at 9,314 copies." The slivers are the red sheets, 10 and 11.
+2. On the sheet index, which is the map, click the number **9** to select that sheet.
+3. Press the **right arrow** once. Sheet 9 moves 500 m east, and takes in the scrap of park that sheet 10 was there for.
+4. The page now says "At 1:25,000 the park takes 10 sheets, including 1 sliver. The series breaks even at 8,467 copies." The outlay has fallen from £69,850 to £63,500.
+5. Click **Copy link** to keep this plan or send it to someone, or **Start over** to go back.
 
-1. **Every part of the park is on at least one sheet,** not counting the margins.
-2. **The sheets drawn are exactly the sheets counted and costed.**
-3. **If a copy sells for less than it costs to print, the page says that the series never breaks even.** So it does if the shops' discount leaves the press no more than that cost.
-4. **Each step of the staircase has the number of sheets that picking it gives.**
-5. **Slivers stand out,** without being pointed at. A sheet is red, in every place that shows it, exactly when it adds less than a tenth of an even share.
-6. **Any run or price that the page advises is one that the sliders offer,** and choosing what it advises makes the series break even.
-7. **A placed sheet stays just where it was put,** the way up that it was left, and is drawn, counted and costed once, until it's released.
-8. **No grid sheet is spare,** wherever sheets are placed.
-9. **The shops' discount changes no sheet, no step of the staircase and none of the outlay.** At 0% it changes nothing at all.
-10. **The copies to break even are the fewest whose takings, after the discount, cover the outlay.**
-11. **Scrolling from a slider never changes the plan.**
-12. **A drag never takes back what Undo, Start over or Best fit did.**
-13. **Every slider can be seen,** in high contrast too.
-14. **Every figure in the table can be read whole,** at any width from 320 pixels, with no scrolling sideways.
-15. **The page says so if it replaces or skips a setting or a placed sheet that a link gives.** A link that it wrote itself never gives that notice.
+There are other ways to save one. You can drag the whole grid, turn on **Best fit** to have the page find its best position, or pick a lower step on the staircase of sheets against scale. The scale, paper, overlap, print run and price are along the top, and the margin, the costs and the shops' discount are further down. The break-even is where the takings climb past the outlay, in which each band is one sheet.
 
-SPEC.md leaves the rest open, and it's decided like this.
+## The rules
 
-- The park is made of whole hectares, and its boundary is drawn along their sides.
-- A sheet is *placed* once it's moved or turned. It keeps its centre and its own way up, and its size follows the scale, paper and margin. The overlap spaces only the grid.
-- A regular grid fills in the rest. One of its sheets is left out if the others, placed or not, show all the park that it would, and the emptiest go first. A placed sheet is never left out, even if it "adds nothing".
-- Sheets are numbered by the grid's rows, which go on beyond the park. A placed sheet is in the row whose middle is nearest its centre, the northern on a tie. A row goes by centres, west to east and then north to south. On one centre, placed sheets come first, in the order first placed.
-- At most 20 sheets can be placed, with each coordinate of a centre from −100,000 to 100,000 m. A move or turn beyond that changes nothing, and the page says why. So a sheet that's dragged too far goes back to where the drag began. One that's dragged back to just where it was isn't placed.
-- The staircase's solid line and its saving count the placed sheets at every scale. Best fit, and the dotted line, mean the regular grid alone. Turning it on releases every placed sheet, and placing one turns it off.
-- The selection follows its sheet, and ends if that sheet goes. When Best fit moves the grid, a selected grid sheet goes to the nearest place on it. Start over and Undo end the selection. Selecting in the table takes the focus to the index, and scrolls to it, so that the arrow keys work.
-- A placed sheet has a dashed frame and a square number, and the table calls it "placed". Where placing makes two numbers meet, one stands aside, with a line to its sheet's centre. A drag that begins on the selected sheet's number moves that sheet, wherever the number stands.
-- What a sheet *adds* is the park that no other sheet shows. An *even share* is the park's area divided by the number of sheets. A sliver is judged before any rounding, so exactly a tenth isn't one, and how full its map is doesn't matter.
-- The index's legend gives the plan's own limit for a sliver. A sliver's frame is hatched, the park that it adds is filled red, and its label says how much that is. Where those words would meet another sheet's label or the index's edge, it has just its red number. A place's name makes way for them.
-- A sliver's red figure in the table is "On no other". A phone shows that column, and leaves out "Park on it". Where the table is narrow, its little bars go, and its names and headings wrap.
-- With forced colours, the sliders take the theme's. The charts, their legends' keys and the table's bars keep their own.
-- The overlap is measured on the ground, and the margin on the paper.
-- Every sheet is made, and its whole run printed, before any copy is sold. The copies to break even are counted across the series.
-- The shops' discount goes from 0% to 60%, in steps of 5. For each copy the press gets the cover price less the discount, rounded down to a penny. The takings, the profit, the verdict, the advice and the break-even chart all go by that.
-- Getting just the cost of printing never breaks even either, since nothing pays for the making.
-- At a higher price the run may still be too short, and the page then names the shortest offered run that would do. If none would, it says that the price is too low. It then names the lowest offered cover price at which some offered run breaks even at this discount, and the shortest such run.
-- With a deep discount and high costs, even £15 and a run of 6,000 may not pay. The page still says that the price is too low, but names no price or run to choose, by rule 6. It says that none on offer pays at this discount.
-- A grid that's placed by hand grows and shrinks about one sheet near the park's centre. So its staircase can go up a step as well as down.
-- A finger sets a slider when it lifts from a tap, or as it drags along. If the browser takes that drag away, to scroll or for a call, the slider and the selection go back.
-- The page keeps just one plan, so Back doesn't return to earlier ones. Start over, and turning Best fit on, can be undone for ten seconds, and that drops any change made since.
-- Using Undo, Start over or Best fit ends any drag, of the grid, a sheet or a slider, and the rest of that press moves nothing. Turn, Release and Done wait for a drag on the index to end.
-- The address has `discount=35`. A link without it, or with a value that the slider doesn't offer, has 0%.
-- The address has `sheet=44525,30850,landscape` for each placed sheet, in the order first placed. A link's bad entries are skipped, and its first 20 good ones kept. With `grid=fitted`, all are ignored.
-- A damaged link gets one notice, until it's dismissed. That includes a setting that's empty or is given twice with different values, an `x` or `y` that's dropped for want of the other, and a position or a sheet beside `grid=fitted`. A setting that's absent gives none, nor does a name that the page doesn't know.
-- **A link that's cut between two entries can't be told from a whole one,** so it opens another plan with no notice. Nor can one that's cut inside a name, or inside a number where what's left is still allowed, as `y=180` is.
+**The rules in bold must always hold.** The others are what was decided where SPEC.md is silent.
+
+### The sheets
+
+- **Every part of the park is on at least one sheet, not counting the margins.** The park is made of whole hectares, and its boundary runs along their sides.
+- **The sheets drawn are exactly the sheets counted and costed.**
+- **No grid sheet is spare.** A regular grid fills in around any placed sheets. One of its sheets is left out if the others show all the park that it would, and the emptiest go first.
+- The margin is measured on the paper. The overlap is measured on the ground, and spaces only the grid.
+- Sheets are numbered by the grid's rows, which go on beyond the park. A placed sheet is in the row whose middle is nearest its centre, or the northern on a tie. A row goes by centres, west to east and then north to south. On one centre, placed sheets come first, in the order first placed.
+
+### Placed sheets
+
+- **A placed sheet stays just where it was put, the way up that it was left, and is drawn, counted and costed once, until it's released.** It's kept even if it "adds nothing". Its size follows the scale, paper and margin.
+- A sheet is *placed* once it's moved or turned, unless it's dragged back to just where it was. Turn swaps it between landscape and portrait, and Release removes it.
+- At most 20 sheets can be placed, with each coordinate of a centre from −100,000 to 100,000 m. A move or turn beyond that changes nothing, and the page says why. A sheet that's dragged too far goes back to where the drag began.
+- A placed sheet has a dashed frame and a square number, and the table calls it "placed". Where two numbers would meet, one stands aside, with a line to its sheet's centre.
+
+### Slivers
+
+- **A sheet is red, everywhere that it's shown and without being pointed at, exactly when it adds less than a tenth of an even share.** What it *adds* is the park that no other sheet shows, however full its map is. An *even share* is the park's area divided by the number of sheets. Nothing is rounded first, so exactly a tenth isn't a sliver.
+- The index's legend gives the plan's limit, and the table has what each sheet adds under "On no other".
+- A sliver's frame is hatched, the park that it adds is filled red, and a caption says how much that is. The caption is left out where it would meet another label or the index's edge. A place's name makes way for captions and numbers.
+
+### The staircase and Best fit
+
+- **Each step of the staircase has the number of sheets that picking it gives.** A click or the arrow keys pick a step, at its most detailed scale.
+- The solid line and the saving count the placed sheets at every scale. The dotted line shows what Best fit would give.
+- Best fit keeps the regular grid wherever it takes the fewest sheets. Turning it on releases every placed sheet, and moving the grid or placing a sheet turns it off.
+- A grid that's anchored by hand grows and shrinks about one sheet near the park's centre, so its staircase can go up as well as down.
+
+### The money
+
+- **The copies to break even are the fewest whose takings cover the outlay.** They're counted across the series. Every sheet is made, and its whole run printed, before any copy is sold.
+- **The shops' discount changes no sheet, no step of the staircase and none of the outlay.** It goes from 0% to 60%, in steps of 5. The price is the cover price, and the press gets that less the discount, rounded down to a penny. The takings, profit, verdict, advice and chart all go by what it gets.
+- **If a copy sells for less than it costs to print, the page says that the series never breaks even. So it does if the press gets no more than that cost,** since nothing then pays for the making.
+- **Any run or price that the page advises is one that the sliders offer, and choosing it makes the series break even.** If the run is too short, the page names the shortest that would do. If none would, it says that the price is too low, and names the lowest price that can pay, with the shortest run at that price. If even £15 and a run of 6,000 wouldn't pay at this discount, it says so and names neither.
+
+### Selecting and moving
+
+- A sheet's number selects it, on the index or in the table. The table then takes the focus to the index and scrolls to it. On the index, Enter selects the next sheet, and Shift and Enter the one before.
+- The selection follows its sheet, and ends if that sheet goes. When Best fit moves the grid, a selected grid sheet goes to the nearest on the new grid. Done, Start over and Undo end the selection, as does Escape outside a drag.
+- The arrow keys move the selected sheet, or else the grid, by 500 m, or by 100 m with Shift.
+- A drag moves the selected sheet if it begins inside it or on its number, and otherwise moves the grid. It takes the mouse's main button or a finger, which may rest first. Escape calls it off, and Turn, Release and Done wait for it to end.
+- **Scrolling from a slider never changes the plan.** A finger sets a slider when it lifts from a tap, or as it drags along. If the browser takes that drag away, to scroll or for a call, the slider and the selection go back.
+- Pointing at a sheet, a band or a row picks it out in all three.
+
+### Undo
+
+- Start over, and turning Best fit on, can be undone for ten seconds. Undo drops any change made since, and can't itself be undone.
+- **A drag never takes back what Undo, Start over or Best fit did.** Each ends any drag of the grid, a sheet or a slider, and the rest of that press moves nothing.
+
+### Links
+
+- The address holds the plan, so it outlasts a reload. It has each setting, as in `discount=35`, and an entry such as `sheet=44525,30850,landscape` for each placed sheet, in the order first placed. It holds just one plan, so Back doesn't return to earlier ones.
+- A setting that's absent, or that the controls don't offer, is as in the opening plan. So is a grid that's anchored over 100 km away. Bad sheets are skipped and the first 20 good ones kept, and with `grid=fitted` all are ignored.
+- **The page says so if it replaces or skips a setting or a placed sheet that a link gives. A link that it wrote itself never gives that notice.** There's one notice, which stays until it's dismissed. It also covers a setting that's empty or given twice with different values, an `x` or `y` without the other, and a position beside `grid=fitted`. An absent setting or an unknown name gives none.
+
+### Small screens and high contrast
+
+- **Every figure in the table can be read whole, at any width from 320 pixels, with no scrolling sideways.** A narrow table drops its bars, and wraps its names and headings. A phone also leaves out "Park on it".
+- **Every slider can be seen, in high contrast too.** With forced colours the sliders take the theme's, and the charts, their legends' keys and the table's bars keep their own.
+
+## Limits
+
+- A saving leaves out the sales that go with the sheet, since every sheet, even a sliver, is taken to sell its whole run. On the opening plan, saving a sheet and £6,350 takes the profit if all sell from £53,900 down to £49,000.
+- Another choice of sheets from the same grid can be fewer, though that's rare. `/?paper=a2&scale=29000&overlap=2900&x=19485&y=10914` has 18 where 17 would do. Sheets off the grid can also beat Best fit.
+- Rounding can make a sliver read as equal to the limit, as in "adds 4.1 km²" beside "Sliver: adds under 4.1 km²".
+- Sheets that Best fit or Start over released are gone after ten seconds, or at once on a reload. Turning Best fit off doesn't bring them back.
+- A link opens another plan with no notice if it's cut between two entries, inside a name, or inside a number where what's left is still allowed, as `y=180` is.
+- The address bar can be almost half a second behind a long drag, and a reload in that time loses the end of the drag. Copy link is always up to date.
+- The slowest designs take about a second to open, and holding a key through all the margins on A2 takes a few seconds.
+- On a phone that's on its side, the index is taller than the screen. A swipe on it drags the grid, so you have to scroll by the narrow strip beside it.
+- The words on the staircase's marker sometimes run into its key.
+- The page isn't styled for printing. With backgrounds off, the chosen paper is faint and the chosen orientation's icon vanishes. A page break can part a chart from its heading.
+- The page has been tried only in Chromium. Phones and high contrast were Chromium's emulation of them.
 
 ## What's proved, and what's only tested
 
-The proofs are about what's worked out from a plan, and hold for every park, setting, position of the grid and list of placed sheets. They say nothing about a call that panics, as making a series of an empty park would.
+The proofs are about what's worked out from a plan, and hold for every park, setting, position of the grid and list of placed sheets. They say nothing about a call that panics, as making a series of an empty park would. No rule is checked while the page runs, though a link is checked as it's read.
 
 **All that goes into a plan, and all that's shown of it, is only tested.** That means what the sliders, keys, drags, Undo and the address do to the plan, that every chart is given the same plan, and all that's drawn or written.
 
-| Proved | Not proved |
-|-|-|
-| Every square metre of the park's hectares is on a sheet. | Turning the boundary into hectares is only tested. |
-| No grid sheet is spare or listed twice. Each shows some park that no other sheet does. | Another choice of sheets from the same grid can be fewer. That Best fit finds the best place for the grid is only tested. |
-| Each of the plan's placed sheets is in the series once, where it was put and the way up that it was left. The other sheets are the grid's. | |
-| Placing or releasing a sheet changes no other placed sheet, nor their order. Placing is refused just for a 21st sheet, or a coordinate beyond ±100,000 m. | Which of the two reasons it gives is only tested. |
-| The papers have their ISO sizes. Each sheet shows just the ground that fits inside its margins at the scale, rounded down to a metre. | |
-| The grid is regular, and its neighbours share just the overlap. The sheets are numbered by the rule above, ties included. | |
-| After a move, the page changes which sheet the grid grows about. That shifts no sheet. | |
-| The staircase has every scale, and gives each the number of sheets that the series would have. The saving that it offers is the nearest step at a smaller scale with fewer sheets. | The money saved is only tested. |
-| A sheet is a sliver exactly when it adds under a tenth of an even share, with nothing rounded. Only ground that's on no other sheet counts. The legend's limit is that tenth, rounded down to a square metre. | Measuring the park's area, on that ground and in all, is only tested. So are the number of slivers and their share of the outlay. |
-| The outlay is the number of sheets in the series times the cost of one. A copy costs its finishing and the whole of its paper, rounded up to a penny. | The 60p for finishing is only tested, and so is the outlay's split into Making and Printing. |
-| The press gets the cover price less the discount, rounded down to a penny, and at 0% the whole price. The profit goes by that. | The takings in the sums and on the chart are only tested. |
-| The discount changes no sheet and none of the outlay. | The staircase needs no proof of that, since it's never given the discount. |
-| The verdict is "never" exactly when the press gets no more than a copy costs to print. It's "breaks even" exactly when selling every copy would leave no loss, and then names the fewest copies that would do. | |
-| "Too short" names the shortest offered run that breaks even at this price and discount. "Too low" means that no offered run does. It names the lowest offered price that would, and the shortest run at that price. It names none only if none would pay, which is never so at 0%. | That the sliders reach every offered run and price is only tested. |
-| Only the main button or a finger can begin a drag. The browser's menu calls a drag off, unless it's for a touch. | That the index's events reach that code is only tested. So is what a drag moves, and that calling it off puts things back. |
+These are proved:
 
-The tests cover the rest like this:
+- Every square metre of the park's hectares is on a sheet, and no grid sheet is spare or listed twice. Turning the boundary into hectares is only tested, as are dropping the emptiest first and Best fit's search.
+- The papers have their ISO sizes, and a sheet shows just the ground inside its margins, rounded down to a metre. The grid is regular, its neighbours share just the overlap, and anchoring it again after a move shifts no sheet. The sheets are numbered by the rule above.
+- Each placed sheet is in the series once, as it was left. Placing or releasing one changes no other placed sheet, nor their order. Placing is refused just at the two limits, but which reason it gives is only tested.
+- The staircase gives every scale the number of sheets that the series would have. Its saving is the nearest step at a smaller scale with fewer sheets. The money saved is only tested.
+- Slivers, and the legend's limit, follow the rule above. Measuring the park's area is only tested, as are the number of slivers and their cost.
+- The outlay is the number of sheets times the cost of one. A copy costs its finishing and all of its paper, rounded up to a penny. The 60p for finishing, and the split into Making and Printing, are only tested.
+- What the press gets follows the rule above, and the profit goes by it. The discount changes no sheet and none of the outlay, and the staircase is never given it. The takings are only tested.
+- The verdict is "never" exactly when the press gets no more than a copy costs to print. It's "breaks even" exactly when selling every copy would leave no loss, and then names the fewest copies that would do. Otherwise its advice follows the rule above, and at 0% there's always some. That the sliders offer what's advised is only tested.
+- Only the main button or a finger can begin a drag, and the browser's menu calls one off unless it's for a touch. That the index's events reach that code is only tested.
 
-- **The whole page** is compared with a plain model as each control is worked and sheets are slid and turned, and for a series of one sheet and of dozens, with 20 placed. That reads back the frames, each place that counts them or marks a sliver, the sums, the verdict and its advice. For one plan, the sums are compared at every discount.
-- **The staircase** has to agree with the series after every event of every page test, by a `tested claim` in planner.stet. Both of its lines are read back after a drag, and after a change of paper, orientation, margin or overlap.
-- **The address** has to hold the plan after every event, and not count as damaged, by another `tested claim` there. That's the address that Copy link gives. The browser's address bar can be a moment behind it after a long drag.
-- **The selection** has to be a sheet of the series after every event, by a third. That it follows the right sheet rests on examples, as do Release, Undo and the notices.
-- **The notice of a damaged link** is tried by spoiling each entry of the page's own links, and on generated mixes of good and bad entries.
-- **The park that's drawn** is compared with the surveyed boundary, point for point, and its place on the screen with the sheets'.
-- **The hectares** have to be just what's inside the boundary. That's tried at each hectare in and around Carrow Fells, and on generated outlines. Generated series are checked against the boundary itself.
-- **Slivers' colours** are read from screenshots of the opening plan, in light and dark. So are a placed frame's dashes and a selected one's weight, in light, and the gap between the index's focus outline and its legend, at two widths. A plain `stet test` lists those tests as not run, and site/test/colours.sh runs them.
-- **High contrast** is read from screenshots of the built site, in light and dark, by site/test/contrast.py. That's Chromium's emulation of forced colours, and not a real Windows theme.
-- **The areas that decide which sheets are slivers** are compared with a count of hectares, and for generated series, with what the boundary encloses. That the emptiest spare sheet goes first is compared with a plain model, on generated plans with placed sheets.
-- **The sheets' labels** are measured in Chromium, for six crowded plans at four widths. The room that's allowed for them is tried on generated plans, with placed sheets too.
-- **The table** is measured in Chromium, with its widest rows, at 34 widths from 320 to 1,480 pixels. That's with the fonts of the machine that runs the tests.
-- **The mouse's other buttons and a resting finger** are tried on the built site, by site/test/pointers.py. It sends a long touch's menu event itself, so that hasn't been tried on a real phone.
-- **Undo, Start over and Best fit** are each used during six kinds of press, which is then released, escaped from or interrupted.
-- **Scrolling by finger** is tried from every slider, straight, with a wobble and on a slant, and once with a second finger. The phone is Chromium's emulation of one.
-- **Best fit** has to find the layouts that generated parks were cut to fit, to the metre. It's also compared with trying every 100 m for four designs, and its short cut is tried on generated ones. Sheets off the grid could do better.
-
-None of the rules is checked while the page runs. A link is: a setting that the controls don't offer, or a grid anchored over 100 km away, is replaced by the opening plan's, with the notice.
+The tests compare the whole page with a plain model as each control is worked, and generated plans with the park's boundary itself. After every event, they check that the staircase agrees with the series, that the address holds the plan, and that the selected sheet exists. The labels and the table are measured in Chromium at many widths, with that machine's fonts. The scripts in site/test read colours and high contrast from screenshots, and try other buttons and a resting finger. The rest, including the example above, rests on worked and generated cases.
 
 ## The code
 
-It's in site/src, with each file's tests and styles beside it. site/host has the program that reads screenshots for the tests.
+    stet test            # runs the tests, some of them in Chromium
+    stet test --scripts  # also runs the scripts, with Python 3.10
+    stet prove           # proves the claims
+    stet release         # writes the site to site/dist
 
-| | Files |
+The code is in site/src, with each file's tests and styles beside it. site/host has the program that reads screenshots for the tests.
+
+| Part | Files |
 |-|-|
-| The rules | `ground`, `park`, `outline`, `sheet_design`, `grid`, `placing`, `numbering`, `budget`, `series`, `selection`, `fit`, `staircase`, `plan`, `link` |
+| The rules | `ground`, `park`, `outline`, `sheet_design`, `grid`, `placing`, `numbering`, `budget`, `series`, `following`, `fit`, `staircase`, `plan`, `link` |
 | The invented park | `carrow`, `scenery` |
-| The state | `planner`, `dragging` |
-| The charts | `sheet_index`, `staircase_chart` and `break_even_chart`, with `selection_bar`, `park_map`, `labels`, `camera`, `plot` and `grid_lines` |
+| The state | `planner`, `selection`, `pointing`, `address` |
+| What changes it | `settings`, `moves`, `dragging`, `keyboard`, and `undoable`, which has Start over, Best fit and Undo |
+| The charts | `sheet_index`, `staircase_chart` and `break_even_chart`, with `selection_bar`, `park_map`, `lettering`, `camera`, `plot` and `grid_lines` |
 | The rest of the page | `app`, `headline`, `controls`, `slider`, `sheet_list`, `paper_diagram`, `accounts`, `words` |
+| Tests alone | `page_model`, `colours`, `helpers` |
 
-It uses Stet's look, data table, gestures, tooltips, toasts and icons. It leaves out extra/zoomable, since a drag here moves the sheets and not the picture, and widgets/shortcuts, since all its keys but Escape belong to the chart that has the focus. The table's own selection is left out too, since it ticks several rows, and a row's id is a number that changes. Stet has no part for charts, so they're plain SVG.
+A press on the index goes from `sheet_index` to `dragging`, which asks `moves` to change the plan in `planner`. Every `spec fn`, the numbers written out in claims, `page_model`, `plain_filling` and the measures in outline.tests repeat the code on purpose. They're there to check it, so keep them apart from it.
+
+The page uses Stet's look, data table, gestures, tooltips, toasts and icons. It leaves out extra/zoomable, since a drag here moves the sheets and not the picture, and widgets/shortcuts, since all its keys but Escape belong to the chart that has the focus. The table's own selection is left out too, since it ticks several rows, and a row's id is a number that changes. Stet has no part for charts, so they're plain SVG.

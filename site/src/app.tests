@@ -1,7 +1,24 @@
 import test_tabs { css, open_tab }
-import ./helpers { is_inside, text_of }
+import ./helpers { badge, is_inside, nine_moved, sliver_numbers, sum_of, text_of }
 
 with test_tabs
+
+test "README.md's example saves a sheet, in the words that it quotes" {
+  set_time_limit(120s)
+  tab = open_tab("/")
+  opening = "At 1:25,000 the park takes 11 sheets, including 2 slivers. The series breaks even at 9,314 copies."
+  expect text_of(tab, ".headline") == opening
+  expect sliver_numbers(tab) == "10 | 11" and sum_of(tab, "Outlay") == "£69,850"
+  tab.click(badge(9))
+  tab.press("right")
+  expect text_of(tab, ".headline")
+    == "At 1:25,000 the park takes 10 sheets, including 1 sliver. The series breaks even at 8,467 copies."
+  expect sum_of(tab, "Outlay") == "£63,500"
+  tab.click("Copy link")
+  expect (tab.copied() else "").ends_with("&{nine_moved}")
+  tab.click("Start over")
+  expect text_of(tab, ".headline") == opening
+}
 
 test "neither chart changes the plan for an arrow that's part of a shortcut" {
   set_time_limit(120s)
