@@ -108,7 +108,7 @@ These are proved:
 - The papers have their ISO sizes, and a sheet shows just the ground inside its margins, rounded down to a metre. The grid is regular, its neighbours share just the overlap, and anchoring it again after a move shifts no sheet. The sheets are numbered by the rule above.
 - Each placed sheet is in the series once, as it was left. Placing or releasing one changes no other placed sheet, nor their order. Placing is refused just at the two limits, but which reason it gives is only tested.
 - The staircase gives every scale the number of sheets that the series would have. Its saving is the nearest step at a smaller scale with fewer sheets. The money saved is only tested.
-- Slivers, and the legend's limit, follow the rule above. Measuring the park's area is only tested, as are the number of slivers and their cost.
+- A sheet counts as a sliver exactly when it adds under a tenth of an even share, and the legend's limit is that tenth, rounded down. Measuring the park's area is only tested, as are the number of slivers and their cost.
 - The outlay is the number of sheets times the cost of one. A copy costs its finishing and all of its paper, rounded up to a penny. The 60p for finishing, and the split into Making and Printing, are only tested.
 - What the press gets follows the rule above, and the profit goes by it. The discount changes no sheet and none of the outlay, and the staircase is never given it. The takings are only tested.
 - The verdict is "never" exactly when the press gets no more than a copy costs to print. It's "breaks even" exactly when selling every copy would leave no loss, and then names the fewest copies that would do. Otherwise its advice follows the rule above, and at 0% there's always some. That the sliders offer what's advised is only tested.
